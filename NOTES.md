@@ -1,0 +1,14 @@
+# Notes
+
+## Open questions about the spec
+- **May incompatible wires cross?** The spec only keeps them out of one *channel*. So they may meet at a junction, and end at the same connector, as they have to at a motor controller.
+- **What if the bundles form a loop?** Keeping wires apart often makes one, yet the spec asks for a tree. The routes win: the bundle that closes a loop gets a branch of its own, which then bends over to its far end.
+- **Which wire gives way** when two incompatible ones need the same channel? The spec doesn't rank them, so the router leaves as few wires loose as it can, whatever they carry.
+
+## Rules that must always hold
+1. Wires that I declared incompatible never share a channel, and nor do a noisy wire and a sensitive one.
+2. The wires of a twisted pair follow the same route, or are loose together.
+3. The count on a bundle is the number of wires that run through it.
+4. A routed wire runs unbroken through my channels from one of its connectors to the other, and if I cut it to the listed length, it reaches.
+5. A wire that can't be routed is drawn loose and flagged, and has no cutting length. A wire is never loose while a way is open to it.
+6. Nothing goes missing from the drawing: every connector has its pin table, every wire is in the cutting list, and no table covers another.
