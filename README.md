@@ -1,0 +1,3 @@
+# harness
+
+Routes a drone's wires through its airframe, and draws the harness as an SVG.

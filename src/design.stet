@@ -1,0 +1,88 @@
+// What the drone maker describes: the airframe, and the wires that have to run through it.
+
+// Positions in an Airframe's lists.
+pub type PlaceId = Size
+pub type ChannelId = Size
+
+// A kilometer is far beyond any airframe, and lets a length be the cost of an edge in a graph.
+pub const max_length = 1_000_000
+
+// Lengths are in millimeters.
+pub type Length = Int where 1 <= it <= max_length
+pub type Allowance = Int where 0 <= it <= max_length
+pub type Percent = Int where 0 <= it <= 100
+
+pub data Connector { label: Text, pins: List<Text> }
+
+// Wires end at connectors, and pass through junctions, which are the places with no connector.
+pub data Place { name: Text, connector: Connector? = none }
+
+pub fn Place.is_junction(self) -> Bool { @connector is none }
+
+// A channel has no direction.
+pub data Channel { name: Text, from: PlaceId, to: PlaceId, length: Length }
+
+pub fn Channel.other_end(self, place: PlaceId) -> PlaceId {
+  if place == @from { @to } else { @from }
+}
+
+pub data Airframe { places: List<Place> = [], channels: List<Channel> = [] }
+
+// One side of a rule that keeps wires apart. Each `apart` line is a rule, known by its line number.
+pub type Side = noisy | sensitive | before_from(Int) | after_from(Int)
+
+pub fn Side.opposite(self) -> Side {
+  match self {
+    :noisy => :sensitive
+    :sensitive => :noisy
+    :before_from(rule) => :after_from(rule)
+    :after_from(rule) => :before_from(rule)
+  }
+}
+
+pub table Color | paint: Str {
+  black         | "#1c1c1e"
+  brown         | "#8a5a2b"
+  red           | "#dc2f2f"
+  orange        | "#f58a1f"
+  yellow        | "#f5d327"
+  green         | "#2f9e44"
+  blue          | "#2b6fdb"
+  violet        | "#8b4fd1"
+  gray          | "#9aa0a6"
+  white         | "#ffffff"
+  pink          | "#f49ac1"
+}
+
+// American Wire Gauge.
+pub type Gauge = Int where 0 <= it <= 50
+
+// `pin` is a position in the connector's list of pins.
+pub data Terminal { place: PlaceId, pin: Size }
+
+pub data Wire {
+  name: Text,
+  from: Terminal,
+  to: Terminal,
+  color: Color? = none,
+  gauge: Gauge? = none,
+  sides: List<Side> = [],
+}
+
+// A single wire, or several that are twisted together. Routes belong to cables and not to wires,
+// so there's no way to give the wires of a twisted pair different ones.
+pub data Cable { wires: List<Wire> } where wires.size >= 1
+
+pub fn Cable.is_twisted(self) -> Bool { @wires.size > 1 }
+
+// What's added to the length of a route to get a cutting length.
+pub data Margins { allowance: Allowance = 10, slack: Percent = 3, twist_slack: Percent = 5 }
+
+pub data Design { title: Text, airframe: Airframe, cables: List<Cable>, margins: Margins }
+
+// Names a terminal as the input does, such as GPS.TX.
+pub fn Airframe.terminal_name(self, terminal: Terminal) -> Text {
+  place = @places[terminal.place]
+  connector = place.connector else panic("a wire ends at a connector")
+  "{place.name}.{connector.pins[terminal.pin]}"
+}

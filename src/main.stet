@@ -1,0 +1,46 @@
+// harness [FILE]
+//
+// Reads a design from the file, or from standard input, and reports any mistake in it.
+import cli
+import io
+import system
+import ./parse
+
+// Draws a drone's wiring harness.
+data Options {
+  file: cli.File?,  // the design, if it isn't on standard input
+}
+
+Options is cli.Cli { file as "FILE" }
+
+// The ways that a run can fail. Each one holds the message for the user.
+type Failure = bad_design(Text) | read_failed(Text)
+
+fn read_input(file: cli.File?) -> Text {
+  bytes = io.reader_or_stdin(file?.path()).read_all() catch e { fail Failure.read_failed("{e}") }
+  bytes.into_text() else fail Failure.bad_design("the design isn't UTF-8 text")
+}
+
+fn run(options: Options) {
+  text = read_input(options.file)
+  _ = parse.parse(text) catch mistake {
+    fail Failure.bad_design("line {mistake.line}: {mistake.message}")
+  }
+}
+
+// Prints the message on standard error, with any control characters escaped, and returns the code.
+fn report_error(exit_code: u8, message: Str) -> u8 {
+  io.report(exit_code, "harness: {system.unquoted_line(message)}")
+}
+
+fn main() -> u8 {
+  options = cli.read<Options>("harness") catch e { return cli.report(e) }
+  run(options) catch failure {
+    return match failure {
+      :bad_design(message) => report_error(1, message)
+      :read_failed(message) => report_error(2, message)
+    }
+  }
+
+  0
+}

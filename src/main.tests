@@ -1,0 +1,29 @@
+// These tests run the real main on a simulated machine.
+import server/scenarios { CommandResult, run_command }
+
+const lamp = """
+  connector BAT pins + -
+  connector LED pins + -
+  channel boom BAT LED 100
+  wire plus BAT.+ LED.+ red
+  wire minus BAT.- LED.- black
+
+  """
+
+fn with_tool(scene: fn()) {
+  scenarios.run(main, autostart: false, files: [("lamp", lamp), ("bad", "\nwire")], scene)
+}
+
+test "each failure has its message and exit code" with scenarios {
+  with_tool(() => {
+    expect run_command("lamp").exit_code == 0
+    expect run_command("bad") == CommandResult {
+      exit_code: 1,
+      stderr: "harness: line 2: expected: wire NAME CONNECTOR.PIN CONNECTOR.PIN [DETAIL...]\n",
+    }
+
+    expect run_command("x")
+      == CommandResult { exit_code: 2, stderr: "harness: \"x\": no such file or folder\n" }
+    expect run_command("--help").stdout.contains("usage")
+  })
+}

@@ -1,0 +1,222 @@
+// Reads a design from its text, which has one statement on each line. README.md has the format.
+import shlex
+import ./design {
+  Airframe, Allowance, Cable, Channel, Color, Connector, Design, Gauge, Length, Margins, Percent,
+  Place, PlaceId, Side, Terminal, Wire, max_length,
+}
+
+pub data Mistake { line: Int, message: Text }
+
+// The design so far. A name has to be declared before it's used.
+type Reader {
+  line: Int = 0,
+  title: Text = "Wiring harness",
+  margins: Margins = Margins {},
+  settings_seen: Set<Text> = Set(),
+  airframe: Airframe = Airframe {},
+  place_ids: Map<Text, PlaceId> = Map(),
+  pin_numbers: Map<(PlaceId, Text), Size> = Map(),
+  channel_names: Set<Text> = Set(),
+  wires: List<Wire> = [],
+  wire_numbers: Map<Text, Size> = Map(),
+  // The line that twists each wire, for those that are twisted.
+  twist_lines: Map<Size, Int> = Map(),
+}
+
+pub fn parse(text: Str) -> Design {
+  var reader = Reader {}
+  for index, line in text.trim_prefix("\u{feff}").lines() {
+    reader.line = index + 1
+    reader.read_line(line)
+  }
+
+  cables = reader.cables()
+  Design { title: reader.title, airframe: reader.airframe, cables, margins: reader.margins }
+}
+
+fn Reader.mistake(self, message: Str) -> Mistake { Mistake { line: @line, message } }
+
+fn Reader.read_line(edit self, line: Str) {
+  words = shlex.split(line, skip_comments: true) else fail @mistake("a quote is never closed")
+  for word in words {
+    if word.is_blank() { fail @mistake("there's nothing between two quotes") }
+    if not word.chars.all(c => fits_in_svg(c)) { fail @mistake("there's a control character") }
+  }
+
+  keyword = words.first() else return
+  rest = words[1..]
+  match keyword {
+    "title" => @title = @setting(keyword, rest)
+    "allowance" => @margins.allowance = @allowance(@setting(keyword, rest))
+    "slack" => @margins.slack = @percent(@setting(keyword, rest))
+    "twist-slack" => @margins.twist_slack = @percent(@setting(keyword, rest))
+    "connector" => @read_connector(rest)
+    "junction" => @read_junctions(rest)
+    "channel" => @read_channel(rest)
+    "wire" => @read_wire(rest)
+    "twist" => @read_twist(rest)
+    "apart" => @read_apart(rest)
+    else => fail @mistake("`{keyword}` isn't a statement")
+  }
+}
+
+// XML has no way to write most of these, even with an escape.
+fn fits_in_svg(c: Char) -> Bool { Int(c) is not (0..=0x1f | 0x7f..=0x9f | 0xfffe | 0xffff) }
+
+// Returns the value of a statement that may appear only once.
+fn Reader.setting(edit self, keyword: Str, words: [Text]) -> Text {
+  [value] = words else fail @mistake("`{keyword}` takes one value, in quotes if it has spaces")
+  if @settings_seen.has(keyword) { fail @mistake("`{keyword}` is given twice") }
+  @settings_seen.add(keyword)
+  value
+}
+
+fn number_with_unit(word: Str, unit: Str) -> Int? { (word.strip_suffix(unit) else word).to_int() }
+
+fn Reader.allowance(self, word: Str) -> Allowance {
+  if number_with_unit(word, "mm") is some(n) and Allowance.of(n) is some(length) { return length }
+  fail @mistake("`{word}` isn't a whole number of millimeters from 0 to {max_length}")
+}
+
+fn Reader.length(self, word: Str) -> Length {
+  if number_with_unit(word, "mm") is some(n) and Length.of(n) is some(length) { return length }
+  fail @mistake("`{word}` isn't a whole number of millimeters from 1 to {max_length}")
+}
+
+fn Reader.percent(self, word: Str) -> Percent {
+  if number_with_unit(word, "%") is some(n) and Percent.of(n) is some(percent) { return percent }
+  fail @mistake("`{word}` isn't a whole percentage from 0 to 100")
+}
+
+fn Reader.add_place(edit self, take place: Place) {
+  if @place_ids.has(place.name) { fail @mistake("`{place.name}` is already a place") }
+  @place_ids[place.name] = @airframe.places.size
+  @airframe.places.push(place)
+}
+
+fn Reader.read_connector(edit self, words: [Text]) {
+  (label, first_pin) = match words {
+    [_, "pins", _, ..] => ("", 2)
+    [_, text, "pins", _, ..] => (text[..], 3)
+    else => fail @mistake("expected: connector NAME [LABEL] pins PIN...")
+  }
+
+  name = words[0]
+  if name.contains(".") { fail @mistake("a connector's name can't have a dot") }
+  place = @airframe.places.size
+  pins = words[first_pin..]
+  @add_place(Place { name, connector: Connector { label, pins } })
+  for number, pin in pins {
+    if @pin_numbers.has((place, pin)) { fail @mistake("`{name}` has two pins named `{pin}`") }
+    @pin_numbers[(place, pin)] = number
+  }
+}
+
+fn Reader.read_junctions(edit self, names: [Text]) {
+  if names.is_empty() { fail @mistake("expected: junction NAME...") }
+  for name in names { @add_place(Place { name }) }
+}
+
+fn Reader.place(self, name: Str) -> PlaceId {
+  @place_ids.get(name) else fail @mistake("no connector or junction above is named `{name}`")
+}
+
+fn Reader.read_channel(edit self, words: [Text]) {
+  [name, from, to, length] = words else fail @mistake("expected: channel NAME PLACE PLACE LENGTH")
+  if @channel_names.has(name) { fail @mistake("`{name}` is already a channel") }
+  channel = Channel { name, from: @place(from), to: @place(to), length: @length(length) }
+  if channel.from == channel.to { fail @mistake("a channel has to join two different places") }
+  @channel_names.add(name)
+  @airframe.channels.push(channel)
+}
+
+fn Reader.terminal(self, word: Str) -> Terminal {
+  (name, some(pin_name)) = word.cut('.') else fail @mistake("`{word}` isn't CONNECTOR.PIN")
+  place = @place(name)
+  pin = @pin_numbers.get((place, pin_name)) else fail @mistake("`{name}` has no pin `{pin_name}`")
+  Terminal { place, pin }
+}
+
+fn Reader.read_wire(edit self, words: [Text]) {
+  [name, from, to, ..] =
+    words else fail @mistake("expected: wire NAME CONNECTOR.PIN CONNECTOR.PIN [DETAIL...]")
+  if name == "from" {
+    fail @mistake("a wire can't be named `from`, since `apart` uses that word")
+  }
+
+  if @wire_numbers.has(name) { fail @mistake("`{name}` is already a wire") }
+
+  var wire = Wire { name, from: @terminal(from), to: @terminal(to) }
+  if wire.from == wire.to { fail @mistake("a wire has to join two different pins") }
+  for word in words[3..] { @read_detail(edit wire, word) }
+
+  @wire_numbers[name] = @wires.size
+  @wires.push(wire)
+}
+
+fn Reader.read_detail(self, edit wire: Wire, word: Str) {
+  detail = word.lower_ascii()
+  if detail is "noisy" | "sensitive" {
+    if not wire.sides.is_empty() { fail @mistake("say `noisy` or `sensitive` only once") }
+    wire.sides.push(if detail == "noisy" { :noisy } else { :sensitive })
+  } else if Color.from_name(detail) is some(color) {
+    if wire.color is not none { fail @mistake("a wire has only one color") }
+    wire.color = color
+  } else if gauge_of(detail) is some(gauge) {
+    if wire.gauge is not none { fail @mistake("a wire has only one gauge") }
+    wire.gauge = gauge
+  } else {
+    colors = Color.all.map(color => color.name).join(", ")
+    fail @mistake("`{word}` isn't noisy, sensitive, 0awg to 50awg or a color ({colors})")
+  }
+}
+
+fn gauge_of(word: Str) -> Gauge? {
+  digits = try word.strip_suffix("awg")
+
+  // 00 AWG is thicker than 0 AWG, so it mustn't be read as that.
+  if digits.starts_with("00") { return none }
+  Gauge.of(try digits.parse_digits(10))
+}
+
+fn Reader.wire_number(self, name: Str) -> Size {
+  @wire_numbers.get(name) else fail @mistake("no wire above is named `{name}`")
+}
+
+fn Reader.read_twist(edit self, names: [Text]) {
+  if names.size < 2 { fail @mistake("expected: twist WIRE WIRE...") }
+  for name in names {
+    number = @wire_number(name)
+    if @twist_lines.has(number) { fail @mistake("`{name}` is already twisted") }
+    @twist_lines[number] = @line
+  }
+}
+
+fn Reader.read_apart(edit self, words: [Text]) {
+  usage = "expected: apart WIRE... from WIRE..."
+  split = words.find_where(word => word == "from") else fail @mistake(usage)
+  if split == 0 or split == words.size - 1 { fail @mistake(usage) }
+  for at, name in words {
+    if at == split { continue }
+    side: Side = if at < split { :before_from(@line) } else { :after_from(@line) }
+    number = @wire_number(name)
+    if @wires[number].sides.has(side.opposite()) {
+      fail @mistake("`{name}` can't be kept apart from itself")
+    }
+
+    @wires[number].sides.push_unique(side)
+  }
+}
+
+// Groups the wires into cables, in the order of each cable's first wire.
+fn Reader.cables(self) -> List<Cable> {
+  var groups = List<List<Wire>>(), group_of_line = Map<Int, Size>()
+  for number, wire in @wires {
+    var group: Size = groups.size
+    if @twist_lines.get(number) is some(line) { group = group_of_line.get_or_insert(line, group) }
+    if group == groups.size { groups.push([]) }
+    groups[group].push(wire)
+  }
+
+  groups.map(wires => Cable { wires })
+}

@@ -1,0 +1,88 @@
+const two_plugs = """
+  connector A "Flight controller" pins 1 2 3.3V
+  connector B pins 1 2 3
+  junction hub
+
+  """
+
+test "reads every kind of statement" {
+  design = parse(
+    two_plugs + """
+      title "Bob's quad"  # a comment
+      allowance 15mm
+      slack 2%
+      twist-slack 8
+      channel left A hub 120mm
+      wire one A.1 B.1 Red 22AWG noisy
+      wire two A.2 B.2
+      wire three A.3.3V B.3 sensitive
+      twist three one
+      apart one two from three
+      """
+  )
+
+  expect design.title == "Bob's quad"
+  expect design.margins == Margins { allowance: 15, slack: 2, twist_slack: 8 }
+  expect design.airframe.places.map(place => place.is_junction()) == [false, false, true]
+  expect design.airframe.places[0].connector?.label == "Flight controller"
+  expect design.airframe.channels == [Channel { name: "left", from: 0, to: 2, length: 120 }]
+  expect design.cables.map(cable => cable.wires.map(wire => wire.name).join(" "))
+    == ["one three", "two"]
+
+  [one, three] = design.cables[0].wires else panic("that's a pair")
+  expect one.color == :red and one.gauge == 22 and one.sides == [:noisy, :before_from(13)]
+  expect three.sides == [:sensitive, :after_from(13)]
+  expect design.airframe.terminal_name(three.from) == "A.3.3V"
+}
+
+test "a byte-order mark, CR LF and an empty file are fine" {
+  expect parse("\u{feff}junction a\r\njunction b\r\n").airframe.places.size == 2
+  expect parse("").cables.is_empty()
+}
+
+fn complaint(lines: Str) -> Text {
+  _ = parse(two_plugs + "wire a A.1 B.1\nwire b A.2 B.2\n" + lines) catch mistake {
+    return "{mistake.line}: {mistake.message}"
+  }
+
+  "accepted"
+}
+
+test "a mistake is reported with its line" {
+  expect complaint("\nwier c") == "7: `wier` isn't a statement"
+  expect complaint("title \"open") == "6: a quote is never closed"
+  expect complaint("title a\ntitle b") == "7: `title` is given twice"
+  expect complaint("junction \"\"") == "6: there's nothing between two quotes"
+  expect complaint("junction a\u{1}") == "6: there's a control character"
+  expect complaint("slack 101") == "6: `101` isn't a whole percentage from 0 to 100"
+  expect complaint("allowance -1").contains("from 0 to 1000000")
+}
+
+test "mistakes in the airframe" {
+  expect complaint("junction A") == "6: `A` is already a place"
+  expect complaint("connector C pins").contains("expected: connector")
+  expect complaint("connector C.1 pins 1") == "6: a connector's name can't have a dot"
+  expect complaint("connector C pins 1 1") == "6: `C` has two pins named `1`"
+  expect complaint("channel c A nose 5") == "6: no connector or junction above is named `nose`"
+  expect complaint("channel c A A 5") == "6: a channel has to join two different places"
+  expect complaint("channel c A B 5\nchannel c A B 6") == "7: `c` is already a channel"
+  expect complaint("channel c A B {each("0", "-5", "1.5", "1000001", "99999999999999999999")}")
+    .contains("from 1 to 1000000")
+}
+
+test "mistakes in the wires" {
+  expect complaint("wire a A.1 B.2") == "6: `a` is already a wire"
+  expect complaint("wire from A.1 B.2").contains("can't be named")
+  expect complaint("wire c A B.1") == "6: `A` isn't CONNECTOR.PIN"
+  expect complaint("wire c hub.1 B.1") == "6: `hub` has no pin `1`"
+  expect complaint("wire c A.1 A.1") == "6: a wire has to join two different pins"
+  expect complaint("wire c A.1 B.1 noisy sensitive") == "6: say `noisy` or `sensitive` only once"
+  expect complaint("wire c A.1 B.1 red blue") == "6: a wire has only one color"
+  expect complaint("wire c A.1 B.1 1awg 2awg") == "6: a wire has only one gauge"
+  expect complaint("wire c A.1 B.1 {each("nosy", "00awg", "51awg")}").contains("isn't noisy")
+  expect complaint("twist a") == "6: expected: twist WIRE WIRE..."
+  expect complaint("twist a a") == "6: `a` is already twisted"
+  expect complaint("apart a from c") == "6: no wire above is named `c`"
+  expect complaint("apart a b from a") == "6: `a` can't be kept apart from itself"
+  expect complaint(each("apart a b", "apart from a", "apart a from")).contains("expected: apart")
+}
