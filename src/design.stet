@@ -69,6 +69,10 @@ pub data Wire {
   sides: List<Side> = [],
 }
 
+pub fn Wire.joins(self, a: PlaceId, b: PlaceId) -> Bool {
+  (@from.place == a and @to.place == b) or (@from.place == b and @to.place == a)
+}
+
 // A single wire, or several that are twisted together. Routes belong to cables and not to wires,
 // so there's no way to give the wires of a twisted pair different ones.
 pub data Cable { wires: List<Wire> } where wires.size >= 1

@@ -1,0 +1,162 @@
+// The routed harness. A router may propose any route, and only this module decides what's laid.
+import ./design { Airframe, Cable, ChannelId, Margins, PlaceId, Side, Wire }
+
+part harness_proofs
+
+// `channels[i]` leads from `places[i]` to `places[i + 1]`. A jumper between two pins of one
+// connector has one place and no channels.
+pub data Route { places: List<PlaceId>, channels: List<ChannelId> }
+
+// Why a cable has no route.
+pub table Obstacle          | reason: Str {
+  no_channels               | "no channels join its connectors"
+  blocked                   | "every way to its connector carries an incompatible wire"
+  twisted_elsewhere         | "twisted with a wire that joins other connectors"
+  twisted_with_incompatible | "its twist holds incompatible wires"
+}
+
+pub type Placement = routed(Route) | loose(Obstacle)
+
+pub data Laid { cable: Cable, placement: Placement }
+
+pub fn Laid.channels(self) -> [ChannelId] {
+  match @placement {
+    :routed(route) => route.channels
+    :loose(_) => []
+  }
+}
+
+pub type Harness {
+  pub readonly airframe: Airframe,
+  pub readonly laid: List<Laid> = [],
+  // Which sides run through each channel, so that laying a cable needn't look at every other one.
+  occupied: Set<(ChannelId, Side)> = Set(),
+}
+  // Incompatible wires never share a channel, whether or not they're in the same cable.
+  claim every one in @laid {
+    every other in @laid { not clash(one, other) }
+  }
+
+  // A routed wire runs unbroken from one of its connectors to the other.
+  claim every one in @laid {
+    if one.placement is :routed(route) { serves(@airframe, route, one.cable) }
+  }
+
+  claim is_index_of(@occupied, @laid)
+
+spec fn is_index_of(occupied: Set<(ChannelId, Side)>, laid: [Laid]) -> Bool {
+  every channel: ChannelId {
+    every side: Side {
+      occupied.has((channel, side)) == any one in laid { puts(one, channel, side) }
+    }
+  }
+}
+
+// This is written from the input's words, and doesn't rely on `Side.opposite`.
+spec fn are_opposed(a: Side, b: Side) -> Bool {
+  match (a, b) {
+    (:noisy, :sensitive) | (:sensitive, :noisy) => true
+    (:before_from(x), :after_from(y)) | (:after_from(x), :before_from(y)) => x == y
+    else => false
+  }
+}
+
+spec fn are_incompatible(a: Wire, b: Wire) -> Bool {
+  any one in a.sides {
+    any other in b.sides { are_opposed(one, other) }
+  }
+}
+
+spec fn clash(one: Laid, other: Laid) -> Bool {
+  (any channel in one.channels() { other.channels().has(channel) }) and any a in one.cable.wires {
+    any b in other.cable.wires { are_incompatible(a, b) }
+  }
+}
+
+spec fn puts(one: Laid, channel: ChannelId, side: Side) -> Bool {
+  one.channels().has(channel) and any wire in one.cable.wires { wire.sides.has(side) }
+}
+
+pub fn Harness.new(airframe: Airframe) -> Harness {
+  claim result.laid.is_empty() and result.airframe == airframe
+
+  Harness { airframe }
+}
+
+fn is_link(airframe: Airframe, id: ChannelId, a: PlaceId, b: PlaceId) -> Bool {
+  channel = airframe.channels.get(id) else return false
+  (channel.from == a and channel.to == b) or (channel.from == b and channel.to == a)
+}
+
+// Whether the route is an unbroken chain of channels between the connectors of each of the wires.
+fn serves(airframe: Airframe, route: Route, cable: Cable) -> Bool {
+  if route.places.size != route.channels.size + 1 { return false }
+  for at, id in route.channels {
+    if not is_link(airframe, id, route.places[at], route.places[at + 1]) { return false }
+  }
+
+  cable.wires.all(wire => wire.joins(route.places[0], route.places[route.channels.size]))
+}
+
+// Each channel that the cable runs through, paired with each side that its wires are on.
+fn footprint(new: Laid) -> Set<(ChannelId, Side)> {
+  claim every channel: ChannelId {
+    every side: Side { result.has((channel, side)) == puts(new, channel, side) }
+  }
+
+  sides = new.cable.wires.flat_map(wire => wire.sides)
+  Set.of(new.channels().flat_map(channel => sides.map(side => (channel, side))))
+}
+
+// Whether any of the cable's wires would meet its opposite among `others`.
+fn meets_opposite(new: Laid, others: Set<(ChannelId, Side)>) -> Bool {
+  new.channels().any(channel => new.cable.wires.any(wire => {
+    wire.sides.any(side => others.has((channel, side.opposite())))
+  }))
+}
+
+// Adds the cable to the harness. If that would break a rule, returns false and changes nothing.
+pub fn Harness.lay(edit self, new: Laid) -> Bool {
+  claim @airframe == old @airframe
+  claim @laid == if result { old @laid + [new] } else { old @laid }
+
+  // Nothing else is refused.
+  claim result
+    or clash(new, new)
+    or (any one in old @laid { clash(new, one) })
+    or (new.placement is :routed(route) and not serves(@airframe, route, new.cable))
+
+  if new.placement is :routed(route) and not serves(@airframe, route, new.cable) { return false }
+  own = footprint(new)
+  prove clash(new, new) == meets_opposite(new, own) by { clash_by_sides(new, new) }
+  proof clash_by_occupied(new, @laid, @occupied)
+  if meets_opposite(new, own) or meets_opposite(new, @occupied) { return false }
+
+  @occupied.add_all(own)
+  @laid.push(new)
+  true
+}
+
+// The length to cut each of a cable's wires to, in millimeters. A loose cable has none.
+pub fn cutting_length(airframe: Airframe, laid: Laid, margins: Margins) -> Int? {
+  claim (result is none) == (laid.placement is :loose(_))
+
+  // The wire reaches, with the allowance left over at both ends.
+  claim if result is some(cut) { cut >= way_length(airframe, laid) + 2 * margins.allowance }
+
+  // The slack is added in full, and rounded up by less than a millimeter.
+  claim if result is some(cut) {
+    twist = if laid.cable.wires.size >= 2 { margins.twist_slack } else { 0 }
+    exact = way_length(airframe, laid) * (100 + margins.slack + twist) + 200 * margins.allowance
+    exact <= 100 * cut < exact + 100
+  }
+
+  :routed(route) = laid.placement else return none
+  length = route.channels.sum(id => Int(airframe.channels[id].length))
+  slack = margins.slack + if laid.cable.is_twisted() { margins.twist_slack } else { 0 }
+  length + (length * slack).ceil_div(100) + 2 * margins.allowance
+}
+
+spec fn way_length(airframe: Airframe, laid: Laid) -> Int {
+  laid.channels().sum(id => airframe.channels.get(id)?.length else 0)
+}

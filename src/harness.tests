@@ -1,0 +1,65 @@
+import ./design { Design }
+import ./parse { parse }
+
+// A and B are joined by way of the hub, and also directly.
+fn sample() -> Design {
+  parse("""
+    connector A pins 1 2
+    connector B pins 1 2
+    junction hub
+    channel a A hub 100
+    channel b B hub 101
+    channel direct A B 500
+    wire motor A.1 B.1 noisy
+    wire gyro B.2 A.2 sensitive
+    wire video A.1 B.2
+    wire tx A.1 B.1
+    wire rx B.2 A.2
+    wire hum A.1 B.1 noisy
+    wire hiss A.2 B.2 sensitive
+    twist tx rx
+    twist hum hiss
+    apart video from rx
+    """)
+}
+
+const by_hub = Route { places: [0, 2, 1], channels: [0, 1] }
+const direct = Route { places: [0, 1], channels: [2] }
+
+fn along(route: Route, wire_name: Str) -> Laid {
+  cables = sample().cables
+  cable = cables.first_where(each => each.wires[0].name == wire_name) else panic("no such wire")
+  Laid { cable, placement: :routed(route) }
+}
+
+test "a channel refuses a wire that's incompatible with one that's in it" {
+  var harness = Harness.new(sample().airframe)
+  expect harness.lay(along(by_hub, "motor"))
+  expect not harness.lay(along(by_hub, "gyro"))
+  expect harness.lay(along(direct, "gyro"))
+  expect harness.lay(along(by_hub, "video"))
+  expect not harness.lay(along(by_hub, "tx"))   // It's twisted with rx.
+  expect not harness.lay(along(direct, "hum"))  // It's twisted with a sensitive wire.
+  expect harness.laid.size == 3
+}
+
+test "a route has to be unbroken, and end at the wire's connectors" {
+  var harness = Harness.new(sample().airframe)
+  route = each(
+    Route { places: [], channels: [] },
+    Route { places: [0], channels: [] },
+    Route { places: [0, 2], channels: [0] },
+    Route { places: [0, 1], channels: [0] },
+    Route { places: [0, 1], channels: [9] },
+    Route { places: [0, 2, 1], channels: [1, 0] },
+  )
+  expect not harness.lay(along(route, "video"))
+}
+
+test "a cutting length has its slack and both allowances, and a loose wire has none" {
+  airframe = sample().airframe
+  expect cutting_length(airframe, along(by_hub, "motor"), Margins {}) == 201 + 7 + 20
+  expect cutting_length(airframe, along(direct, "tx"), Margins {}) == 500 + 40 + 20
+  loose = Laid { ..along(direct, "tx"), placement: :loose(:blocked) }
+  expect cutting_length(airframe, loose, Margins {}) is none
+}

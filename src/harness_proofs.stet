@@ -1,0 +1,41 @@
+// Why looking up opposite sides in an index finds exactly the clashes between cables.
+part of harness
+
+// Whether `other` has a wire in some channel on the opposite side to one of `one`'s.
+spec fn opposes(one: Laid, other: Laid) -> Bool {
+  any channel in one.channels() {
+    any wire in one.cable.wires {
+      any side in wire.sides { puts(other, channel, side.opposite()) }
+    }
+  }
+}
+
+proof fn clash_by_sides(one: Laid, other: Laid) {
+  claim clash(one, other) == opposes(one, other)
+  claim clash(one, other) == clash(other, one)
+  prove every a: Side {
+    every b: Side { are_opposed(a, b) == (b == a.opposite()) }
+  }
+}
+
+proof fn clash_by_occupied(new: Laid, laid: [Laid], occupied: Set<(ChannelId, Side)>) {
+  require is_index_of(occupied, laid)
+  claim meets_opposite(new, occupied) == any one in laid { clash(new, one) }
+  claim every one in laid { clash(one, new) == clash(new, one) }
+
+  prove every one in laid {
+    clash(new, one) == opposes(new, one) and clash(one, new) == opposes(new, one)
+  } by {
+    clash_by_sides(new, one)
+  }
+
+  prove every one in laid {
+    if opposes(new, one) { meets_opposite(new, occupied) }
+  } by {
+    prove every channel: ChannelId {
+      every side: Side {
+        if puts(one, channel, side) { occupied.has((channel, side)) }
+      }
+    }
+  }
+}
