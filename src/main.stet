@@ -1,10 +1,12 @@
 // harness [FILE]
 //
-// Reads a design from the file, or from standard input, and reports any mistake in it.
+// Reads a design from the file, or from standard input, routes it, and reports the loose wires.
 import cli
 import io
 import system
+import ./harness { Harness }
 import ./parse
+import ./router
 
 // Draws a drone's wiring harness.
 data Options {
@@ -23,8 +25,19 @@ fn read_input(file: cli.File?) -> Text {
 
 fn run(options: Options) {
   text = read_input(options.file)
-  _ = parse.parse(text) catch mistake {
+  design = parse.parse(text) catch mistake {
     fail Failure.bad_design("line {mistake.line}: {mistake.message}")
+  }
+
+  warn_of_loose_wires(router.route(design))
+}
+
+fn warn_of_loose_wires(harness: Harness) {
+  for laid in harness.laid {
+    :loose(obstacle) = laid.placement else continue
+    for wire in laid.cable.wires {
+      io.print_error("harness: {wire.name} is loose: {obstacle.reason}")
+    }
   }
 }
 

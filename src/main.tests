@@ -27,3 +27,11 @@ test "each failure has its message and exit code" with scenarios {
     expect run_command("--help").stdout.contains("usage")
   })
 }
+
+test "a loose wire gets a warning, and isn't a failure" with scenarios {
+  with_tool(() => {
+    result = run_command("", input: lamp + "connector FAN pins 1\nwire fan BAT.+ FAN.1")
+    expect result.exit_code == 0
+    expect result.stderr == "harness: fan is loose: no channels join its connectors\n"
+  })
+}

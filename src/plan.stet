@@ -1,0 +1,79 @@
+// A router's working copy of the routes. Unlike a Harness, it may hold conflicts for a while.
+import ./design { ChannelId, PlaceId, Side }
+import ./pathfinder { Pathfinder, Way }
+
+// Cables with the same ends and the same sides, which have no reason to part and so move as one.
+pub data Run { from: PlaceId, to: PlaceId, sides: List<Side>, wire_count: Int }
+
+pub type RunId = Size
+
+// What the router keeps low: first the number of loose wires, and then the millimeters of wire.
+pub data Cost { loose_wires: Int = 0, wire_length: Int = 0 }
+
+Cost is Ordered
+
+pub type Plan {
+  pub readonly runs: List<Run>,
+  pub readonly ways: List<Way?>,
+  pub readonly cost: Cost,
+  // For each channel, how many runs of each side are in it.
+  users: List<Map<Side, Int>>,
+}
+
+// A plan in which every run is loose.
+pub fn Plan.new(runs: [Run], channel_count: Size) -> Plan {
+  Plan {
+    runs,
+    ways: List.filled(runs.size, none),
+    cost: Cost { loose_wires: runs.sum(run => run.wire_count) },
+    users: List.filled(channel_count, Map()),
+  }
+}
+
+// Puts the run on another way, or makes it loose, and returns the way that it had.
+pub fn Plan.move(edit self, run: RunId, take way: Way?) -> ignorable Way? {
+  @tally(run, -1)
+  former = replace(edit @ways[run], way)
+  @tally(run, 1)
+  former
+}
+
+// Adds the run to the totals if `sign` is 1, and takes it out of them if it's -1.
+fn Plan.tally(edit self, id: RunId, sign: Int) {
+  run = @runs[id]
+  way = @ways[id] else {
+    @cost.loose_wires += sign * run.wire_count
+    return
+  }
+
+  @cost.wire_length += sign * run.wire_count * way.length
+  for channel in way.route.channels {
+    for side in run.sides { @users[channel].get_or_insert(side, 0) += sign }
+  }
+}
+
+// One of the run's sides whose opposite is in the channel, if there is one.
+pub fn Plan.opposed_side(self, run: RunId, channel: ChannelId) -> Side? {
+  for side in @runs[run].sides {
+    if @users[channel].get(side.opposite()) is some(count) and count > 0 { return side }
+  }
+
+  none
+}
+
+// Moves each run to the shortest way that the others leave open, until none can do better. This
+// adds no conflict, and afterward a run is loose only if every way is closed to it.
+pub fn Plan.settle(edit self, edit finder: Pathfinder) {
+  loop {
+    before = @cost
+    for id in 0..@runs.size {
+      from = @runs[id].from
+      to = @runs[id].to
+      way = finder.shortest(from, to, channel => @opposed_side(id, channel) is none) else continue
+      if @ways[id] is some(current) and current.length <= way.length { continue }
+      @move(id, way)
+    }
+
+    if @cost == before { return }
+  }
+}

@@ -1,0 +1,74 @@
+// Turns a design into a harness.
+import ./design { Cable, Design, PlaceId, Side }
+import ./harness { Harness, Laid, Obstacle, Placement }
+import ./pathfinder { Pathfinder }
+import ./plan { Plan, Run, RunId }
+
+// A cable either joins a run, or can't be routed whatever the others do.
+type Role = in_run(RunId) | hopeless(Obstacle)
+
+pub fn route(design: Design) -> Harness {
+  // Every cable is in the harness once, routed or loose.
+  claim result.laid.size == design.cables.size
+  claim every at, cable in design.cables { result.laid[at].cable == cable }
+  claim result.airframe == design.airframe
+
+  placements = propose(design)
+  var harness = Harness.new(design.airframe)
+  for at, cable in design.cables {
+    if not harness.lay(Laid { cable, placement: placements[at] }) {
+      panic("the router proposed a route that breaks a rule")
+    }
+  }
+
+  harness
+}
+
+// Returns a placement for each of the design's cables.
+fn propose(design: Design) -> List<Placement> {
+  var finder = Pathfinder.new(design.airframe)
+  (runs, roles) = gather_runs(design.cables, edit finder)
+  var plan = Plan.new(runs, design.airframe.channels.size)
+  plan.settle(edit finder)
+
+  roles.map(role => match role {
+    :hopeless(obstacle) => Placement.loose(obstacle)
+    :in_run(run) => if plan.ways[run] is some(way) { :routed(way.route) } else { :loose(:blocked) }
+  })
+}
+
+fn gather_runs(cables: [Cable], edit finder: Pathfinder) -> (List<Run>, List<Role>) {
+  var runs = List<Run>(), roles = List<Role>()
+  var run_ids = Map<(PlaceId, PlaceId, List<Side>), RunId>()
+  for cable in cables {
+    run = run_of(cable)
+    if obstacle_to(cable, run, edit finder) is some(obstacle) {
+      roles.push(:hopeless(obstacle))
+      continue
+    }
+
+    id = run_ids.get_or_insert((run.from, run.to, run.sides), runs.size)
+    if id == runs.size { runs.push(run) } else { runs[id].wire_count += run.wire_count }
+    roles.push(:in_run(id))
+  }
+
+  (runs, roles)
+}
+
+fn run_of(cable: Cable) -> Run {
+  first = cable.wires[0]
+  Run {
+    from: min(first.from.place, first.to.place),
+    to: max(first.from.place, first.to.place),
+    sides: Set.of(cable.wires.flat_map(wire => wire.sides)).keys(),
+    wire_count: cable.wires.size,
+  }
+}
+
+// What stops the cable even in an empty airframe.
+fn obstacle_to(cable: Cable, run: Run, edit finder: Pathfinder) -> Obstacle? {
+  if not cable.wires.all(wire => wire.joins(run.from, run.to)) { return :twisted_elsewhere }
+  if run.sides.any(side => run.sides.has(side.opposite())) { return :twisted_with_incompatible }
+  if finder.shortest(run.from, run.to, _ => true) is none { return :no_channels }
+  none
+}

@@ -1,0 +1,63 @@
+import ./parse { parse }
+
+// Each wire's name, with its channels or what stopped it.
+fn outcome(text: Str) -> Text {
+  harness = route(parse(text))
+  parts = harness.laid.flat_map(laid => laid.cable.wires.map(wire => match laid.placement {
+    :routed(way) =>
+      "{wire.name}={way.channels.map(id => harness.airframe.channels[id].name).join("+")}"
+    :loose(obstacle) => "{wire.name}:{obstacle.name}"
+  }))
+
+  parts.join(" ")
+}
+
+const frame = """
+  connector A pins 1 2 3
+  connector B pins 1 2 3
+  connector C pins 1 2 3
+  junction hub
+  channel a A hub 100
+  channel b hub B 100
+
+  """
+
+test "a wire takes the shortest way, and a jumper needs none" {
+  expect outcome(frame + "channel far A B 201\nwire w A.1 B.1") == "w=a+b"
+  expect outcome(frame + "channel near A B 199\nwire w A.1 B.1") == "w=near"
+  expect outcome(frame + "wire w C.1 C.2") == "w="
+}
+
+test "a wire doesn't pass through another connector" {
+  expect outcome(frame + "channel c B C 10\nwire w A.1 C.1") == "w:no_channels"
+}
+
+test "incompatible wires take different channels, or one is loose" {
+  wires = each(
+    "wire x A.1 B.1 noisy\nwire y A.2 B.2 sensitive\n",
+    "wire x A.1 B.1\nwire y A.2 B.2\napart x from y\n",
+  )
+  expect outcome(frame + wires + "channel far A B 500") is "x=a+b y=far" | "x=far y=a+b"
+  expect outcome(frame + wires) is "x=a+b y:blocked" | "x:blocked y=a+b"
+}
+
+test "a twisted pair detours together, even if its wires are written in opposite directions" {
+  expect outcome(
+    frame + """
+      channel far A B 500
+      wire m1 A.3 B.3 noisy
+      wire m2 A.3 B.3 noisy
+      wire m3 A.3 B.3 noisy
+      wire tx A.1 B.1
+      wire rx B.2 A.2 sensitive
+      twist tx rx
+      """
+  ) == "m1=a+b m2=a+b m3=a+b tx=far rx=far"
+}
+
+test "a twist that can't be made is loose" {
+  expect outcome(frame + "channel c C hub 5\nwire x A.1 B.1\nwire y A.2 C.2\ntwist x y")
+    == "x:twisted_elsewhere y:twisted_elsewhere"
+  expect outcome(frame + "wire x A.1 B.1 noisy\nwire y A.2 B.2 sensitive\ntwist x y")
+    == "x:twisted_with_incompatible y:twisted_with_incompatible"
+}
