@@ -4,7 +4,6 @@
 import cli
 import io
 import system
-import ./harness { Harness }
 import ./parse
 import ./router
 
@@ -32,12 +31,18 @@ fn run(options: Options) {
   warn_of_loose_wires(router.route(design))
 }
 
-fn warn_of_loose_wires(harness: Harness) {
-  for laid in harness.laid {
+fn warn_of_loose_wires(routing: router.Routing) {
+  for laid in routing.harness.laid {
     :loose(obstacle) = laid.placement else continue
     for wire in laid.cable.wires {
       io.print_error("harness: {wire.name} is loose: {obstacle.reason}")
     }
+  }
+
+  if not routing.has_fewest_loose {
+    io.print_error(
+      "harness: the search was cut short, so other routes might leave fewer wires loose"
+    )
   }
 }
 

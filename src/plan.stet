@@ -10,7 +10,7 @@ pub type RunId = Size
 // What the router keeps low: first the number of loose wires, and then the millimeters of wire.
 pub data Cost { loose_wires: Int = 0, wire_length: Int = 0 }
 
-Cost is Ordered
+pub Cost is Ordered
 
 pub type Plan {
   pub readonly runs: List<Run>,
@@ -29,6 +29,8 @@ pub fn Plan.new(runs: [Run], channel_count: Size) -> Plan {
     users: List.filled(channel_count, Map()),
   }
 }
+
+pub fn Plan.channel_count(self) -> Size { @users.size }
 
 // Puts the run on another way, or makes it loose, and returns the way that it had.
 pub fn Plan.move(edit self, run: RunId, take way: Way?) -> ignorable Way? {

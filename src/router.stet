@@ -3,38 +3,39 @@ import ./design { Cable, Design, PlaceId, Side }
 import ./harness { Harness, Laid, Obstacle, Placement }
 import ./pathfinder { Pathfinder }
 import ./plan { Plan, Run, RunId }
+import ./search
 
 // A cable either joins a run, or can't be routed whatever the others do.
 type Role = in_run(RunId) | hopeless(Obstacle)
 
-pub fn route(design: Design) -> Harness {
-  // Every cable is in the harness once, routed or loose.
-  claim result.laid.size == design.cables.size
-  claim every at, cable in design.cables { result.laid[at].cable == cable }
-  claim result.airframe == design.airframe
+// `has_fewest_loose` is false if the search ran out of steps before it could be sure of that.
+pub data Routing { harness: Harness, has_fewest_loose: Bool }
 
-  placements = propose(design)
+pub fn route(design: Design, step_limit: Int = search.usual_step_limit) -> Routing {
+  // Every cable is in the harness once, routed or loose.
+  claim result.harness.laid.size == design.cables.size
+  claim every at, cable in design.cables { result.harness.laid[at].cable == cable }
+  claim result.harness.airframe == design.airframe
+
+  var finder = Pathfinder.new(design.airframe)
+  (runs, roles) = gather_runs(design.cables, edit finder)
+  outcome = search.find_best(Plan.new(runs, design.airframe.channels.size), finder, step_limit)
+
   var harness = Harness.new(design.airframe)
   for at, cable in design.cables {
-    if not harness.lay(Laid { cable, placement: placements[at] }) {
+    if not harness.lay(Laid { cable, placement: placement_of(roles[at], outcome.plan) }) {
       panic("the router proposed a route that breaks a rule")
     }
   }
 
-  harness
+  Routing { harness, has_fewest_loose: outcome.has_fewest_loose }
 }
 
-// Returns a placement for each of the design's cables.
-fn propose(design: Design) -> List<Placement> {
-  var finder = Pathfinder.new(design.airframe)
-  (runs, roles) = gather_runs(design.cables, edit finder)
-  var plan = Plan.new(runs, design.airframe.channels.size)
-  plan.settle(edit finder)
-
-  roles.map(role => match role {
-    :hopeless(obstacle) => Placement.loose(obstacle)
+fn placement_of(role: Role, plan: Plan) -> Placement {
+  match role {
+    :hopeless(obstacle) => :loose(obstacle)
     :in_run(run) => if plan.ways[run] is some(way) { :routed(way.route) } else { :loose(:blocked) }
-  })
+  }
 }
 
 fn gather_runs(cables: [Cable], edit finder: Pathfinder) -> (List<Run>, List<Role>) {

@@ -2,7 +2,7 @@ import ./parse { parse }
 
 // Each wire's name, with its channels or what stopped it.
 fn outcome(text: Str) -> Text {
-  harness = route(parse(text))
+  harness = route(parse(text)).harness
   parts = harness.laid.flat_map(laid => laid.cable.wires.map(wire => match laid.placement {
     :routed(way) =>
       "{wire.name}={way.channels.map(id => harness.airframe.channels[id].name).join("+")}"
@@ -60,4 +60,41 @@ test "a twist that can't be made is loose" {
     == "x:twisted_elsewhere y:twisted_elsewhere"
   expect outcome(frame + "wire x A.1 B.1 noisy\nwire y A.2 B.2 sensitive\ntwist x y")
     == "x:twisted_with_incompatible y:twisted_with_incompatible"
+}
+
+// The motor wire's shortest way uses the only channel to C.
+const shortcut = frame + """
+  connector D pins 1
+  junction side
+  channel c C side 10
+  channel narrow side hub 10
+  channel cut A side 10
+  wire motor A.1 B.1 noisy
+  channel d D hub 10
+  wire gyro C.1 D.1 sensitive
+  """
+
+test "a wire gives up its shortcut so that another can be routed" {
+  expect outcome(shortcut) == "motor=a+b gyro=c+narrow+d"
+}
+
+test "a search that's cut short says so" {
+  routing = route(parse(shortcut), step_limit: 0)
+  expect not routing.has_fewest_loose and routing.harness.laid[1].placement == :loose(:blocked)
+}
+
+test "one hopeless conflict after many easy ones doesn't use up the search" {
+  var text = ""
+  for arm in 0..=30 {
+    text.add("connector E{arm} pins 1 2\nconnector M{arm} pins 1 2\n")
+    text.add("channel in{arm} E{arm} M{arm} 100\n")
+    if arm < 30 { text.add("channel out{arm} E{arm} M{arm} 120\n") }
+    text.add(
+      "wire phase{arm} E{arm}.1 M{arm}.1 noisy\nwire hall{arm} E{arm}.2 M{arm}.2 sensitive\n"
+    )
+  }
+
+  routing = route(parse(text), step_limit: 200_000)
+  expect routing.has_fewest_loose
+  expect routing.harness.laid.count(laid => laid.placement is :loose(_)) == 1
 }

@@ -1,0 +1,123 @@
+// Compares the router with a model that tries every path for every wire.
+import ./parse { parse }
+import ./router
+import ./sketch { Scale, Sketch, random_sketch }
+
+// A wire's links in ascending order, or none if it's loose.
+type Choice = List<Int>?
+
+fn all_paths(sketch: Sketch, at: Int, goal: Int, visited: [Int]) -> List<List<Int>> {
+  if at == goal { return [[]] }
+  var paths = List<List<Int>>()
+  if not visited.is_empty() and at < sketch.connector_count { return paths }
+  for id, link in sketch.links {
+    if link.from != at and link.to != at { continue }
+    next = link.from + link.to - at
+    if visited.has(next) { continue }
+    for rest in all_paths(sketch, next, goal, visited + [at]) { paths.push((rest + [id]).sorted()) }
+  }
+
+  paths
+}
+
+fn paths_for(sketch: Sketch, wire: Int) -> List<List<Int>> {
+  all_paths(sketch, sketch.leads[wire].from, sketch.leads[wire].to, [])
+}
+
+fn must_be_apart(sketch: Sketch, a: Int, b: Int) -> Bool {
+  (sketch.leads[a].noise, sketch.leads[b].noise) is (:noisy, :sensitive) | (:sensitive, :noisy)
+    or sketch.aparts.has((a, b))
+    or sketch.aparts.has((b, a))
+}
+
+fn ends_of(sketch: Sketch, wire: Int) -> List<Int> {
+  [sketch.leads[wire].from, sketch.leads[wire].to].sorted()
+}
+
+fn go_together(sketch: Sketch, choices: [Choice], a: Int, b: Int) -> Bool {
+  if sketch.twists.has((a, b)) {
+    can_twist = ends_of(sketch, a) == ends_of(sketch, b) and not must_be_apart(sketch, a, b)
+    return choices[a] == choices[b] and (can_twist or choices[a] is none)
+  }
+
+  if choices[a] is some(one) and choices[b] is some(other) and must_be_apart(sketch, a, b) {
+    return not one.any(link => other.has(link))
+  }
+
+  true
+}
+
+fn is_allowed(sketch: Sketch, choices: [Choice]) -> Bool {
+  for b in 0..choices.size {
+    for a in 0..b {
+      if not go_together(sketch, choices, a, b) { return false }
+    }
+  }
+
+  true
+}
+
+fn cost_of(sketch: Sketch, choices: [Choice]) -> (Int, Int) {
+  length = choices.sum(choice => choice.map(path => path.sum(id => sketch.links[id].length)) else 0)
+  (choices.count(choice => choice is none), length)
+}
+
+fn least_cost(sketch: Sketch, edit choices: List<Choice>) -> (Int, Int) {
+  var least = (Int.max_value(), 0)
+  if not is_allowed(sketch, choices) { return least }
+  if choices.size == sketch.leads.size { return cost_of(sketch, choices) }
+
+  var options: List<Choice> = [none]
+  for path in paths_for(sketch, choices.size) { options.push(path) }
+  for option in options {
+    choices.push(option)
+    cost = least_cost(sketch, edit choices)
+    if cost < least { least = cost }
+    _ = choices.pop()
+  }
+
+  least
+}
+
+// What the router chose for each wire, after checking that the model allows it.
+fn checked_choices(sketch: Sketch, routing: router.Routing) -> List<Choice> {
+  var choices: List<Choice> = List.filled(sketch.leads.size, none)
+  for laid in routing.harness.laid {
+    :routed(route) = laid.placement else continue
+    for wire in laid.cable.wires {
+      number = wire.name[1..].to_int() else panic("a sketch numbers its wires")
+      path = route.channels.map(id => Int(id)).sorted()
+      expect paths_for(sketch, number).has(path)
+      choices[number] = path
+    }
+  }
+
+  expect is_allowed(sketch, choices)
+  choices
+}
+
+test "no allowed routing has fewer loose wires, or as few and less wire" (seed: Int) {
+  sketch = random_sketch(seed, Scale { connectors: 4, junctions: 3, links: 9, leads: 5 })
+  routing = router.route(parse(sketch.text()))
+  var choices = List<Choice>()
+  expect routing.has_fewest_loose
+  expect cost_of(sketch, checked_choices(sketch, routing)) == least_cost(sketch, edit choices)
+}
+
+test "however soon the search stops, no wire is loose while a way is open" (seed: Int, steps: u8) {
+  sketch = random_sketch(seed, Scale { connectors: 5, junctions: 4, links: 13, leads: 12 })
+  choices = checked_choices(sketch, router.route(parse(sketch.text()), step_limit: 8 * Int(steps)))
+  for wire, choice in choices {
+    if choice is not none { continue }
+    for path in paths_for(sketch, wire) {
+      var changed = copy choices
+      changed[wire] = path
+      for (a, b) in sketch.twists {
+        if a == wire { changed[b] = path }
+        if b == wire { changed[a] = path }
+      }
+
+      expect not is_allowed(sketch, changed)
+    }
+  }
+}
