@@ -83,6 +83,11 @@ pub fn Harness.new(airframe: Airframe) -> Harness {
   Harness { airframe }
 }
 
+// Whether the channel has a wire on this side in it.
+pub fn Harness.carries(self, channel: ChannelId, side: Side) -> Bool {
+  @occupied.has((channel, side))
+}
+
 fn is_link(airframe: Airframe, id: ChannelId, a: PlaceId, b: PlaceId) -> Bool {
   channel = airframe.channels.get(id) else return false
   (channel.from == a and channel.to == b) or (channel.from == b and channel.to == a)

@@ -1,25 +1,41 @@
-// harness [FILE]
+// harness [FILE] [-o OUT]
 //
-// Reads a design from the file, or from standard input, routes it, and reports the loose wires.
+// Reads a design from the file, or from standard input, routes it, and draws it as an SVG.
 import cli
 import io
 import system
 import ./parse
 import ./router
+import ./sheet
 
 // Draws a drone's wiring harness.
 data Options {
   file: cli.File?,  // the design, if it isn't on standard input
+  out: cli.File?,   // where to save the SVG, in place of printing it
 }
 
-Options is cli.Cli { file as "FILE" }
+Options is cli.Cli { file as "FILE", out as "-o --out" }
 
 // The ways that a run can fail. Each one holds the message for the user.
-type Failure = bad_design(Text) | read_failed(Text)
+type Failure = bad_design(Text) | read_failed(Text) | write_failed(Text)
 
 fn read_input(file: cli.File?) -> Text {
   bytes = io.reader_or_stdin(file?.path()).read_all() catch e { fail Failure.read_failed("{e}") }
   bytes.into_text() else fail Failure.bad_design("the design isn't UTF-8 text")
+}
+
+fn write_output(options: Options, svg: Str) {
+  {
+    if options.file is some(file)
+        and options.out is some(out)
+        and io.is_same_file(file.path(), out.path()) {
+      fail Failure.write_failed("the drawing would replace the design")
+    }
+
+    io.save_or_print(options.out?.path(), add => add(svg))
+  } catch io.Error(e) {
+    fail Failure.write_failed("{e}")
+  }
 }
 
 fn run(options: Options) {
@@ -28,7 +44,9 @@ fn run(options: Options) {
     fail Failure.bad_design("line {mistake.line}: {mistake.message}")
   }
 
-  warn_of_loose_wires(router.route(design))
+  routing = router.route(design)
+  write_output(options, sheet.draw(design, routing))
+  warn_of_loose_wires(routing)
 }
 
 fn warn_of_loose_wires(routing: router.Routing) {
@@ -39,11 +57,7 @@ fn warn_of_loose_wires(routing: router.Routing) {
     }
   }
 
-  if not routing.has_fewest_loose {
-    io.print_error(
-      "harness: the search was cut short, so other routes might leave fewer wires loose"
-    )
-  }
+  if not routing.has_fewest_loose { io.print_error("harness: {sheet.cut_short_warning}") }
 }
 
 // Prints the message on standard error, with any control characters escaped, and returns the code.
@@ -57,6 +71,7 @@ fn main() -> u8 {
     return match failure {
       :bad_design(message) => report_error(1, message)
       :read_failed(message) => report_error(2, message)
+      :write_failed(message) => report_error(3, message)
     }
   }
 

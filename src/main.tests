@@ -1,5 +1,5 @@
 // These tests run the real main on a simulated machine.
-import server/scenarios { CommandResult, run_command }
+import server/scenarios { CommandResult, read_file, run_command }
 
 const lamp = """
   connector BAT pins + -
@@ -33,5 +33,20 @@ test "a loose wire gets a warning, and isn't a failure" with scenarios {
     result = run_command("", input: lamp + "connector FAN pins 1\nwire fan BAT.+ FAN.1")
     expect result.exit_code == 0
     expect result.stderr == "harness: fan is loose: no channels join its connectors\n"
+  })
+}
+
+test "the drawing is printed, or saved, but never over the design" with scenarios {
+  with_tool(() => {
+    printed = run_command("lamp").stdout
+    expect printed.starts_with("<svg ") and printed.ends_with("</svg>\n")
+    expect run_command("lamp -o lamp.svg") == CommandResult {}
+    expect read_file("lamp.svg") == printed
+
+    expect run_command("bad -o lamp.svg").exit_code == 1 and read_file("lamp.svg") == printed
+    expect run_command("lamp -o ./lamp")
+      == CommandResult { exit_code: 3, stderr: "harness: the drawing would replace the design\n" }
+    expect read_file("lamp") == lamp
+    expect run_command("lamp -o nowhere/lamp.svg").exit_code != 0
   })
 }

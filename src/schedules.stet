@@ -1,0 +1,128 @@
+// What the sheet's tables say.
+import ./bundles { Bundle, BundleId, bundles_of }
+import ./design { ChannelId, Margins, PlaceId, Wire }
+import ./grid { Cell, Column, Grid, Row }
+import ./harness { Harness, Laid, Route, cutting_length }
+
+// A harness, with the names that the sheet gives to its bundles and twists.
+pub type Schedules {
+  pub readonly harness: Harness,
+  pub readonly bundles: List<Bundle>,
+  bundle_in: Map<ChannelId, BundleId>,
+  // For each cable. It's empty for a single wire.
+  twist_names: List<Text>,
+}
+
+pub fn Schedules.new(take harness: Harness) -> Schedules {
+  bundles = bundles_of(harness)
+  var bundle_in = Map<ChannelId, BundleId>()
+  for id, bundle in bundles {
+    for channel in bundle.channels { bundle_in[channel] = id }
+  }
+
+  var twist_names = List<Text>(), twist_count = 0
+  for laid in harness.laid {
+    if laid.cable.is_twisted() { twist_count += 1 }
+    twist_names.push(if laid.cable.is_twisted() { "T{twist_count}" } else { "" })
+  }
+
+  Schedules { harness, bundles, bundle_in, twist_names }
+}
+
+pub fn bundle_name(id: BundleId) -> Text { "B{id + 1}" }
+
+fn cell(text: Str) -> Cell { Cell { text } }
+
+fn loose_cell() -> Cell { Cell { text: "LOOSE", icon: :flag } }
+
+fn name_cell(wire: Wire) -> Cell {
+  Cell { text: wire.name, icon: wire.color.map(color => :swatch(color)) }
+}
+
+fn row_for(laid: Laid, take cells: List<Cell>) -> Row {
+  Row { cells, tone: if laid.placement is :loose(_) { :loose } else { :normal } }
+}
+
+// The names of the bundles along a route, starting from one of its ends.
+fn Schedules.bundles_along(self, route: Route, start: PlaceId) -> List<Text> {
+  var ids = route.channels.map(id => @bundle_in.get(id) else panic("a used channel has a bundle"))
+  ids.dedup()
+  if route.places[0] != start { ids.reverse() }
+  ids.map(id => bundle_name(id))
+}
+
+pub fn Schedules.cutting_list(self, margins: Margins) -> Grid {
+  airframe = @harness.airframe
+  var rows = List<Row>()
+  for at, laid in @harness.laid {
+    cut = cutting_length(airframe, laid, margins).map(length => cell("{length}")) else loose_cell()
+    for wire in laid.cable.wires {
+      route = match laid.placement {
+        :loose(obstacle) => cell(obstacle.reason)
+        :routed(way) if way.channels.is_empty() => cell("jumper")
+        :routed(way) => cell(@bundles_along(way, wire.from.place).join(" "))
+      }
+
+      rows.push(row_for(laid, [
+        name_cell(wire),
+        cut,
+        cell(wire.color?.name else ""),
+        cell(wire.gauge.map(gauge => "{gauge}") else ""),
+        cell(@twist_names[at]),
+        cell(airframe.terminal_name(wire.from)),
+        cell(airframe.terminal_name(wire.to)),
+        route,
+      ]))
+    }
+  }
+
+  Grid {
+    title: "Cutting list",
+    subtitle: rows.size.with_noun("wire", "wires"),
+    columns: [
+      Column { heading: "WIRE" },
+      Column { heading: "CUT mm", is_number: true },
+      Column { heading: "COLOR", is_essential: false },
+      Column { heading: "AWG", is_number: true, is_essential: false },
+      Column { heading: "TWIST", is_essential: false },
+      Column { heading: "FROM" },
+      Column { heading: "TO" },
+      Column { heading: "ROUTE" },
+    ],
+    rows,
+  }
+}
+
+pub fn Schedules.bundle_list(self) -> Grid {
+  airframe = @harness.airframe
+  var rows = List<Row>()
+  for id, bundle in @bundles {
+    load = bundle.load(@harness)
+    rows.push(Row {
+      cells: [
+        cell(bundle_name(id)),
+        cell("{bundle.wire_count}"),
+        cell("{bundle.length(@harness)}"),
+        cell(if load == :plain { "" } else { load.name }),
+        cell(airframe.places[bundle.from].name),
+        cell(airframe.places[bundle.to].name),
+        cell(bundle.channels.map(channel => airframe.channels[channel].name).join(", ")),
+      ],
+    })
+  }
+
+  Grid {
+    title: "Bundles",
+    subtitle: "",
+    columns: [
+      Column { heading: "BUNDLE" },
+      Column { heading: "WIRES", is_number: true },
+      Column { heading: "mm", is_number: true },
+      Column { heading: "CARRIES", is_essential: false },
+      Column { heading: "FROM" },
+      Column { heading: "TO" },
+      Column { heading: "CHANNELS" },
+    ],
+    rows,
+  }
+}

@@ -1,0 +1,78 @@
+// These tests read the SVG's own text, to check what a person would see.
+import ./parse { parse }
+import ./router
+
+fn svg_of(text: Str) -> Text {
+  design = parse(text)
+  draw(design, router.route(design))
+}
+
+// The contents of each text element.
+fn texts_in(svg: Str) -> List<Text> {
+  var texts = List<Text>()
+  for piece in svg.split_text("</text>") {
+    if piece.contains("<text") {
+      texts.push(piece.cut_last('>').1 else panic("a tag is closed"))
+    }
+  }
+
+  texts
+}
+
+// The rows of the table with this title, without its headings. Cells are joined by bars.
+fn rows_of(svg: Str, title: Str) -> List<Text> {
+  below = svg.cut_text("on-banner strong'>{title}</text>").1 else panic("there's no such table")
+  lines = below.cut_text("border").0.lines().filter(line => line.starts_with("<g class='row'>"))
+  lines[1..].map(line => texts_in(line).join("|"))
+}
+
+const sample = """
+  allowance 5
+  slack 10
+  connector A "Main board" pins 1 2 3 4
+  connector B pins 1 2
+  connector C pins 1 2
+  junction clip fork
+  channel one A clip 40
+  channel two clip fork 60
+  channel b fork B 100
+  channel c fork C 50
+  wire tx A.1 B.1 green 28awg
+  wire motor A.3 C.1 noisy
+  wire rx B.2 A.2 sensitive
+  wire link A.3 A.1
+  wire aux C.2 B.2
+  twist tx rx
+  channel spare A C 500
+  """
+
+test "the cutting list and the bundles" {
+  svg = svg_of(sample)
+  expect rows_of(svg, "Cutting list") == [
+    "tx|240|green|28|T1|A.1|B.1|B1 B3",
+    "rx|240|||T1|B.2|A.2|B3 B1",
+    "motor|560||||A.3|C.1|B2",
+    "link|10||||A.3|A.1|jumper",
+    "aux|175||||C.2|B.2|B4 B3",
+  ]
+  expect rows_of(svg, "Bundles") == [
+    "B1|2|100|sensitive|A|fork|one, two",
+    "B2|1|500|noisy|A|C|spare",
+    "B3|3|100|sensitive|B|fork|b",
+    "B4|1|50||C|fork|c",
+  ]
+  expect not svg.contains("LOOSE") and not svg.contains("couldn")
+}
+
+test "a loose wire has a flag and a reason in place of a length" {
+  svg = svg_of(sample.replace("channel spare A C 500", ""))
+  expect rows_of(svg, "Cutting list")[2]
+    == "motor|LOOSE||||A.3|C.1|every way to its connector carries an incompatible wire"
+  expect texts_in(svg).any(text => text.starts_with("1 wire couldn"))
+}
+
+test "names can't break out of the markup" {
+  svg = svg_of("title '<script>&'\nconnector '<b>' pins 1 2\nwire '</text>' '<b>.1' '<b>.2'")
+  expect not svg.contains("<script") and not svg.contains("<b>")
+  expect rows_of(svg, "Cutting list") == ["&lt;/text&gt;|20|&lt;b&gt;.1|&lt;b&gt;.2|jumper"]
+}

@@ -1,0 +1,18 @@
+<style>
+text { font: 12px "DejaVu Sans Mono", Menlo, Consolas, monospace; fill: #1f2933 }
+.paper { fill: #fbfaf6 }
+.title { font-size: 24px; font-weight: bold }
+.strong { font-weight: bold }
+.faint { fill: #66727f }
+.small { font-size: 10px }
+.end { text-anchor: end }
+.alarm { fill: #c81e1e; font-weight: bold }
+.flag { fill: #c81e1e; stroke: #c81e1e; stroke-width: 1.4; stroke-linejoin: round }
+.panel { fill: #ffffff }
+.border { fill: none; stroke: #27343f; stroke-width: 1.2 }
+.banner { fill: #27343f }
+.on-banner { fill: #ffffff }
+.stripe { fill: #f0f2f4 }
+.alarm-stripe { fill: #fde6e4 }
+.swatch { stroke: #52606d; stroke-width: 0.8 }
+</style>
