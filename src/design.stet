@@ -84,9 +84,12 @@ pub data Margins { allowance: Allowance = 10, slack: Percent = 3, twist_slack: P
 
 pub data Design { title: Text, airframe: Airframe, cables: List<Cable>, margins: Margins }
 
+pub fn Airframe.pin_name(self, terminal: Terminal) -> Str {
+  connector = @places[terminal.place].connector else panic("a wire ends at a connector")
+  connector.pins[terminal.pin]
+}
+
 // Names a terminal as the input does, such as GPS.TX.
 pub fn Airframe.terminal_name(self, terminal: Terminal) -> Text {
-  place = @places[terminal.place]
-  connector = place.connector else panic("a wire ends at a connector")
-  "{place.name}.{connector.pins[terminal.pin]}"
+  "{@places[terminal.place].name}.{@pin_name(terminal)}"
 }

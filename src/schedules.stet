@@ -1,6 +1,6 @@
 // What the sheet's tables say.
 import ./bundles { Bundle, BundleId, bundles_of }
-import ./design { ChannelId, Margins, PlaceId, Wire }
+import ./design { ChannelId, Margins, PlaceId, Terminal, Wire }
 import ./grid { Cell, Column, Grid, Row }
 import ./harness { Harness, Laid, Route, cutting_length }
 
@@ -49,6 +49,55 @@ fn Schedules.bundles_along(self, route: Route, start: PlaceId) -> List<Text> {
   ids.dedup()
   if route.places[0] != start { ids.reverse() }
   ids.map(id => bundle_name(id))
+}
+
+// A table for each connector. A pin has a row for each wire on it, or a blank one if it has none.
+pub fn Schedules.pin_tables(self) -> Map<PlaceId, Grid> {
+  var wired = Map<Terminal, List<Row>>()
+  for at, laid in @harness.laid {
+    for wire in laid.cable.wires {
+      wired.get_or_insert(wire.from, []).push(@pin_row(at, wire, wire.from, wire.to))
+      wired.get_or_insert(wire.to, []).push(@pin_row(at, wire, wire.to, wire.from))
+    }
+  }
+
+  var tables = Map<PlaceId, Grid>()
+  for id, place in @harness.airframe.places {
+    connector = place.connector else continue
+    var rows = List<Row>()
+    for pin, name in connector.pins {
+      rows.append(wired.swap_remove(Terminal { place: id, pin })
+        else [Row { cells: [cell(name), cell("–"), cell(""), cell(""), cell("")], tone: :unused }])
+    }
+
+    columns: List<Column> = [
+      Column { heading: "PIN" },
+      Column { heading: "WIRE" },
+      Column { heading: "TWIST", is_essential: false },
+      Column { heading: "TO" },
+      Column { heading: "VIA" },
+    ]
+    tables[id] = Grid { title: place.name, subtitle: connector.label, columns, rows }
+  }
+
+  tables
+}
+
+fn Schedules.pin_row(self, cable: Size, wire: Wire, here: Terminal, there: Terminal) -> Row {
+  laid = @harness.laid[cable]
+  via = match laid.placement {
+    :loose(_) => loose_cell()
+    :routed(route) => cell(@bundles_along(route, here.place).first() else "jumper")
+  }
+
+  airframe = @harness.airframe
+  row_for(laid, [
+    cell(airframe.pin_name(here)),
+    name_cell(wire),
+    cell(@twist_names[cable]),
+    cell(airframe.terminal_name(there)),
+    via,
+  ])
 }
 
 pub fn Schedules.cutting_list(self, margins: Margins) -> Grid {

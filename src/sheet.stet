@@ -1,6 +1,7 @@
 // Puts the whole drawing on one page.
 import markup
 import ./design { Design, Margins }
+import ./diagram
 import ./router { Routing }
 import ./schedules { Schedules }
 import ./svg { Figure, label, text_width }
@@ -16,7 +17,13 @@ pub fn draw(design: Design, routing: Routing) -> Text {
   schedules = Schedules.new(routing.harness)
   lists =
     side_by_side(schedules.cutting_list(design.margins).draw(), schedules.bundle_list().draw())
-  page = stacked([heading(design, routing, schedules), lists, footnote(design.margins)])
+  page = stacked([
+    heading(design, routing, schedules),
+    diagram.draw(schedules),
+    diagram.legend(diagram.scale_for(schedules.bundles)),
+    lists,
+    footnote(design.margins),
+  ])
   svg.document(design.title, page)
 }
 

@@ -76,3 +76,39 @@ test "names can't break out of the markup" {
   expect not svg.contains("<script") and not svg.contains("<b>")
   expect rows_of(svg, "Cutting list") == ["&lt;/text&gt;|20|&lt;b&gt;.1|&lt;b&gt;.2|jumper"]
 }
+
+test "each connector has a pin table" {
+  svg = svg_of(sample)
+  expect rows_of(svg, "A") == [
+    "1|tx|T1|B.1|B1",
+    "1|link||A.3|jumper",
+    "2|rx|T1|B.2|B1",
+    "3|motor||C.1|B2",
+    "3|link||A.1|jumper",
+    "4|–|||",
+  ]
+  expect rows_of(svg, "B") == ["1|tx|T1|A.1|B3", "2|rx|T1|A.2|B3", "2|aux||C.2|B3"]
+  expect rows_of(svg, "C") == ["1|motor|A.3|B2", "2|aux|B.2|B4"]
+}
+
+// Each bundle's upper caption, and the width of its innermost stroke.
+fn drawn_bundles(svg: Str) -> List<(Text, F64)> {
+  svg.lines().filter(line => line.contains("<g class='bundle'>")).map(line => {
+    last = line.split_text("stroke-width='").last() else panic("a split has a part")
+    (texts_in(line)[0], last.cut('\'').0.to_float() else panic("a width is a number"))
+  })
+}
+
+test "a bundle's thickness shows its count" {
+  expect drawn_bundles(svg_of(sample)).sorted_by(((caption, _)) => caption[..])
+    == [("B1 · 2 wires", 6.0), ("B2 · 1 wire", 3.5), ("B3 · 3 wires", 8.5), ("B4 · 1 wire", 3.5)]
+}
+
+test "a very thick bundle is scaled down, along with the others" {
+  var text = sample + "\n"
+  for wire in 0..87 { text.add("wire extra{wire} B.1 C.1\n") }
+  drawn = drawn_bundles(svg_of(text)).sorted_by(((caption, _)) => caption[..])
+  expect drawn[2] == ("B3 · 90 wires", 45.0) and drawn[0].1 < drawn[3].1 < drawn[2].1
+}
+
+test "an empty design is still a drawing" { expect texts_in(svg_of("")).has("Wiring harness") }

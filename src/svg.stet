@@ -21,8 +21,8 @@ pub fn label(x: Int, y: Int, style: Str, text: Str) -> Html {
   "<text x='{x}' y='{y}' class='{style}'>{text}</text>"
 }
 
-pub fn rectangle(x: Int, y: Int, width: Int, height: Int, style: Str) -> Html {
-  "<rect x='{x}' y='{y}' width='{width}' height='{height}' class='{style}'/>"
+pub fn rectangle(x: Int, y: Int, width: Int, height: Int, style: Str, radius: Int = 0) -> Html {
+  "<rect x='{x}' y='{y}' width='{width}' height='{height}' rx='{radius}' class='{style}'/>"
 }
 
 pub const flag_width = 14
