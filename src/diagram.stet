@@ -2,6 +2,8 @@
 import markup
 import ./bundles { Bundle, BundleId, Load }
 import ./design { PlaceId }
+import ./grid { Grid }
+import ./loose
 import ./layout { Edge, Frame, Jog, Node, Trace, lay_out }
 import ./schedules { Schedules, bundle_name }
 import ./svg { Figure, label, rectangle, text_width }
@@ -51,9 +53,9 @@ fn Stop.draw(self, frame: Frame) -> Html {
 }
 
 // Every connector, and the junctions where a bundle ends.
-fn stops(schedules: Schedules) -> Map<PlaceId, Stop> {
+fn stops(schedules: Schedules, pin_tables: Map<PlaceId, Grid>) -> Map<PlaceId, Stop> {
   var found = Map<PlaceId, Stop>()
-  for place, pins in schedules.pin_tables() { found[place] = :connector(pins.draw()) }
+  for place, pins in pin_tables { found[place] = :connector(pins.draw()) }
   for bundle in schedules.bundles {
     for place in [bundle.from, bundle.to] {
       if not found.has(place) {
@@ -76,7 +78,8 @@ fn captions(schedules: Schedules, id: BundleId) -> (Text, Text) {
 
 pub fn draw(schedules: Schedules) -> Figure {
   scale = scale_for(schedules.bundles)
-  by_place = stops(schedules)
+  pin_tables = schedules.pin_tables()
+  by_place = stops(schedules, pin_tables)
   var node_ids = Map<PlaceId, Size>(), edges = List<Edge>()
   for place, _ in by_place { node_ids[place] = node_ids.size }
   for id, bundle in schedules.bundles {
@@ -90,7 +93,8 @@ pub fn draw(schedules: Schedules) -> Figure {
   }
 
   all_stops = by_place.values()
-  layout = lay_out(all_stops.map(stop => stop.node()), edges)
+  loose_wires = loose.find(pin_tables, node_ids)
+  layout = lay_out(all_stops.map(stop => stop.node()), edges, loose_wires.hooks)
 
   // Bundles that close a loop have a second jog, and are drawn last so that they pass over others.
   var parts = List<Html>()
@@ -98,14 +102,11 @@ pub fn draw(schedules: Schedules) -> Figure {
     parts.push(draw_bundle(schedules, id, layout.traces[id], scale))
   }
 
+  (hanging, bounds) = loose_wires.draw(layout)
+  parts.push(hanging)
   for id, stop in all_stops { parts.push(stop.draw(layout.frames[id])) }
-  tree = Figure {
-    width: layout.bounds.width,
-    height: layout.bounds.height,
-    markup: Html.join(parts),
-  }
-
-  Figure { ..tree, markup: tree.at(-layout.bounds.left, -layout.bounds.top) }
+  tree = Figure { width: bounds.width, height: bounds.height, markup: Html.join(parts) }
+  Figure { ..tree, markup: tree.at(-bounds.left, -bounds.top) }
 }
 
 fn draw_bundle(schedules: Schedules, id: BundleId, trace: Trace, scale: Scale) -> Html {

@@ -28,6 +28,8 @@ const heading_size = 10
 // How far below the top of the table a row begins.
 fn row_top(row: Int) -> Int { banner_height + row_height * (row + 1) }
 
+pub fn row_middle(row: Int) -> Int { row_top(row) + row_height / 2 }
+
 fn Cell.indent(self) -> Int {
   if @icon is none { 0 } else { flag_width }
 }

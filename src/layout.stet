@@ -3,13 +3,16 @@
 // Each branch has a horizontal band to itself, and each column has a gutter on its inner side. In
 // a gutter, edges first fan out to their bands, then have room for a label, and last, if they close
 // a loop, bend over to their far end. So only those last bends can cross anything, and nothing runs
-// through a node or a label.
+// through a node or a label. Loose wires drop down lanes of their own, just outside each column.
 import ./svg { Point }
 import ./unfold { Branch, EdgeId, Forest, NodeId, unfold }
 
 // A node grows taller than this if its edges need it to.
 pub data Node { width: Int, height: Int }
 pub data Edge { from: NodeId, to: NodeId, thickness: Int, label_width: Int }
+
+// Where a loose wire leaves a node, measured down from its top.
+pub data Hook { node: NodeId, depth: Int }
 
 pub data Frame { left: Int, top: Int, width: Int, height: Int }
 
@@ -21,8 +24,11 @@ pub data Trace { start: Point, jogs: List<Jog>, end_x: Int, label: Point }
 
 pub fn Trace.end(self) -> Point { Point { x: @end_x, y: @jogs.last()?.to_y else @start.y } }
 
+// A loose wire's way from its hook across to a lane, which is clear down to the bottom.
+pub data Drop { start: Point, lane_x: Int }
+
 // The main root is centered on the origin, and `bounds` holds everything.
-pub data Layout { frames: List<Frame>, traces: List<Trace>, bounds: Frame }
+pub data Layout { frames: List<Frame>, traces: List<Trace>, drops: List<Drop>, bounds: Frame }
 
 // A label may reach this far above and below its edge.
 pub const label_room = 16
@@ -30,6 +36,7 @@ pub const label_room = 16
 const band_gap = 14
 const track_gap = 7
 const lead_in = 16
+const lane_width = 14
 
 // The room that a band takes above and below its middle.
 type Extent { above: Int, below: Int }
@@ -39,7 +46,14 @@ type Extent { above: Int, below: Int }
 type Levels { start: Int = 0, band: Int = 0, end: Int = 0 }
 
 // The widths of a column and of the parts of its gutter, and how far from the origin that begins.
-type Strip { start: Int = 0, fan: Int = 0, labels: Int = 0, joins: Int = 0, nodes: Int = 0 }
+type Strip {
+  start: Int = 0,
+  fan: Int = 0,
+  labels: Int = 0,
+  joins: Int = 0,
+  nodes: Int = 0,
+  lanes: Int = 0,
+}
 
 fn Strip.joins_start(self) -> Int { @start + @fan + @labels }
 fn Strip.nodes_start(self) -> Int { @joins_start() + @joins + lead_in }
@@ -57,7 +71,7 @@ type Drafter {
   strips: Map<Int, Strip> = Map(),
 }
 
-pub fn lay_out(nodes: [Node], edges: [Edge]) -> Layout {
+pub fn lay_out(nodes: [Node], edges: [Edge], hooks: [Hook]) -> Layout {
   forest =
     unfold(nodes.map(node => node.height + band_gap), edges.map(edge => (edge.from, edge.to)))
   var arrivals: List<List<Branch>> = List.filled(nodes.size, [])
@@ -75,7 +89,12 @@ pub fn lay_out(nodes: [Node], edges: [Edge]) -> Layout {
   }
 
   if nodes.is_empty() {
-    return Layout { frames: [], traces: [], bounds: Frame { left: 0, top: 0, width: 0, height: 0 } }
+    return Layout {
+      frames: [],
+      traces: [],
+      drops: [],
+      bounds: Frame { left: 0, top: 0, width: 0, height: 0 },
+    }
   }
 
   drafter.grow_nodes()
@@ -83,11 +102,13 @@ pub fn lay_out(nodes: [Node], edges: [Edge]) -> Layout {
   drafter.place_ports()
   fan_tracks = drafter.assign_fan_tracks()
   join_tracks = drafter.assign_join_tracks()
+  lanes = drafter.assign_lanes(hooks)
   (left, right) = drafter.place_strips()
 
   frames = List.filled_by(nodes.size, node => drafter.frame(node))
   Layout {
     traces: drafter.traces(frames, fan_tracks, join_tracks),
+    drops: List.filled_by(hooks.size, at => drafter.drop(hooks[at], lanes[at])),
     frames,
     bounds: Frame { left, top, width: right - left, height: bottom - top },
   }
@@ -242,6 +263,20 @@ fn Drafter.assign_join_tracks(edit self) -> List<Int> {
   tracks
 }
 
+// Returns how far outside its column each hook's lane is. Lower hooks get nearer lanes, so that
+// loose wires don't cross as they leave.
+fn Drafter.assign_lanes(edit self, hooks: [Hook]) -> List<Int> {
+  var lanes = List.filled(hooks.size, 0)
+  heights = hooks.map(hook => @top(hook.node) + hook.depth)
+  for at in List.filled_by(hooks.size, at => at).sorted_by(at => -heights[at]) {
+    edit strip = @strip(@forest.columns[hooks[at].node])
+    lanes[at] = max(strip.lanes, lane_width) + lane_width / 2
+    strip.lanes = lanes[at] + lane_width / 2
+  }
+
+  lanes
+}
+
 // Returns the left and the right edge of them all.
 fn Drafter.place_strips(edit self) -> (Int, Int) {
   for node in 0..@nodes.size {
@@ -257,12 +292,13 @@ fn Drafter.place_strips(edit self) -> (Int, Int) {
 
 // Places one side's strips, and returns how far they reach.
 fn Drafter.line_up(edit self, sign: Int) -> Int {
-  var reach = @strip(0).nodes.ceil_div(2)
+  center = @placed_strip(0)
+  var reach = center.nodes.ceil_div(2) + if sign > 0 { center.lanes } else { 0 }
   deepest = @forest.columns.map(column => column * sign).max() else 0
   for depth in 1..=deepest {
     edit strip = @strip(sign * depth)
     strip.start = reach
-    reach = strip.nodes_start() + strip.nodes
+    reach = strip.nodes_start() + strip.nodes + strip.lanes
   }
 
   reach
@@ -271,6 +307,8 @@ fn Drafter.line_up(edit self, sign: Int) -> Int {
 fn Drafter.placed_strip(self, column: Int) -> Strip {
   @strips.get(column) else panic("every column has been placed")
 }
+
+fn Drafter.top(self, node: NodeId) -> Int { @middles[node] - @nodes[node].height / 2 }
 
 // A leaf sits at the inner side of its column, and any other node next to its fan.
 fn Drafter.frame(self, id: NodeId) -> Frame {
@@ -285,7 +323,7 @@ fn Drafter.frame(self, id: NodeId) -> Frame {
     else => -inner - node.width
   }
 
-  Frame { left, top: @middles[id] - node.height / 2, width: node.width, height: node.height }
+  Frame { left, top: @top(id), width: node.width, height: node.height }
 }
 
 fn Frame.side(self, sign: Int) -> Int {
@@ -323,4 +361,17 @@ fn Drafter.traces(self, frames: [Frame], fan_tracks: [Int], join_tracks: [Int]) 
 
   traces.sort_by_int(((edge, _)) => edge)
   traces.map(((_, trace)) => trace)
+}
+
+// The center column has its lanes on the right.
+fn Drafter.drop(self, hook: Hook, lane: Int) -> Drop {
+  column = @forest.columns[hook.node]
+  strip = @placed_strip(column)
+  sign = if column < 0 { -1 } else { 1 }
+  edge = if column == 0 { strip.nodes.ceil_div(2) } else { strip.nodes_start() + strip.nodes }
+  frame = @frame(hook.node)
+  Drop {
+    start: Point { x: frame.side(sign), y: frame.top + hook.depth },
+    lane_x: sign * (edge + lane),
+  }
 }

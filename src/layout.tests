@@ -71,7 +71,7 @@ fn random_network(edit rng: random.Rng) -> (List<Node>, List<Edge>) {
 test "nothing covers a node or a label, and each edge joins its own two nodes" (seed: Int) {
   var rng = random.new(seed)
   (nodes, edges) = random_network(edit rng)
-  layout = lay_out(nodes, edges)
+  layout = lay_out(nodes, edges, [])
   labels = List.filled_by(edges.size, id => label_frame(layout.traces[id], edges[id]))
   solids = layout.frames + labels
   for at, solid in solids {
@@ -93,7 +93,7 @@ test "nothing covers a node or a label, and each edge joins its own two nodes" (
 test "edges never run along each other, and cross only to close a loop" (seed: Int) {
   var rng = random.new(seed)
   (nodes, edges) = random_network(edit rng)
-  layout = lay_out(nodes, edges)
+  layout = lay_out(nodes, edges, [])
   all = List.filled_by(edges.size, id => pieces(layout.traces[id], edges[id].thickness))
   for id, own in all {
     for others in all[..id] {
@@ -107,4 +107,24 @@ test "edges never run along each other, and cross only to close a loop" (seed: I
   }
 }
 
-test "an empty network has an empty layout" { expect lay_out([], []).bounds.height == 0 }
+test "an empty network has an empty layout" { expect lay_out([], [], []).bounds.height == 0 }
+
+test "a loose wire drops clear of every node and label, in a lane of its own" (seed: Int) {
+  var rng = random.new(seed)
+  (nodes, edges) = random_network(edit rng)
+  var hooks = List<Hook>()
+  for _ in 0..6 { hooks.push(Hook { node: rng.below(nodes.size), depth: 5 }) }
+
+  layout = lay_out(nodes, edges, hooks)
+  solids =
+    layout.frames + List.filled_by(edges.size, id => label_frame(layout.traces[id], edges[id]))
+  expect Set.of(layout.drops.map(drop => drop.lane_x)).size == hooks.size
+  for at, drop in layout.drops {
+    expect touches(layout.frames[hooks[at].node], drop.start)
+    height = layout.bounds.top + layout.bounds.height - drop.start.y
+    lane = Frame { left: drop.lane_x - 2, top: drop.start.y, width: 4, height }
+    for piece in [lane, level_piece(drop.start.x, drop.lane_x, drop.start.y, 4)] {
+      expect holds(layout.bounds, piece) and not solids.any(solid => overlap(piece, solid))
+    }
+  }
+}

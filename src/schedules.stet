@@ -51,6 +51,19 @@ fn Schedules.bundles_along(self, route: Route, start: PlaceId) -> List<Text> {
   ids.map(id => bundle_name(id))
 }
 
+// The loose wires that end in a pin table, by name, each with its row.
+pub fn loose_ends(pin_table: Grid) -> List<(Text, Size)> {
+  var ends = List<(Text, Size)>()
+  for at, row in pin_table.rows {
+    if row.tone == :loose { ends.push((row.cells[wire_column].text, at)) }
+  }
+
+  ends
+}
+
+// Which of a pin table's columns has the wire's name.
+const wire_column = 1
+
 // A table for each connector. A pin has a row for each wire on it, or a blank one if it has none.
 pub fn Schedules.pin_tables(self) -> Map<PlaceId, Grid> {
   var wired = Map<Terminal, List<Row>>()

@@ -1,6 +1,7 @@
 // These tests read the SVG's own text, to check what a person would see.
 import ./parse { parse }
 import ./router
+import ./sketch { Scale, random_sketch }
 
 fn svg_of(text: Str) -> Text {
   design = parse(text)
@@ -69,6 +70,35 @@ test "a loose wire has a flag and a reason in place of a length" {
   expect rows_of(svg, "Cutting list")[2]
     == "motor|LOOSE||||A.3|C.1|every way to its connector carries an incompatible wire"
   expect texts_in(svg).any(text => text.starts_with("1 wire couldn"))
+}
+
+test "a loose wire is flagged at both of its pins, and hangs between them" {
+  svg = svg_of(sample.replace("channel spare A C 500", ""))
+  expect rows_of(svg, "A")[3] == "3|motor||C.1|LOOSE"
+    and rows_of(svg, "C")[0] == "1|motor|A.3|LOOSE"
+  expect svg.count("class='line loose'") == 1 and texts_in(svg).has("motor is loose")
+}
+
+test "every wire of any design is listed once, and is either cut or drawn loose" (seed: Int) {
+  sketch = random_sketch(seed, Scale { connectors: 6, junctions: 5, links: 14, leads: 10 })
+  svg = svg_of(sketch.text())
+  rows = rows_of(svg, "Cutting list").map(row => row.split('|').map(cell => Text(cell)))
+  pin_rows = List.filled_by(sketch.connector_count, place => rows_of(svg, "P{place}"))
+  texts = texts_in(svg)
+  for number, lead in sketch.leads {
+    [row] = rows.filter(cells => cells[0] == "w{number}") else panic("a wire is listed once")
+    expect (row[1].to_int() is none) == texts.has("w{number} is loose")
+    expect pin_rows[lead.from].any(pins => pins.starts_with("a|w{number}|"))
+    expect pin_rows[lead.to].any(pins => pins.starts_with("b|w{number}|"))
+  }
+
+  expect svg.count("class='line loose'") == rows.count(cells => cells[1] == "LOOSE")
+
+  // The count on each bundle is the number of wires whose listed route names it.
+  for (caption, _) in drawn_bundles(svg) {
+    [name, _, count, _] = caption.words().list() else panic("a caption has four words")
+    expect count.to_int() == rows.count(cells => cells[cells.size - 1].words().has(name))
+  }
 }
 
 test "names can't break out of the markup" {

@@ -27,4 +27,6 @@ text { font: 12px "DejaVu Sans Mono", Menlo, Consolas, monospace; fill: #1f2933 
 .noisy-edge { stroke: #a85a0c }
 .sensitive { stroke: #62b2e4 }
 .sensitive-edge { stroke: #1b6394 }
+.loose { stroke: #c81e1e; stroke-width: 2; stroke-dasharray: 7 5; stroke-linecap: round }
+.tag { fill: #fde6e4; stroke: #c81e1e; stroke-width: 1.2 }
 </style>
