@@ -42,8 +42,29 @@ fn Grid.column_width(self, at: Size) -> Int {
   max(widest, text_width(column.heading, heading_size)) + 2 * padding
 }
 
-pub fn Grid.draw(self) -> Figure {
-  widths = List.filled_by(@columns.size, at => @column_width(at))
+fn Grid.column_widths(self) -> List<Int> { List.filled_by(@columns.size, at => @column_width(at)) }
+
+pub fn Grid.draw(self) -> Figure { @draw_with(@column_widths()) }
+
+// A table this short isn't worth splitting.
+const min_panel_rows = 12
+
+// Splits a long table into as many panels as fit side by side in `room`, each `spacing` apart.
+pub fn Grid.draw_panels(self, room: Int, spacing: Int) -> List<Figure> {
+  widths = @column_widths()
+  count = min((room + spacing) / (widths.sum() + spacing), @rows.size / min_panel_rows)
+  if count <= 1 { return [@draw_with(widths)] }
+
+  var panels = List<Figure>()
+  for rows in @rows.chunks(@rows.size.ceil_div(count)) {
+    subtitle = if panels.is_empty() { @subtitle[..] } else { "continued" }
+    panels.push(Grid { title: @title, subtitle, columns: copy @columns, rows }.draw_with(widths))
+  }
+
+  panels
+}
+
+fn Grid.draw_with(self, widths: [Int]) -> Figure {
   subtitle_x = text_width(@title) + 3 * padding
   width = max(widths.sum(), subtitle_x + text_width(@subtitle) + padding)
   height = row_top(@rows.size)

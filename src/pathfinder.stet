@@ -27,6 +27,7 @@ pub fn Pathfinder.shortest(
   to: PlaceId,
   is_open: fn(ChannelId) -> Bool,
 ) -> Way? {
+  // allow(slow-guard): the list that it checks has one item.
   @search.start([graph.Step { to: from, cost: 0 }])
   while @search.next() is some((place, _)) {
     if place == to { return @way_to(to) }

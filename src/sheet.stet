@@ -15,13 +15,15 @@ pub const cut_short_warning =
 // Returns the text of an SVG file.
 pub fn draw(design: Design, routing: Routing) -> Text {
   schedules = Schedules.new(routing.harness)
-  lists =
-    side_by_side(schedules.cutting_list(design.margins).draw(), schedules.bundle_list().draw())
+  tree = diagram.draw(schedules)
+  bundles = schedules.bundle_list().draw()
+  cuts = schedules.cutting_list(design.margins)
+    .draw_panels(tree.width - spacing - bundles.width, spacing)
   page = stacked([
     heading(design, routing, schedules),
-    diagram.draw(schedules),
+    tree,
     diagram.legend(diagram.scale_for(schedules.bundles)),
-    lists,
+    side_by_side(cuts + [bundles]),
     footnote(design.margins),
   ])
   svg.document(design.title, page)
@@ -62,12 +64,15 @@ fn footnote(margins: Margins) -> Figure {
   Figure { width: text_width(note), height: 12, markup: label(0, 10, "faint", note) }
 }
 
-fn side_by_side(left: Figure, right: Figure) -> Figure {
-  Figure {
-    width: left.width + spacing + right.width,
-    height: max(left.height, right.height),
-    markup: Html.join([left.at(0, 0), right.at(left.width + spacing, 0)]),
+fn side_by_side(figures: [Figure]) -> Figure {
+  var parts = List<Html>(), x = 0, height = 0
+  for figure in figures {
+    parts.push(figure.at(x, 0))
+    x += figure.width + spacing
+    height = max(height, figure.height)
   }
+
+  Figure { width: x - spacing, height, markup: Html.join(parts) }
 }
 
 // One figure below another, with a margin around them all.

@@ -20,11 +20,14 @@ fn texts_in(svg: Str) -> List<Text> {
   texts
 }
 
-// The rows of the table with this title, without its headings. Cells are joined by bars.
+// The rows of the table with this title, in all its panels. Cells are joined by bars.
 fn rows_of(svg: Str, title: Str) -> List<Text> {
-  below = svg.cut_text("on-banner strong'>{title}</text>").1 else panic("there's no such table")
-  lines = below.cut_text("border").0.lines().filter(line => line.starts_with("<g class='row'>"))
-  lines[1..].map(line => texts_in(line).join("|"))
+  panels = svg.split_text("on-banner strong'>{title}</text>").list()
+  expect panels.size > 1
+  panels[1..].flat_map(panel => {
+    lines = panel.cut_text("border").0.lines().filter(line => line.starts_with("<g class='row'>"))
+    lines[1..].map(line => texts_in(line).join("|"))
+  })
 }
 
 const sample = """
@@ -142,3 +145,13 @@ test "a very thick bundle is scaled down, along with the others" {
 }
 
 test "an empty design is still a drawing" { expect texts_in(svg_of("")).has("Wiring harness") }
+
+const quad: Str = embed "../examples/quad.harness"
+
+test "under a wide tree, the cutting list is split into panels that hold every wire" {
+  svg = svg_of(quad)
+  rows = rows_of(svg, "Cutting list")
+  expect texts_in(svg).has("continued")
+  expect rows.size == 41 and Set.of(rows).size == 41
+  expect rows[0] == "bat+|143|red|12||BAT.+|PDB.IN+|B1 B2"
+}
