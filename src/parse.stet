@@ -37,7 +37,8 @@ pub fn parse(text: Str) -> Design {
 fn Reader.mistake(self, message: Str) -> Mistake { Mistake { line: @line, message } }
 
 fn Reader.read_line(edit self, line: Str) {
-  words = shlex.split(line, skip_comments: true) else fail @mistake("a quote is never closed")
+  words = shlex.split(line, skip_comments: true)
+    else fail @mistake("a quote is never closed, or the line ends in \\")
   for word in words {
     if word.is_blank() { fail @mistake("there's nothing between two quotes") }
     if not word.chars.all(c => fits_in_svg(c)) { fail @mistake("there's a control character") }

@@ -50,7 +50,7 @@ fn complaint(lines: Str) -> Text {
 
 test "a mistake is reported with its line" {
   expect complaint("\nwier c") == "7: `wier` isn't a statement"
-  expect complaint("title \"open") == "6: a quote is never closed"
+  expect complaint("title \"open") == "6: a quote is never closed, or the line ends in \\"
   expect complaint("title a\ntitle b") == "7: `title` is given twice"
   expect complaint("junction \"\"") == "6: there's nothing between two quotes"
   expect complaint("junction a\u{1}") == "6: there's a control character"

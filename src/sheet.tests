@@ -155,3 +155,16 @@ test "under a wide tree, the cutting list is split into panels that hold every w
   expect rows.size == 41 and Set.of(rows).size == 41
   expect rows[0] == "bat+|143|red|12||BAT.+|PDB.IN+|B1 B2"
 }
+
+test "a damaged design is refused with a line of its own, or drawn" (position: u16, new_byte: u8?) {
+  var input = copy sample.bytes
+  index = Int(position) % input.size
+  if new_byte is some(byte) { input[index] = byte } else { input.truncate(index) }
+  text = input.utf8_lossy()
+  svg = svg_of(text) catch mistake {
+    expect 1 <= mistake.line <= text.lines().size
+    return
+  }
+
+  expect svg.ends_with("</svg>\n")
+}

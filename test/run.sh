@@ -18,6 +18,16 @@ expect_text() {
   grep -qF -- "$2" "$1" || { echo "expected '$2' in $1, but got: $(cat "$1")"; exit 1; }
 }
 
+# The example is drawn the same way from a file and from a pipe, and is well-formed XML.
+example=$(dirname "$0")/../examples/quad.harness
+expect_exit 0 "$PROGRAM" "$example" -o quad.svg
+expect_text err 'lamp is loose'
+expect_exit 0 "$PROGRAM" < "$example"
+cmp out quad.svg
+python3 -c 'import xml.dom.minidom; xml.dom.minidom.parse("quad.svg")'
+
+expect_exit 3 "$PROGRAM" "$example" -o /dev/full
+
 printf 'junction hub\n\377\n' > in
 expect_exit 1 "$PROGRAM" in
 expect_text err "isn't UTF-8"

@@ -1,0 +1,74 @@
+#!/usr/bin/env python3
+"""Draws designs far larger than any drone's, and checks the rules from the SVG alone."""
+import collections
+import os
+import random
+import subprocess
+import xml.etree.ElementTree as xml
+
+SVG = "{http://www.w3.org/2000/svg}"
+
+
+def tables_for(lines):
+    """Runs the program, and returns the rows of each table, as dictionaries, by its title."""
+    run = subprocess.run(
+        [os.environ["PROGRAM"]], input="\n".join(lines).encode(), capture_output=True, check=True
+    )
+    tables = collections.defaultdict(list)
+    for group in xml.fromstring(run.stdout).iter(SVG + "g"):
+        rows = [
+            [text.text or "" for text in row.findall(SVG + "text")]
+            for row in group.findall(SVG + "g[@class='row']")
+        ]
+        if rows:
+            tables[group.find(SVG + "text").text] += [dict(zip(rows[0], row)) for row in rows[1:]]
+    return tables
+
+
+def tangled_mesh(size=200, wire_count=2000):
+    """Has so many conflicts that the search is cut short."""
+    rng = random.Random(1)
+    lines = [f"connector C{n} pins a b" for n in range(size)]
+    lines += [f"junction j{n}" for n in range(size)]
+    ends = [(f"j{n}", f"j{rng.randrange(n)}") for n in range(1, size)]
+    ends += [(f"j{a}", f"j{b}") for a, b in (rng.sample(range(size), 2) for _ in range(size))]
+    ends += [(f"C{n}", f"j{rng.randrange(size)}") for n in range(size) for _ in range(2)]
+    lengths = {f"c{n}": rng.randint(20, 200) for n in range(len(ends))}
+    lines += [f"channel {name} {a} {b} {lengths[name]}" for name, (a, b) in zip(lengths, ends)]
+    noise = {f"w{n}": rng.choice(["", "noisy", "sensitive"]) for n in range(wire_count)}
+    for name in noise:
+        a, b = rng.sample(range(size), 2)
+        lines.append(f"wire {name} C{a}.a C{b}.b {noise[name]}")
+
+    tables = tables_for(lines)
+    channels = {row["BUNDLE"]: row["CHANNELS"].split(", ") for row in tables["Bundles"]}
+    carried = collections.defaultdict(list)
+    assert sorted(row["WIRE"] for row in tables["Cutting list"]) == sorted(noise)
+    for row in tables["Cutting list"]:
+        if row["CUT mm"] == "LOOSE":
+            assert noise[row["WIRE"]], "nothing can block a plain wire"
+            continue
+        route = [channel for bundle in row["ROUTE"].split() for channel in channels[bundle]]
+        assert int(row["CUT mm"]) == (sum(lengths[c] for c in route) * 103 + 99) // 100 + 20
+        for channel in route:
+            carried[channel].append(noise[row["WIRE"]])
+
+    for row in tables["Bundles"]:
+        for channel in channels[row["BUNDLE"]]:
+            assert len(carried[channel]) == int(row["WIRES"])
+            assert not {"noisy", "sensitive"} <= set(carried[channel])
+
+
+def long_daisy_chain(size=5000):
+    """Makes a very deep tree, out of the longest channels that are allowed."""
+    lines = [f"connector C{n} pins a b" for n in range(size + 1)]
+    for n in range(size):
+        lines += [f"channel c{n} C{n} C{n + 1} 1000000", f"wire w{n} C{n}.b C{n + 1}.a"]
+
+    tables = tables_for(lines)
+    assert [row["CUT mm"] for row in tables["Cutting list"]] == ["1030020"] * size
+    assert all(len(tables[f"C{n}"]) == 2 for n in range(size + 1))
+
+
+tangled_mesh()
+long_daisy_chain()
