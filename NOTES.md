@@ -2,7 +2,7 @@
 
 ## Open questions about the spec
 - **May incompatible wires cross?** The spec only keeps them out of one *channel*. So they may meet at a junction, and end at the same connector, as they have to at a motor controller.
-- **What if the bundles form a loop?** Keeping wires apart often makes one, yet the spec asks for a tree. The routes win: the bundle that closes a loop gets a branch of its own, which then bends over to its far end.
+- **What if the bundles form a loop?** Keeping wires apart often makes one, yet the spec asks for a tree. The routes win: the bundle that closes a loop gets a branch of its own, which then bends over to its far end, and may cross others.
 - **Which wire gives way** when two incompatible ones need the same channel? The spec doesn't rank them, so the router leaves as few wires loose as it can, whatever they carry.
 
 ## Rules that must always hold
@@ -12,3 +12,13 @@
 4. A routed wire runs unbroken through my channels from one of its connectors to the other, and if I cut it to the listed length, it reaches.
 5. A wire that can't be routed is drawn loose and flagged, and has no cutting length. A wire is never loose while a way is open to it.
 6. Nothing goes missing from the drawing: every connector has its pin table, every wire is in the cutting list, and no table covers another.
+
+## Other rules
+- A pin may have several wires, and has a row in its table for each. A pin with none still has a row.
+- A wire between two pins of one connector is a jumper. It uses no channel, and its length is just the two allowances.
+- Wires are twisted for their whole length. So a twist is loose, with its reason, if its wires join different connectors or are incompatible with each other. A wire can be in only one twist.
+- A channel holds any number of wires, and is from 1 mm to 1 km long.
+- A junction is drawn only if wires part there. Otherwise the bundle runs on through it. A channel with no wires isn't drawn.
+- A bundle is 1 pixel thick, and 2.5 more for each wire. If the thickest would be over 45 pixels, each wire counts for less, in every bundle alike. Its drawn length means nothing.
+- Only the first mistake in a design is reported, and nothing is then written. The drawing is never saved over the design's own file.
+- The same design always gives the same drawing, on any machine.

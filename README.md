@@ -1,3 +1,66 @@
 # harness
 
-Routes a drone's wires through its airframe, and draws the harness as an SVG.
+Routes a drone's wires through the channels of its airframe, keeps noisy wires away from sensitive ones, and draws the harness as an SVG. The drawing is a tree of bundles, thicker where they have more wires, with a pin table at every connector. Below it are a cutting list and a list of the bundles. A wire that can't be routed hangs loose under the tree, with a flag and no cutting length.
+
+    stet build
+    tmp/main examples/quad.harness -o tmp/quad.svg
+
+With no file it reads standard input, and with no `-o` it prints the SVG. Each loose wire also gets a warning on standard error. It exits with 0 if it made a drawing, even one with loose wires, with 1 for a mistake in the design, with 2 for a wrong option or a file that it can't read, and with 3 if it can't write the drawing.
+
+## Writing a design
+
+    title "One arm"
+    connector FC  "Flight controller" pins BAT GND TX RX
+    connector ESC "Motor controller"  pins BAT GND TX RX
+    connector LED pins DIN
+    junction root
+
+    channel slot   FC   root 30
+    channel inside root ESC  180
+    channel clips  FC   ESC  240   # along the outside of the arm
+    channel tail   root LED  90
+
+    wire plus  FC.BAT ESC.BAT red   16awg noisy
+    wire minus FC.GND ESC.GND black 16awg noisy
+    wire tx    FC.TX  ESC.RX  green sensitive
+    wire rx    ESC.TX FC.RX   yellow
+    wire lamp  FC.TX  LED.DIN
+    twist tx rx
+    apart lamp from rx
+
+Here `tx` is sensitive, so it takes the clips, and `rx` goes with it.
+
+| Statement | Meaning |
+|-|-|
+| `connector NAME [LABEL] pins PIN...` | A place where wires end. No wire passes through it. |
+| `junction NAME...` | Places where channels meet. |
+| `channel NAME PLACE PLACE LENGTH` | Somewhere that wires may run, in either direction. |
+| `wire NAME CONNECTOR.PIN CONNECTOR.PIN [DETAIL...]` | The details are a color, a gauge such as `22awg`, and `noisy` or `sensitive`. A noisy wire never shares a channel with a sensitive one, so mark motor wires `noisy`. |
+| `twist WIRE WIRE...` | These wires are twisted together, and follow one route. |
+| `apart WIRE... from WIRE...` | No wire before `from` shares a channel with one after it. |
+| `title TEXT` | The drawing's heading. |
+| `allowance LENGTH` | Added at each end of a wire. It's 10 unless given. |
+| `slack PERCENT` | Added to the length of each route. It's 3 unless given. |
+| `twist-slack PERCENT` | Added on top of the slack for twisted wires. It's 5 unless given. |
+
+Lengths are whole millimeters. Declare a name before you use it, put quotes around a word that has spaces or an apostrophe, and begin a comment with `#`. The colors are black, brown, red, orange, yellow, green, blue, violet, gray, white and pink.
+
+## How routes are chosen
+
+The router leaves as few wires loose as it can, and then uses as little wire as it can. That's a hard search, so it stops after a fixed number of steps, and keeps the best routes so far. If it stops before it's sure that no other routes leave fewer wires loose, the drawing and a warning say so. A design with 2,000 wires takes about a second, and one with 10,000 about six.
+
+## What's proved, and what's tested
+
+**Proved,** of the design as it was read:
+- Incompatible wires never share a channel, and a routed wire runs through an unbroken chain of channels between its own two connectors. The search itself isn't proved. Each route that it proposes is checked on every run, by a check that's proved to let no breach through, and a refusal would stop the program.
+- Every wire is in the harness, routed or loose.
+- Each bundle's count equals the number of wires routed through each of its channels.
+- A cutting length is the route with its slack and both allowances, rounded up by less than a millimeter. A loose wire has none, and every other wire has one.
+
+Twisted wires follow the same route because the program holds only one route for the whole twist.
+
+**Only tested:**
+- Reading the design, including which wires are twisted or incompatible.
+- That the routes have the fewest loose wires and the least wire, against a model that tries every path on small designs. Also that no wire passes through a connector, and that none is loose while a way is open to it.
+- That each channel in use is in exactly one bundle, and that bundles end only at connectors and branch points.
+- The drawing: that it shows the numbers above, that loose wires are drawn and flagged, and that nothing covers a pin table or a bundle's label.
