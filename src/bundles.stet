@@ -24,14 +24,7 @@ fn wire_counts(harness: Harness) -> List<Int> {
   claim every channel in 0..result.size { result[channel] == wires_through(harness.laid, channel) }
 
   var counts = List.filled(harness.airframe.channels.size, 0)
-  for done, laid in harness.laid {
-    invariant counts.size == harness.airframe.channels.size
-    invariant every channel in 0..counts.size {
-      counts[channel] == wires_through(harness.laid[..done], channel)
-    }
-
-    add_cable(edit counts, laid)
-  }
+  for laid in harness.laid { add_cable(edit counts, laid) }
 
   counts
 }

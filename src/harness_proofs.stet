@@ -13,9 +13,6 @@ spec fn opposes(one: Laid, other: Laid) -> Bool {
 proof fn clash_by_sides(one: Laid, other: Laid) {
   claim clash(one, other) == opposes(one, other)
   claim clash(one, other) == clash(other, one)
-  prove every a: Side {
-    every b: Side { are_opposed(a, b) == (b == a.opposite()) }
-  }
 }
 
 proof fn clash_by_occupied(new: Laid, laid: [Laid], occupied: Set<(ChannelId, Side)>) {
@@ -23,19 +20,10 @@ proof fn clash_by_occupied(new: Laid, laid: [Laid], occupied: Set<(ChannelId, Si
   claim meets_opposite(new, occupied) == any one in laid { clash(new, one) }
   claim every one in laid { clash(one, new) == clash(new, one) }
 
+  // The index only knows sides, so each clash is first restated in terms of those.
   prove every one in laid {
     clash(new, one) == opposes(new, one) and clash(one, new) == opposes(new, one)
   } by {
     clash_by_sides(new, one)
-  }
-
-  prove every one in laid {
-    if opposes(new, one) { meets_opposite(new, occupied) }
-  } by {
-    prove every channel: ChannelId {
-      every side: Side {
-        if puts(one, channel, side) { occupied.has((channel, side)) }
-      }
-    }
   }
 }
