@@ -20,6 +20,8 @@ pub type Placement = routed(Route) | loose(Obstacle)
 pub data Laid { cable: Cable, placement: Placement }
 
 pub fn Laid.channels(self) -> [ChannelId] {
+  claim if @placement is :routed(route) { result == route.channels } else { result.is_empty() }
+
   match @placement {
     :routed(route) => route.channels
     :loose(_) => []
@@ -39,7 +41,7 @@ pub type Harness {
 
   // A routed wire runs unbroken from one of its connectors to the other.
   claim every one in @laid {
-    if one.placement is :routed(route) { serves(@airframe, route, one.cable) }
+    if one.placement is :routed(route) { is_unbroken(@airframe, route, one.cable) }
   }
 
   claim is_index_of(@occupied, @laid)
@@ -73,6 +75,23 @@ spec fn clash(one: Laid, other: Laid) -> Bool {
   }
 }
 
+// Whether the route is a chain of channels between the connectors of each of the wires.
+spec fn is_unbroken(airframe: Airframe, route: Route, cable: Cable) -> Bool {
+  last = route.channels.size
+  route.places.size == last + 1
+    and (every at in 0..last {
+      airframe.channels.get(route.channels[at]) is some(channel)
+        and same_ends((channel.from, channel.to), (route.places[at], route.places[at + 1]))
+    })
+    and every wire in cable.wires {
+      same_ends((wire.from.place, wire.to.place), (route.places[0], route.places[last]))
+    }
+}
+
+spec fn same_ends(a: (PlaceId, PlaceId), b: (PlaceId, PlaceId)) -> Bool {
+  a == b or a == (b.1, b.0)
+}
+
 spec fn puts(one: Laid, channel: ChannelId, side: Side) -> Bool {
   one.channels().has(channel) and any wire in one.cable.wires { wire.sides.has(side) }
 }
@@ -93,8 +112,9 @@ fn is_link(airframe: Airframe, id: ChannelId, a: PlaceId, b: PlaceId) -> Bool {
   (channel.from == a and channel.to == b) or (channel.from == b and channel.to == a)
 }
 
-// Whether the route is an unbroken chain of channels between the connectors of each of the wires.
 fn serves(airframe: Airframe, route: Route, cable: Cable) -> Bool {
+  claim result == is_unbroken(airframe, route, cable)
+
   if route.places.size != route.channels.size + 1 { return false }
   for at, id in route.channels {
     if not is_link(airframe, id, route.places[at], route.places[at + 1]) { return false }
@@ -129,7 +149,7 @@ pub fn Harness.lay(edit self, new: Laid) -> Bool {
   claim result
     or clash(new, new)
     or (any one in old @laid { clash(new, one) })
-    or (new.placement is :routed(route) and not serves(@airframe, route, new.cable))
+    or (new.placement is :routed(route) and not is_unbroken(@airframe, route, new.cable))
 
   if new.placement is :routed(route) and not serves(@airframe, route, new.cable) { return false }
   own = footprint(new)
