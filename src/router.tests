@@ -55,6 +55,36 @@ test "a twisted pair detours together, even if its wires are written in opposite
   ) == "m1=a+b m2=a+b m3=a+b tx=far rx=far"
 }
 
+test "a motor's three leads detour together, even if only the last has to" {
+  expect outcome(
+    frame + """
+      channel far A B 500
+      channel c C hub 5
+      wire u A.1 B.1
+      wire gyro A.1 C.1
+      wire v B.2 A.2
+      wire w A.3 B.3
+      twist u v w
+      apart gyro from w
+      """
+  ) == "u=far v=far w=far gyro=a+c"
+}
+
+test "an `apart` line parts its two groups, and not the wires within a group" {
+  expect outcome(
+    frame + """
+      channel far A B 500
+      wire m1 A.1 B.1
+      wire m2 A.2 B.2
+      wire m3 A.3 B.3
+      wire scl A.1 B.2
+      wire sda A.2 B.1
+      wire lamp A.3 B.1
+      apart m1 m2 m3 from scl sda
+      """
+  ) == "m1=a+b m2=a+b m3=a+b scl=far sda=far lamp=a+b"
+}
+
 test "a twist that can't be made is loose" {
   expect outcome(frame + "channel c C hub 5\nwire x A.1 B.1\nwire y A.2 C.2\ntwist x y")
     == "x:twisted_elsewhere y:twisted_elsewhere"

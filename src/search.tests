@@ -24,23 +24,17 @@ fn paths_for(sketch: Sketch, wire: Int) -> List<List<Int>> {
   all_paths(sketch, sketch.leads[wire].from, sketch.leads[wire].to, [])
 }
 
-fn must_be_apart(sketch: Sketch, a: Int, b: Int) -> Bool {
-  (sketch.leads[a].noise, sketch.leads[b].noise) is (:noisy, :sensitive) | (:sensitive, :noisy)
-    or sketch.aparts.has((a, b))
-    or sketch.aparts.has((b, a))
-}
-
 fn ends_of(sketch: Sketch, wire: Int) -> List<Int> {
   [sketch.leads[wire].from, sketch.leads[wire].to].sorted()
 }
 
 fn go_together(sketch: Sketch, choices: [Choice], a: Int, b: Int) -> Bool {
-  if sketch.twists.has((a, b)) {
-    can_twist = ends_of(sketch, a) == ends_of(sketch, b) and not must_be_apart(sketch, a, b)
+  if sketch.twist_of(a).has(b) {
+    can_twist = ends_of(sketch, a) == ends_of(sketch, b) and not sketch.must_be_apart(a, b)
     return choices[a] == choices[b] and (can_twist or choices[a] is none)
   }
 
-  if choices[a] is some(one) and choices[b] is some(other) and must_be_apart(sketch, a, b) {
+  if choices[a] is some(one) and choices[b] is some(other) and sketch.must_be_apart(a, b) {
     return not one.any(link => other.has(link))
   }
 
@@ -96,8 +90,25 @@ fn checked_choices(sketch: Sketch, routing: router.Routing) -> List<Choice> {
   choices
 }
 
+// The model can try every routing of a sketch this small.
+const small = Scale { connectors: 4, junctions: 3, links: 9, leads: 5 }
+
+test "the sketches have routed twists of three, and groups that are routed apart" {
+  var triples = 0, groups = 0
+  for seed in 0..200 {
+    sketch = random_sketch(seed, small)
+    choices = checked_choices(sketch, router.route(parse(sketch.text())))
+    triples += sketch.twists.count(twist => twist.size >= 3 and choices[twist[0]] is not none)
+    groups += sketch.aparts.count(((one, other)) => {
+      min(one.size, other.size) >= 2 and (one + other).all(wire => choices[wire] is not none)
+    })
+  }
+
+  expect triples >= 10 and groups >= 10
+}
+
 test "no allowed routing has fewer loose wires, or as few and less wire" (seed: Int) {
-  sketch = random_sketch(seed, Scale { connectors: 4, junctions: 3, links: 9, leads: 5 })
+  sketch = random_sketch(seed, small)
   routing = router.route(parse(sketch.text()))
   var choices = List<Choice>()
   expect routing.has_fewest_loose
@@ -111,12 +122,7 @@ test "however soon the search stops, no wire is loose while a way is open" (seed
     if choice is not none { continue }
     for path in paths_for(sketch, wire) {
       var changed = copy choices
-      changed[wire] = path
-      for (a, b) in sketch.twists {
-        if a == wire { changed[b] = path }
-        if b == wire { changed[a] = path }
-      }
-
+      for each in sketch.twist_of(wire) { changed[each] = path }
       expect not is_allowed(sketch, changed)
     }
   }

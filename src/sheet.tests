@@ -91,8 +91,8 @@ test "every wire of any design is listed once, and is either cut or drawn loose"
   for number, lead in sketch.leads {
     [row] = rows.filter(cells => cells[0] == "w{number}") else panic("a wire is listed once")
     expect (row[1].to_int() is none) == texts.has("w{number} is loose")
-    expect pin_rows[lead.from].any(pins => pins.starts_with("a|w{number}|"))
-    expect pin_rows[lead.to].any(pins => pins.starts_with("b|w{number}|"))
+    expect pin_rows[lead.from].any(pins => pins.starts_with("{lead.from_pin}|w{number}|"))
+    expect pin_rows[lead.to].any(pins => pins.starts_with("{lead.to_pin}|w{number}|"))
   }
 
   expect svg.count("class='line loose'") == rows.count(cells => cells[1] == "LOOSE")

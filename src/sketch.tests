@@ -5,15 +5,18 @@ pub type Noise = plain | noisy | sensitive
 
 // Places are numbers, and the connectors come first.
 pub data Link { from: Int, to: Int, length: Int }
-pub data Lead { from: Int, to: Int, noise: Noise }
+pub data Lead { from: Int, to: Int, from_pin: Text, to_pin: Text, noise: Noise }
+
+// Every connector has these.
+pub const pins: List<Text> = ["a", "b", "c"]
 
 pub data Sketch {
   connector_count: Int,
   place_count: Int,
   links: List<Link> = [],
   leads: List<Lead> = [],
-  twists: List<(Int, Int)> = [],
-  aparts: List<(Int, Int)> = [],
+  twists: List<List<Int>> = [],
+  aparts: List<(List<Int>, List<Int>)> = [],
 }
 
 // Each number is the most that a sketch may have.
@@ -34,27 +37,35 @@ pub fn random_sketch(seed: Int, scale: Scale) -> Sketch {
     if link.from != link.to { sketch.links.push(link) }
   }
 
-  while sketch.leads.size < scale.leads {
-    sketch.leads.push(random_lead(edit rng, connector_count))
-    if sketch.leads.size == scale.leads or not rng.chance(0.25) { continue }
+  for _ in 0..scale.leads { sketch.leads.push(random_lead(edit rng, connector_count)) }
 
-    // A twisted partner usually has the same ends, written the other way around.
-    first = sketch.leads.size - 1
-    var partner = random_lead(edit rng, connector_count)
-    if rng.chance(0.9) {
-      partner = Lead { ..partner, from: sketch.leads[first].to, to: sketch.leads[first].from }
+  // A twist has two to four wires, from anywhere in the list and in any order.
+  var untwisted = shuffled(edit rng, scale.leads)
+  while not untwisted.is_empty() {
+    size = if rng.chance(0.25) { 2 + rng.below(3) } else { 1 }
+    twist = untwisted.split_off(max(untwisted.size - size, 0))
+    if twist.size == 1 { continue }
+    for wire in twist[1..] {
+      sketch.leads[wire] = partner_for(edit rng, sketch.leads[twist[0]], sketch.leads[wire])
     }
 
-    sketch.leads.push(partner)
-    sketch.twists.push((first, first + 1))
+    sketch.twists.push(twist)
   }
 
+  // An `apart` line has one to three wires on each side.
   for _ in 0..rng.below(4) {
-    pair = (rng.below(scale.leads), rng.below(scale.leads))
-    if pair.0 != pair.1 { sketch.aparts.push(pair) }
+    wires = shuffled(edit rng, scale.leads)
+    split = 1 + rng.below(min(3, wires.size - 1))
+    sketch.aparts.push((wires[..split], wires[split..].first_items(1 + rng.below(3))))
   }
 
   sketch
+}
+
+fn shuffled(edit rng: random.Rng, count: Int) -> List<Int> {
+  var numbers = List.filled_by(count, number => Int(number))
+  rng.shuffle(edit numbers)
+  numbers
 }
 
 fn random_lead(edit rng: random.Rng, connector_count: Int) -> Lead {
@@ -65,8 +76,36 @@ fn random_lead(edit rng: random.Rng, connector_count: Int) -> Lead {
     (from + 1 + rng.below(connector_count - 1)) % connector_count
   }
 
-  Lead { from, to, noise: Noise.all[rng.below(3)] }
+  // The pins differ, in case this becomes a jumper.
+  order = shuffled(edit rng, pins.size)
+  Lead {
+    from,
+    to,
+    from_pin: pins[order[0]],
+    to_pin: pins[order[1]],
+    noise: Noise.all[rng.below(3)],
+  }
 }
+
+// A twisted partner usually has the same ends, written either way around, and often the same noise.
+fn partner_for(edit rng: random.Rng, first: Lead, take partner: Lead) -> Lead {
+  if rng.chance(0.5) { partner.noise = first.noise }
+  if rng.chance(0.1) { return partner }
+  (from, to) = if rng.chance(0.5) { (first.from, first.to) } else { (first.to, first.from) }
+  Lead { ..partner, from, to }
+}
+
+// The wires that are twisted with this one, and itself.
+pub fn Sketch.twist_of(self, wire: Int) -> List<Int> {
+  @twists.first_where(twist => twist.has(wire)) else [wire]
+}
+
+pub fn Sketch.must_be_apart(self, a: Int, b: Int) -> Bool {
+  (@leads[a].noise, @leads[b].noise) is (:noisy, :sensitive) | (:sensitive, :noisy)
+    or @aparts.any(((one, other)) => (one.has(a) and other.has(b)) or (one.has(b) and other.has(a)))
+}
+
+fn names(wires: [Int]) -> Text { wires.map(wire => "w{wire}").join(" ") }
 
 // Place 1 is named P1, link 1 is c1, and lead 1 is w1.
 pub fn Sketch.text(self) -> Text {
@@ -74,7 +113,7 @@ pub fn Sketch.text(self) -> Text {
   for place in 0..@place_count {
     text.add(
       if place < @connector_count {
-        "connector P{place} pins a b c\n"
+        "connector P{place} pins {pins.join(" ")}\n"
       } else {
         "junction P{place}\n"
       }
@@ -87,10 +126,10 @@ pub fn Sketch.text(self) -> Text {
 
   for at, lead in @leads {
     noise = if lead.noise == :plain { "" } else { lead.noise.name }
-    text.add("wire w{at} P{lead.from}.a P{lead.to}.b {noise}\n")
+    text.add("wire w{at} P{lead.from}.{lead.from_pin} P{lead.to}.{lead.to_pin} {noise}\n")
   }
 
-  for (a, b) in @twists { text.add("twist w{a} w{b}\n") }
-  for (a, b) in @aparts { text.add("apart w{a} from w{b}\n") }
+  for twist in @twists { text.add("twist {names(twist)}\n") }
+  for (one, other) in @aparts { text.add("apart {names(one)} from {names(other)}\n") }
   text
 }
