@@ -1,0 +1,75 @@
+// These tests follow the lines of the finished picture, and compare them with the routes.
+import ./picture { Label, Line, Picture, Spot }
+import ./specimen { random_specimen }
+
+// `core` is the innermost of the bundle's strokes.
+type DrawnBundle { name: Text, above: Label, below: Label, outline: Line, core: Line }
+
+fn drawn_bundles(picture: Picture) -> List<DrawnBundle> {
+  captions = picture.labels.filter(label => label.style.starts_with("caption"))
+  captions.chunks_by(label => label.group).map(pair => {
+    [above, below] = pair else panic("a bundle has two captions")
+    [_, outline, core] = picture.lines.filter(line => line.group == above.group)
+      else panic("a bundle has three strokes")
+    DrawnBundle { name: above.text.cut(' ').0, above, below, outline, core }
+  })
+}
+
+fn stop_at(picture: Picture, spot: Spot) -> Text {
+  picture.stops().first_where(((_, area)) => area.has_on_side(spot))?.0 else "nothing"
+}
+
+test "each bundle is drawn between the two places where its channels end" (seed: Int) {
+  specimen = random_specimen(seed)
+  for bundle in drawn_bundles(specimen.picture) {
+    expect bundle.core.ends().map(end => stop_at(specimen.picture, end)).sorted()
+      == specimen.ends_of(specimen.links_of(bundle.name))
+    expect bundle.outline.spots == bundle.core.spots
+  }
+}
+
+test "each channel in use is drawn once, and so is each connector and branch point" (seed: Int) {
+  specimen = random_specimen(seed)
+  sketch = specimen.sketch
+  drawn = drawn_bundles(specimen.picture).flat_map(bundle => specimen.links_of(bundle.name))
+  used = List
+    .filled_by(sketch.links.size, link => Int(link))
+    .filter(link => not specimen.wires_in(link).is_empty())
+  expect drawn.sorted() == used
+
+  stops = List.filled_by(sketch.place_count, place => Int(place)).filter(place => {
+    place < sketch.connector_count
+      or used.count(link => place == sketch.links[link].from or place == sketch.links[link].to) >= 3
+  })
+
+  expect specimen.picture.stops().map(((name, _)) => name).sorted()
+    == stops.map(place => "P{place}").sorted()
+}
+
+test "a bundle's captions, color and thickness match the wires in its channels" (seed: Int) {
+  specimen = random_specimen(seed)
+  for bundle in drawn_bundles(specimen.picture) {
+    links = specimen.links_of(bundle.name)
+    expect bundle.below.text == "{specimen.length_of(links)} mm"
+    for link in links {
+      count = specimen.wires_in(link).size
+      expect bundle.above.text == "{bundle.name} · {count} wire{if count > 1 { "s" } else { "" }}"
+      expect bundle.core.width == 1.0 + 2.5 * F64(count)
+      expect bundle.core.style == "line {specimen.load_of(link)}"
+      expect bundle.outline.style == "line {specimen.load_of(link)}-edge"
+    }
+  }
+}
+
+test "a bundle's captions are just above and just below its own line" (seed: Int) {
+  for bundle in drawn_bundles(random_specimen(seed).picture) {
+    (above, below) = (bundle.above.area, bundle.below.area)
+    middle = (above.left + above.right) / 2
+    expect (middle - (below.left + below.right) / 2).abs() <= 1
+    expect bundle.outline.pieces().any(piece => {
+      piece.left <= middle <= piece.right
+        and 0 <= piece.top - above.bottom <= 8
+        and 0 <= below.top - piece.bottom <= 8
+    })
+  }
+}

@@ -1,0 +1,60 @@
+// A random design that has been routed and drawn, for tests that compare the picture with the rest.
+import ./harness { Placement }
+import ./parse { parse }
+import ./picture { Picture, read_picture }
+import ./router
+import ./sheet
+import ./sketch { Scale, Sketch, random_sketch }
+
+// `placements` has an entry for each of the sketch's leads.
+pub data Specimen { sketch: Sketch, placements: List<Placement>, picture: Picture }
+
+const usual_scale = Scale { connectors: 6, junctions: 6, links: 16, leads: 10 }
+
+pub fn random_specimen(seed: Int, scale: Scale = usual_scale) -> Specimen {
+  sketch = random_sketch(seed, scale)
+  design = parse(sketch.text())
+  routing = router.route(design)
+  placements = List.filled_by(sketch.leads.size, number => {
+    laid = routing.harness.laid.first_where(
+      each => each.cable.wires.any(w => w.name == "w{number}")
+    ) else panic("every wire is in the harness")
+    laid.placement
+  })
+
+  Specimen { sketch, placements, picture: read_picture(sheet.draw(design, routing)) }
+}
+
+// The numbers of the wires whose routes use this link.
+pub fn Specimen.wires_in(self, link: Int) -> List<Int> {
+  List.filled_by(@placements.size, wire => Int(wire)).filter(wire => {
+    @placements[wire] is :routed(route) and route.channels.any(channel => channel == link)
+  })
+}
+
+// The links that the sheet's list of bundles gives for this one.
+pub fn Specimen.links_of(self, bundle_name: Str) -> List<Int> {
+  row = @picture.rows("Bundles").first_where(each => each.under("BUNDLE") == bundle_name)
+    else panic("every bundle is listed")
+  row.under("CHANNELS")
+    .split_text(", ")
+    .map(name => { name[1..].to_int() else panic("a sketch numbers its links") })
+}
+
+// The names of the two places where a chain of links ends, in alphabetical order.
+pub fn Specimen.ends_of(self, links: [Int]) -> List<Text> {
+  var places = List<Int>()
+  for link in links {
+    places.extend([@sketch.links[link].from, @sketch.links[link].to])
+  }
+
+  places.filter(place => places.count(each => each == place) == 1).map(place => "P{place}").sorted()
+}
+
+pub fn Specimen.length_of(self, links: [Int]) -> Int { links.sum(id => @sketch.links[id].length) }
+
+// Whether a noisy or a sensitive wire is in this link.
+pub fn Specimen.load_of(self, link: Int) -> Text {
+  noises = @wires_in(link).map(wire => @sketch.leads[wire].noise)
+  (noises.first_where(noise => noise != :plain) else :plain).name
+}
