@@ -9,6 +9,8 @@ pub fn Area.holds(self, inner: Area) -> Bool {
   @left <= inner.left and inner.right <= @right and @top <= inner.top and inner.bottom <= @bottom
 }
 
+pub fn Area.has(self, spot: Spot) -> Bool { @holds(around(spot, spot)) }
+
 pub fn Area.overlaps(self, other: Area) -> Bool {
   @left < other.right and other.left < @right and @top < other.bottom and other.top < @bottom
 }
@@ -139,6 +141,13 @@ pub fn Picture.labels_in(self, area: Area) -> List<Label> {
 
 pub fn Picture.areas(self, style: Str) -> List<Area> {
   @panels.filter(panel => panel.style == style).map(panel => panel.area)
+}
+
+// A flag's foot is a pixel below the text that it stands beside.
+pub fn Picture.has_flag_in(self, area: Area) -> Bool {
+  @lines.any(line => {
+    line.style == "flag" and area.has(Spot { ..line.spots[0], y: line.spots[0].y - 1 })
+  })
 }
 
 // The frames of the connectors and the branch points, each with the first thing written in it.

@@ -17,6 +17,9 @@ pub data Sketch {
   leads: List<Lead> = [],
   twists: List<List<Int>> = [],
   aparts: List<(List<Int>, List<Int>)> = [],
+  allowance: Int,
+  slack: Int,
+  twist_slack: Int,
 }
 
 // Each number is the most that a sketch may have.
@@ -26,7 +29,14 @@ pub fn random_sketch(seed: Int, scale: Scale) -> Sketch {
   var rng = random.new(seed)
   connector_count = 2 + rng.below(scale.connectors - 1)
   place_count = connector_count + rng.below(scale.junctions + 1)
-  var sketch = Sketch { connector_count, place_count }
+  var sketch = Sketch {
+    connector_count,
+    place_count,
+    allowance: rng.below(30),
+    slack: rng.below(101),
+    twist_slack: rng.below(101),
+  }
+
   for _ in 0..scale.links {
     link = Link {
       from: rng.below(place_count),
@@ -109,7 +119,7 @@ fn names(wires: [Int]) -> Text { wires.map(wire => "w{wire}").join(" ") }
 
 // Place 1 is named P1, link 1 is c1, and lead 1 is w1.
 pub fn Sketch.text(self) -> Text {
-  var text = ""
+  var text = "allowance {@allowance}\nslack {@slack}\ntwist-slack {@twist_slack}\n"
   for place in 0..@place_count {
     text.add(
       if place < @connector_count {
