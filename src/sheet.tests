@@ -1,7 +1,9 @@
 // These tests read the SVG's own text, to check what a person would see.
 import ./parse { parse }
+import ./picture { Area, Picture, read_picture }
 import ./router
 import ./sketch { Scale, random_sketch }
+import ./specimen { random_specimen }
 
 fn svg_of(text: Str) -> Text {
   design = parse(text)
@@ -154,6 +156,93 @@ test "under a wide tree, the cutting list is split into panels that hold every w
   expect texts_in(svg).has("continued")
   expect rows.size == 41 and Set.of(rows).size == 41
   expect rows[0] == "bat+|143|red|12||BAT.+|PDB.IN+|B1 B2"
+}
+
+fn expect_no_overlap(areas: [Area]) {
+  for at, area in areas {
+    expect areas[..at].filter(other => other.overlaps(area)) == []
+  }
+}
+
+fn expect_legible(picture: Picture) {
+  texts = picture.labels.map(label => label.area)
+  boxes = picture.areas("border") + picture.areas("branch-point") + picture.areas("tag")
+  expect_no_overlap(texts)
+  expect_no_overlap(boxes)
+  for box in boxes {
+    expect texts.filter(text => text.overlaps(box) and not box.holds(text)) == []
+  }
+
+  // A loose wire passes behind the tags, but no line touches any other box or a caption.
+  captions = picture.labels.filter(label => label.style.starts_with("caption"))
+  solids = picture.areas("border") + picture.areas("branch-point") + captions.map(each => each.area)
+  lines = picture.lines.filter(line => line.style.ends_with("-edge") or line.style == "line loose")
+  pieces = lines.flat_map(line => line.pieces())
+  for piece in pieces { expect solids.filter(solid => solid.overlaps(piece)) == [] }
+  expect (texts + boxes + pieces).filter(area => not picture.page.holds(area)) == []
+}
+
+test "everything is on the page, and nothing covers a table or any text" (seed: Int) {
+  expect_legible(random_specimen(seed).picture)
+}
+
+test "long names and thick bundles leave the sheet legible" {
+  long = "x".repeat(150)
+  text = each(
+    Text(quad),
+    "title {long}",
+    sample.replace("Main board", long),
+    sample.replace("fork", long),
+    sample + "\nconnector D pins {long}\nwire {long} A.1 D.{long}",
+    sample + List.filled_by(90, wire => "\nwire extra{wire} B.1 C.1").join(""),
+  )
+  expect_legible(read_picture(svg_of(text)))
+}
+
+test "the heading counts what's on the sheet, and the footnote has the margins" (seed: Int) {
+  specimen = random_specimen(seed)
+  sketch = specimen.sketch
+  texts = specimen.picture.labels.map(label => label.text)
+  bundles = specimen.picture.rows("Bundles").size.with_noun("bundle", "bundles")
+  expect texts[1] == "{sketch.connector_count} connectors · {sketch.leads.size} wires · {bundles}"
+
+  loose = specimen.placements.count(placement => placement is :loose(_))
+  warning = "{loose.with_noun("wire", "wires")} couldn't be routed"
+  expect texts.filter(text => text.contains("routed")) == if loose > 0 { [warning] } else { [] }
+  expect texts.last()
+    == "Cut = route + {sketch.slack}% slack (+ {sketch.twist_slack}% if twisted)"
+      + " + {sketch.allowance} mm at each end, rounded up."
+}
+
+test "the legend shows each color and thickness beside its meaning" {
+  picture = read_picture(svg_of(sample))
+  group = picture.labels.first_where(label => label.text == "has neither")?.group
+  meanings = picture.labels.filter(label => label.group == group)
+  entries = meanings.map(meaning => {
+    core = picture.lines.last_where(line => {
+      line.group == group and line.spots[0].x < meaning.area.left
+    }) else panic("a meaning follows its sample")
+
+    "{meaning.text}: {core.style} {core.width else 0.0}"
+  })
+
+  expect entries == [
+    "has noisy wires: line noisy 8.5",
+    "has sensitive wires: line sensitive 8.5",
+    "has neither: line plain 8.5",
+    "1 wire: line plain 3.5",
+    "5 wires: line plain 13.5",
+    "10 wires: line plain 26",
+  ]
+}
+
+test "the stylesheet gives each kind of line a color of its own" {
+  svg = svg_of("")
+  colors = ["plain", "noisy", "sensitive", "loose", "clearance"].map(style => {
+    (svg.cut_text("\n.{style} \{ stroke: #").1 else panic("the style has a color")).first_bytes(6)
+  })
+
+  expect Set.of(colors.map(color => Text(color))).size == colors.size
 }
 
 test "a damaged design is refused with a line of its own, or drawn" (position: u16, new_byte: u8?) {
