@@ -113,6 +113,37 @@ test "a search that's cut short says so" {
   expect not routing.has_fewest_loose and routing.harness.laid[1].placement == :loose(:blocked)
 }
 
+test "a search that ends with nothing blocked is sure, even if it ran out of steps on the way" {
+  var text = ""
+  for n in 0..20 {
+    for name in ["A", "B", "C", "D"] { text.add("connector {name}{n} pins 1\n") }
+    text.add("""
+      junction hub{n} side{n}
+      channel a{n} A{n} hub{n} 100
+      channel b{n} hub{n} B{n} 100
+      channel c{n} C{n} side{n} 10
+      channel d{n} D{n} hub{n} 10
+      channel narrow{n} side{n} hub{n} 10
+      channel cut{n} A{n} side{n} 10
+      wire motor{n} A{n}.1 B{n}.1 noisy
+      wire gyro{n} C{n}.1 D{n}.1 sensitive
+
+      """)
+  }
+
+  // Every wire can be routed, and only the larger limits are enough to find out how.
+  design = parse(text)
+  var outcomes = Set<Bool>()
+  for step_limit in 0..20_000 by 500 {
+    routing = route(design, step_limit)
+    is_whole = routing.harness.laid.all(laid => laid.placement is :routed(_))
+    expect routing.has_fewest_loose == is_whole
+    outcomes.add(is_whole)
+  }
+
+  expect outcomes.size == 2
+}
+
 test "one hopeless conflict after many easy ones doesn't use up the search" {
   var text = ""
   for arm in 0..=30 {

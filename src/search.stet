@@ -50,11 +50,14 @@ pub fn find_best(empty: Plan, take finder: Pathfinder, step_limit: Int) -> Outco
     order: List.filled_by(empty.runs.size, id => RunId(id)),
   }
 
-  has_fewest_loose = search.reduce_loose_wires(step_limit)
+  is_finished = search.reduce_loose_wires(step_limit)
   _ = search.explore(:less_wire, [], stop_at: search.steps() + step_limit)
 
   // A search that was cut short may have kept a run out of a channel that ended up free.
   search.best.settle(edit search.finder)
+
+  // Even if the first goal ran out of steps, what came after may have routed everything.
+  has_fewest_loose = is_finished or search.best.cost.loose_wires == 0
   Outcome { plan: search.best, has_fewest_loose }
 }
 

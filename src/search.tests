@@ -127,3 +127,15 @@ test "however soon the search stops, no wire is loose while a way is open" (seed
     }
   }
 }
+
+test "a search is sure only when it's right, and unsure only when a wire is loose" (seed: Int) {
+  sketch = random_sketch(seed, small)
+  design = parse(sketch.text())
+  var choices = List<Choice>()
+  fewest = least_cost(sketch, edit choices).0
+  for step_limit in 0..200 by 5 {
+    routing = router.route(design, step_limit)
+    loose = checked_choices(sketch, routing).count(choice => choice is none)
+    expect if routing.has_fewest_loose { loose == fewest } else { loose > 0 }
+  }
+}
