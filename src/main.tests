@@ -1,4 +1,5 @@
 // These tests run the real main on a simulated machine.
+import unix { FakeStderr }
 import server/scenarios { CommandResult, read_file, run_command }
 
 const lamp = """
@@ -34,6 +35,22 @@ test "a loose wire gets a warning, and isn't a failure" with scenarios {
     expect result.exit_code == 0
     expect result.stderr == "harness: fan is loose: no channels join its connectors\n"
   })
+}
+
+test "standard error names each loose wire, and says when the search was cut short"
+    with Stderr = FakeStderr {} {
+  design =
+    parse.parse(lamp + "connector FAN pins 1\nwire a BAT.+ FAN.1\nwire b BAT.- FAN.1\ntwist a b")
+  is_sure = each(true, false)
+  warn_of_loose_wires(router.Routing { ..router.route(design), has_fewest_loose: is_sure })
+  expect Stderr.bytes.utf8_lossy()
+    == "harness: a is loose: no channels join its connectors\n"
+      + "harness: b is loose: no channels join its connectors\n"
+      + if is_sure {
+        ""
+      } else {
+        "harness: the search was cut short, so other routes might leave fewer wires loose\n"
+      }
 }
 
 test "the drawing is printed, or saved, but never over the design" with scenarios {

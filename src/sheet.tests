@@ -214,6 +214,21 @@ test "the heading counts what's on the sheet, and the footnote has the margins" 
       + " + {sketch.allowance} mm at each end, rounded up."
 }
 
+test "the sheet says so when the search was cut short, and only then" {
+  design = parse(sample.replace("channel spare A C 500", ""))
+  is_sure = each(true, false)
+  svg = draw(design, Routing { ..router.route(design), has_fewest_loose: is_sure })
+  picture = read_picture(svg)
+  expect picture.labels[2].text
+    == if is_sure {
+      "1 wire couldn't be routed"
+    } else {
+      "1 wire couldn't be routed; the search was cut short, so other routes might leave fewer wires loose"
+    }
+
+  expect_legible(picture)
+}
+
 test "the legend shows each color and thickness beside its meaning" {
   picture = read_picture(svg_of(sample))
   group = picture.labels.first_where(label => label.text == "has neither")?.group

@@ -7,10 +7,11 @@ import subprocess
 import xml.etree.ElementTree as xml
 
 SVG = "{http://www.w3.org/2000/svg}"
+CUT_SHORT = "the search was cut short, so other routes might leave fewer wires loose"
 
 
-def tables_for(lines):
-    """Runs the program, and returns the rows of each table, as dictionaries, by its title."""
+def tables_for(lines, is_cut_short=False):
+    """Runs the program, checks its warnings, and returns each table's rows by its title."""
     run = subprocess.run(
         [os.environ["PROGRAM"]], input="\n".join(lines).encode(), capture_output=True, check=True
     )
@@ -22,6 +23,12 @@ def tables_for(lines):
         ]
         if rows:
             tables[group.find(SVG + "text").text] += [dict(zip(rows[0], row)) for row in rows[1:]]
+
+    loose = [row for row in tables["Cutting list"] if row["CUT mm"] == "LOOSE"]
+    warnings = [f"{row['WIRE']} is loose: {row['ROUTE']}" for row in loose]
+    warnings += [CUT_SHORT] if is_cut_short else []
+    assert run.stderr.decode().splitlines() == [f"harness: {each}" for each in warnings]
+    assert (CUT_SHORT.encode() in run.stdout) == is_cut_short
     return tables
 
 
@@ -40,7 +47,7 @@ def tangled_mesh(size=200, wire_count=2000):
         a, b = rng.sample(range(size), 2)
         lines.append(f"wire {name} C{a}.a C{b}.b {noise[name]}")
 
-    tables = tables_for(lines)
+    tables = tables_for(lines, is_cut_short=True)
     channels = {row["BUNDLE"]: row["CHANNELS"].split(", ") for row in tables["Bundles"]}
     carried = collections.defaultdict(list)
     assert sorted(row["WIRE"] for row in tables["Cutting list"]) == sorted(noise)
