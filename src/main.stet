@@ -19,33 +19,47 @@ Options is cli.Cli { file as "FILE", out as "-o --out" }
 // The ways that a run can fail. Each one holds the message for the user.
 type Failure = bad_design(Text) | read_failed(Text) | write_failed(Text)
 
-fn read_input(file: cli.File?) -> Text {
-  bytes = io.reader_or_stdin(file?.path()).read_all() catch e { fail Failure.read_failed("{e}") }
-  bytes.into_text() else fail Failure.bad_design("the design isn't UTF-8 text")
+// `source` identifies the file that the design came from, if it came from one.
+type Input { text: Text, source: io.Stat? }
+
+fn read_input(file: cli.File?) -> Input {
+  (bytes, source) = read_bytes(file) catch e { fail Failure.read_failed("{e}") }
+  text = bytes.into_text() else fail Failure.bad_design("the design isn't UTF-8 text")
+  Input { text, source }
 }
 
-fn write_output(options: Options, svg: Str) {
+fn read_bytes(file: cli.File?) -> (List<u8>, io.Stat?) {
+  if file is some(named) {
+    return (io.reader(named.path()).read_all(), io.stat(named.path()))
+  }
+
+  redirected = io.open_stdin() else return (io.read_stdin(), none)
+  (redirected.read_all(), redirected.stat())
+}
+
+fn write_output(out: cli.File?, source: io.Stat?, svg: Str) {
   {
-    if options.file is some(file)
-        and options.out is some(out)
-        and io.is_same_file(file.path(), out.path()) {
+    if source is some(design)
+        and out is some(file)
+        and io.stat(file.path()) is some(target)
+        and target.is_same_file(design) {
       fail Failure.write_failed("the drawing would replace the design")
     }
 
-    io.save_or_print(options.out?.path(), add => add(svg))
+    io.save_or_print(out?.path(), add => add(svg))
   } catch io.Error(e) {
     fail Failure.write_failed("{e}")
   }
 }
 
 fn run(options: Options) {
-  text = read_input(options.file)
+  Input { text, source } = read_input(options.file)
   design = parse.parse(text) catch mistake {
     fail Failure.bad_design("line {mistake.line}: {mistake.message}")
   }
 
   routing = router.route(design)
-  write_output(options, sheet.draw(design, routing))
+  write_output(options.out, source, sheet.draw(design, routing))
   warn_of_loose_wires(routing)
 }
 

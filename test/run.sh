@@ -18,7 +18,7 @@ expect_text() {
   grep -qF -- "$2" "$1" || { echo "expected '$2' in $1, but got: $(cat "$1")"; exit 1; }
 }
 
-# The example is drawn the same way from a file and from a pipe, and is well-formed XML.
+# The example is drawn the same way from a file and from standard input, and is well-formed XML.
 example=$(dirname "$0")/../examples/quad.harness
 expect_exit 0 "$PROGRAM" "$example" -o quad.svg
 expect_text err 'lamp is loose'
@@ -27,6 +27,22 @@ cmp out quad.svg
 python3 -c 'import xml.dom.minidom; xml.dom.minidom.parse("quad.svg")'
 
 expect_exit 3 "$PROGRAM" "$example" -o /dev/full
+
+# The design is never replaced, whether it's named, linked to or redirected to standard input.
+cp "$example" design
+ln -s design link
+expect_exit 3 "$PROGRAM" design -o link
+expect_exit 3 "$PROGRAM" -o design < design
+expect_text err 'would replace the design'
+expect_exit 3 "$PROGRAM" -o link < design
+cmp design "$example"
+
+# Any other file can be, and the design may come down a pipe.
+echo old > other.svg
+expect_exit 0 "$PROGRAM" -o other.svg < design
+cmp other.svg quad.svg
+cat design | expect_exit 0 "$PROGRAM" -o other.svg
+cmp other.svg quad.svg
 
 printf 'junction hub\n\377\n' > in
 expect_exit 1 "$PROGRAM" in
