@@ -39,7 +39,8 @@ pub type Harness {
     every other in @laid { not clash(one, other) }
   }
 
-  // A routed wire runs unbroken from one of its connectors to the other.
+  // A routed wire runs unbroken from one of its connectors to the other, with no detour through a
+  // third, and never doubles back.
   claim every one in @laid {
     if one.placement is :routed(route) { is_unbroken(@airframe, route, one.cable) }
   }
@@ -75,17 +76,40 @@ spec fn clash(one: Laid, other: Laid) -> Bool {
   }
 }
 
-// Whether the route is a chain of channels between the connectors of each of the wires.
+// Whether the route is a path between the connectors of each of the wires.
 spec fn is_unbroken(airframe: Airframe, route: Route, cable: Cable) -> Bool {
+  is_path(airframe, route) and every wire in cable.wires {
+    same_ends(
+      (wire.from.place, wire.to.place),
+      (route.places[0], route.places[route.channels.size]),
+    )
+  }
+}
+
+// Whether the route is a chain of channels that has connectors at its ends and only junctions
+// between them, and repeats no place or channel.
+pub spec fn is_path(airframe: Airframe, route: Route) -> Bool {
   last = route.channels.size
-  route.places.size == last + 1
-    and (every at in 0..last {
-      airframe.channels.get(route.channels[at]) is some(channel)
-        and same_ends((channel.from, channel.to), (route.places[at], route.places[at + 1]))
+  is_chain(airframe, route.places, route.channels)
+    and (every at, id in route.places {
+      airframe.places.get(id) is some(place) and (place.connector is none) == (0 < at < last)
     })
-    and every wire in cable.wires {
-      same_ends((wire.from.place, wire.to.place), (route.places[0], route.places[last]))
-    }
+    and has_no_repeats(route.places)
+    and has_no_repeats(route.channels)
+}
+
+// Whether each channel joins the place at its own position to the next.
+pub spec fn is_chain(airframe: Airframe, places: [PlaceId], channels: [ChannelId]) -> Bool {
+  places.size == channels.size + 1 and every at in 0..channels.size {
+    airframe.channels.get(channels[at]) is some(channel)
+      and same_ends((channel.from, channel.to), (places[at], places[at + 1]))
+  }
+}
+
+pub spec fn has_no_repeats(ids: [Size]) -> Bool {
+  every later in 0..ids.size {
+    every earlier in 0..later { ids[earlier] != ids[later] }
+  }
 }
 
 spec fn same_ends(a: (PlaceId, PlaceId), b: (PlaceId, PlaceId)) -> Bool {
@@ -120,7 +144,30 @@ fn serves(airframe: Airframe, route: Route, cable: Cable) -> Bool {
     if not is_link(airframe, id, route.places[at], route.places[at + 1]) { return false }
   }
 
-  cable.wires.all(wire => wire.joins(route.places[0], route.places[route.channels.size]))
+  last = route.channels.size
+  for at, id in route.places {
+    place = airframe.places.get(id) else return false
+    if place.is_junction() == (at == 0 or at == last) { return false }
+  }
+
+  // A chain can only repeat a channel by repeating a place.
+  are_distinct(route.places)
+    and cable.wires.all(wire => wire.joins(route.places[0], route.places[last]))
+}
+
+fn are_distinct(places: [PlaceId]) -> Bool {
+  claim result == has_no_repeats(places)
+
+  var seen = Set<PlaceId>()
+  for at, place in places {
+    invariant every each: PlaceId { seen.has(each) == places[..at].has(each) }
+    invariant has_no_repeats(places[..at])
+
+    if seen.has(place) { return false }
+    seen.add(place)
+  }
+
+  true
 }
 
 // Each channel that the cable runs through, paired with each side that its wires are on.

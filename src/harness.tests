@@ -56,6 +56,35 @@ test "a route has to be unbroken, and end at the wire's connectors" {
   expect not harness.lay(along(route, "video"))
 }
 
+test "a route may not pass through a connector, or come back to a place" {
+  design = parse("""
+    connector A pins 1 2
+    connector B pins 1
+    connector C pins 1
+    junction hub side
+    channel a A hub 1
+    channel b hub B 1
+    channel ac A C 1
+    channel cb C B 1
+    channel out hub side 1
+    channel back side hub 1
+    wire video A.1 B.1
+    wire jumper A.1 A.2
+    """)
+  (cable, places, channels): (Size, List<PlaceId>, List<ChannelId>) = each(
+    (0, [0, 2, 1], [2, 3]),              // through C
+    (0, [0, 3, 4, 3, 1], [0, 4, 4, 1]),  // out and back along one channel
+    (0, [0, 3, 4, 3, 1], [0, 4, 5, 1]),  // around a loop
+    (1, [0, 3, 0], [0, 0]),              // a jumper that leaves its connector
+  )
+  var harness = Harness.new(design.airframe)
+  detour = Route { places, channels }
+  expect not harness.lay(Laid { cable: design.cables[cable], placement: :routed(detour) })
+
+  straight = Route { places: [0, 3, 1], channels: [0, 1] }
+  expect harness.lay(Laid { cable: design.cables[0], placement: :routed(straight) })
+}
+
 test "a cutting length has its slack and both allowances, and a loose wire has none" {
   airframe = sample().airframe
   expect cutting_length(airframe, along(by_hub, "motor"), Margins {}) == 201 + 7 + 20
