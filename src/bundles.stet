@@ -1,7 +1,9 @@
 // Derives the bundles from the routes. A bundle is a chain of channels that the same wires run
 // through, and it ends at a connector or at a branch point, which is a junction where wires part.
-import ./design { ChannelId, PlaceId }
-import ./harness { Harness, Laid }
+import ./design { Airframe, ChannelId, PlaceId }
+import ./harness { Harness, Laid, Route, has_no_repeats, is_path }
+
+part bundles_proofs
 
 pub type BundleId = Size
 
@@ -11,12 +13,12 @@ pub type Load = plain | noisy | sensitive
 // `channels` leads from `from` to `to`.
 pub data Bundle { from: PlaceId, to: PlaceId, channels: List<ChannelId>, wire_count: Int }
 
-pub fn Bundle.other_end(self, place: PlaceId) -> PlaceId {
-  if place == @from { @to } else { @from }
-}
-
 pub spec fn wires_through(cables: [Laid], channel: ChannelId) -> Int {
   cables.sum(laid => if laid.channels().has(channel) { laid.cable.wires.size } else { 0 })
+}
+
+pub spec fn is_in_use(harness: Harness, channel: ChannelId) -> Bool {
+  any laid in harness.laid { laid.channels().has(channel) }
 }
 
 fn wire_counts(harness: Harness) -> List<Int> {
@@ -54,25 +56,54 @@ type Traffic { counts: List<Int>, channels_at: List<List<ChannelId>> }
 
 // Where the wires in `channel` go on to from `place`, if they all go on together and none join.
 fn Traffic.onward(self, harness: Harness, place: PlaceId, channel: ChannelId) -> ChannelId? {
-  claim if result is some(next) { @counts[next] == @counts[channel] }
+  proved require is_traffic_of(self, harness) and reaches(harness, channel, place)
+  claim if result is some(next) {
+    runs_on(harness, place, channel, next)
+  } else {
+    stops_at(harness, place, channel)
+  }
+
+  prove every next: ChannelId {
+    if runs_on(harness, place, channel, next) { @channels_at[place].size == 2 }
+  } by {
+    runs_on_between_two(harness, place, @channels_at[place], channel, next)
+  }
 
   [a, b] = @channels_at[place] else return none
-  next = if a == channel { b } else { a }
-  if harness.airframe.places[place].is_junction() and @counts[next] == @counts[channel] {
-    next
-  } else {
-    none
-  }
+  if not harness.airframe.places[place].is_junction() { return none }
+  if a == channel { b } else { a }
 }
 
 fn Traffic.follow(self, harness: Harness, from: PlaceId, first: ChannelId) -> Bundle {
-  claim result.channels.has(first)
-  claim every channel in result.channels { @counts.get(channel) == result.wire_count }
+  proved require is_traffic_of(self, harness) and reaches(harness, first, from)
+  proved require stops_at(harness, from, first)
+  claim result.channels.first() == first and has_no_repeats(result.channels)
+  claim is_joined_up(harness, result.channels) and is_closed(harness, result.channels)
+  claim every channel in result.channels {
+    is_in_use(harness, channel) and result.wire_count == wires_through(harness.laid, channel)
+  }
 
   var channels: List<ChannelId> = [first], last = first
   var to = harness.airframe.channels[first].other_end(from)
   wire_count = @counts[first]
+  proof joins_two_places(harness, first)
   while @onward(harness, to, last) is some(next) {
+    invariant channels.first() == first and channels.last() == last and reaches(harness, last, to)
+    invariant has_no_repeats(channels) and is_joined_up(harness, channels)
+    invariant is_open_only_at(harness, channels, last, to)
+    invariant every channel in channels {
+      is_in_use(harness, channel) and wire_count == wires_through(harness.laid, channel)
+    }
+
+    proof same_wires_run_on(harness, to, last, next)
+    proof stays_open(
+      harness,
+      channels,
+      last,
+      to,
+      next,
+      harness.airframe.channels[next].other_end(to),
+    )
     channels.push(next)
     last = next
     to = harness.airframe.channels[next].other_end(to)
@@ -89,25 +120,53 @@ pub fn bundles_of(harness: Harness) -> List<Bundle> {
     }
   }
 
+  // Each channel in use is in exactly one bundle, just once, and no other channel is in any.
+  claim every channel: ChannelId {
+    holders(result, channel) == if is_in_use(harness, channel) { 1 } else { 0 }
+  }
+
+  claim every bundle in result { has_no_repeats(bundle.channels) }
+
   counts = wire_counts(harness)
   traffic = Traffic { channels_at: used_channels_by_place(harness, counts), counts }
   var bundles = List<Bundle>(), taken = Set<ChannelId>()
   for place, channels in traffic.channels_at {
-    for channel in channels {
+    invariant is_gathered(harness, bundles, taken)
+    invariant every done in 0..place { has_ends(harness, taken, done, traffic.channels_at[done]) }
+
+    for at, channel in channels {
+      invariant is_gathered(harness, bundles, taken)
+      invariant every done in 0..place { has_ends(harness, taken, done, traffic.channels_at[done]) }
+      invariant has_ends(harness, taken, place, channels[..at])
+
       if taken.has(channel) or traffic.onward(harness, place, channel) is not none { continue }
       bundle = traffic.follow(harness, place, channel)
+      proof all_or_none_taken(harness, taken, bundle.channels)
+      proof closed_both_ways(harness, bundle.channels)
       taken.extend(bundle.channels)
       bundles.push(bundle)
     }
   }
 
+  proof all_taken(harness, taken)
   bundles
 }
 
+pub spec fn holders(bundles: [Bundle], channel: ChannelId) -> Int {
+  bundles.count(bundle => bundle.channels.has(channel))
+}
+
 fn used_channels_by_place(harness: Harness, counts: [Int]) -> List<List<ChannelId>> {
+  proved require are_counts_of(counts, harness)
+  claim lists_channels_before(result, harness, harness.airframe.channels.size)
+
   var by_place: List<List<ChannelId>> = List.filled(harness.airframe.places.size, [])
   for id, channel in harness.airframe.channels {
+    invariant lists_channels_before(by_place, harness, id)
+
+    proof counted_if_in_use(harness, id)
     if counts[id] == 0 { continue }
+    proof joins_two_places(harness, id)
     by_place[channel.from].push(id)
     by_place[channel.to].push(id)
   }
