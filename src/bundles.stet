@@ -1,7 +1,7 @@
 // Derives the bundles from the routes. A bundle is a chain of channels that the same wires run
 // through, and it ends at a connector or at a branch point, which is a junction where wires part.
 import ./design { Airframe, ChannelId, PlaceId }
-import ./harness { Harness, Laid, Route, has_no_repeats, is_path }
+import ./harness { Harness, Laid, has_no_repeats, has_wire_on, is_path, noise_stays_apart }
 
 part bundles_proofs
 
@@ -19,6 +19,50 @@ pub spec fn wires_through(cables: [Laid], channel: ChannelId) -> Int {
 
 pub spec fn is_in_use(harness: Harness, channel: ChannelId) -> Bool {
   any laid in harness.laid { laid.channels().has(channel) }
+}
+
+pub spec fn have_same_wires(harness: Harness, a: ChannelId, b: ChannelId) -> Bool {
+  every laid in harness.laid { laid.channels().has(a) == laid.channels().has(b) }
+}
+
+// Whether the channels, taken in order, lead from one place to the other.
+pub spec fn leads(airframe: Airframe, channels: [ChannelId], from: PlaceId, to: PlaceId) -> Bool {
+  last = channels.last() else return from == to
+  ends = airframe.channels.get(last) else return false
+  rest = channels[..channels.size - 1]
+  (to == ends.to and leads(airframe, rest, from, ends.from))
+    or (to == ends.from and leads(airframe, rest, from, ends.to))
+}
+
+// Whether the channel has wires in it, and one of its ends is at this place.
+pub spec fn reaches(harness: Harness, channel: ChannelId, place: PlaceId) -> Bool {
+  is_in_use(harness, channel)
+    and harness.airframe.channels.get(channel) is some(ends)
+    and (ends.from == place or ends.to == place)
+}
+
+// Whether the place is a connector, or a junction that wires reach by three channels or more.
+pub spec fn is_stop(harness: Harness, place: PlaceId) -> Bool {
+  harness.airframe.places.get(place)?.connector is not none or any a: ChannelId {
+    any b: ChannelId {
+      any c: ChannelId {
+        a != b
+          and b != c
+          and a != c
+          and reaches(harness, a, place)
+          and reaches(harness, b, place)
+          and reaches(harness, c, place)
+      }
+    }
+  }
+}
+
+// Whether the same wires run the bundle's whole length, from one stop to another.
+pub spec fn is_whole(harness: Harness, bundle: Bundle) -> Bool {
+  leads(harness.airframe, bundle.channels, bundle.from, bundle.to)
+    and is_stop(harness, bundle.from)
+    and is_stop(harness, bundle.to)
+    and every channel in bundle.channels { have_same_wires(harness, bundle.channels[0], channel) }
 }
 
 fn wire_counts(harness: Harness) -> List<Int> {
@@ -78,6 +122,7 @@ fn Traffic.follow(self, harness: Harness, from: PlaceId, first: ChannelId) -> Bu
   proved require is_traffic_of(self, harness) and reaches(harness, first, from)
   proved require stops_at(harness, from, first)
   claim result.channels.first() == first and has_no_repeats(result.channels)
+  claim is_whole(harness, result)
   claim is_joined_up(harness, result.channels) and is_closed(harness, result.channels)
   claim every channel in result.channels {
     is_in_use(harness, channel) and result.wire_count == wires_through(harness.laid, channel)
@@ -90,6 +135,8 @@ fn Traffic.follow(self, harness: Harness, from: PlaceId, first: ChannelId) -> Bu
   while @onward(harness, to, last) is some(next) {
     invariant channels.first() == first and channels.last() == last and reaches(harness, last, to)
     invariant has_no_repeats(channels) and is_joined_up(harness, channels)
+    invariant leads(harness.airframe, channels, from, to)
+    invariant every channel in channels { have_same_wires(harness, first, channel) }
     invariant is_open_only_at(harness, channels, last, to)
     invariant every channel in channels {
       is_in_use(harness, channel) and wire_count == wires_through(harness.laid, channel)
@@ -109,6 +156,8 @@ fn Traffic.follow(self, harness: Harness, from: PlaceId, first: ChannelId) -> Bu
     to = harness.airframe.channels[next].other_end(to)
   }
 
+  proof stops_at_a_stop(harness, from, first)
+  proof stops_at_a_stop(harness, to, last)
   Bundle { from, to, channels, wire_count }
 }
 
@@ -126,6 +175,9 @@ pub fn bundles_of(harness: Harness) -> List<Bundle> {
   }
 
   claim every bundle in result { has_no_repeats(bundle.channels) }
+
+  // A bundle is one chain with the same wires all along, and ends at connectors or branch points.
+  claim every bundle in result { is_whole(harness, bundle) }
 
   counts = wire_counts(harness)
   traffic = Traffic { channels_at: used_channels_by_place(harness, counts), counts }
@@ -180,6 +232,15 @@ pub fn Bundle.length(self, harness: Harness) -> Int {
 
 // A harness keeps noisy and sensitive wires apart, so at most one of the two is ever found.
 pub fn Bundle.load(self, harness: Harness) -> Load {
-  if harness.carries(@channels[0], :noisy) { return :noisy }
-  if harness.carries(@channels[0], :sensitive) { :sensitive } else { :plain }
+  claim if is_whole(harness, self) {
+    every channel in @channels {
+      (result == :noisy) == has_wire_on(harness, channel, :noisy)
+        and (result == :sensitive) == has_wire_on(harness, channel, :sensitive)
+    }
+  }
+
+  first = @channels[0]
+  proof noise_stays_apart(harness, first)
+  if harness.carries(first, :noisy) { return :noisy }
+  if harness.carries(first, :sensitive) { :sensitive } else { :plain }
 }

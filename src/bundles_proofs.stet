@@ -2,13 +2,6 @@
 // once.
 part of bundles
 
-// Whether the channel has wires in it, and one of its ends is at this place.
-spec fn reaches(harness: Harness, channel: ChannelId, place: PlaceId) -> Bool {
-  is_in_use(harness, channel)
-    and harness.airframe.channels.get(channel) is some(ends)
-    and (ends.from == place or ends.to == place)
-}
-
 // Whether the place is a junction that just these two channels bring wires to.
 spec fn runs_on(harness: Harness, place: PlaceId, a: ChannelId, b: ChannelId) -> Bool {
   harness.airframe.places.get(place) is some(junction)
@@ -164,12 +157,28 @@ proof fn passes_through(harness: Harness, laid: Laid, channel: ChannelId, place:
 
 proof fn same_wires_run_on(harness: Harness, place: PlaceId, a: ChannelId, b: ChannelId) {
   require runs_on(harness, place, a, b)
-  claim every laid in harness.laid { laid.channels().has(a) == laid.channels().has(b) }
+  claim have_same_wires(harness, a, b)
   claim wires_through(harness.laid, a) == wires_through(harness.laid, b)
 
   prove every laid in harness.laid { laid.channels().has(a) == laid.channels().has(b) } by {
     if laid.channels().has(a) { passes_through(harness, laid, a, place) }
     if laid.channels().has(b) { passes_through(harness, laid, b, place) }
+  }
+}
+
+// At a junction the wires leave by a second channel, so it takes a third to stop the bundle.
+proof fn stops_at_a_stop(harness: Harness, place: PlaceId, channel: ChannelId) {
+  require reaches(harness, channel, place), stops_at(harness, place, channel)
+  claim is_stop(harness, place)
+
+  joins_two_places(harness, channel)
+  if harness.airframe.places[place].connector is none
+      and harness.laid.first_where(each => each.channels().has(channel)) is some(laid) {
+    passes_through(harness, laid, channel, place)
+    if laid.channels().first_where(each => each != channel and reaches(harness, each, place))
+        is some(next) {
+      prove not runs_on(harness, place, channel, next)
+    }
   }
 }
 

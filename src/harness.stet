@@ -128,7 +128,24 @@ pub fn Harness.new(airframe: Airframe) -> Harness {
 
 // Whether the channel has a wire on this side in it.
 pub fn Harness.carries(self, channel: ChannelId, side: Side) -> Bool {
+  claim result == has_wire_on(self, channel, side)
+
   @occupied.has((channel, side))
+}
+
+pub spec fn has_wire_on(harness: Harness, channel: ChannelId, side: Side) -> Bool {
+  any one in harness.laid { puts(one, channel, side) }
+}
+
+// No channel of any harness has both a noisy wire and a sensitive one.
+pub proof fn noise_stays_apart(harness: Harness, channel: ChannelId) {
+  claim not (has_wire_on(harness, channel, :noisy) and has_wire_on(harness, channel, :sensitive))
+
+  if harness.laid.first_where(each => puts(each, channel, :noisy)) is some(one)
+      and harness.laid.first_where(each => puts(each, channel, :sensitive)) is some(other) {
+    prove are_opposed(:noisy, :sensitive)
+    prove clash(one, other)
+  }
 }
 
 fn is_link(airframe: Airframe, id: ChannelId, a: PlaceId, b: PlaceId) -> Bool {
