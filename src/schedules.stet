@@ -1,5 +1,5 @@
 // What the sheet's tables say.
-import ./bundles { Bundle, BundleId, bundles_of }
+import ./bundles { Bundle, BundleId, bundles_of, holders, is_in_use, wires_through }
 import ./design { ChannelId, Margins, PlaceId, Terminal, Wire }
 import ./grid { Cell, Column, Grid, Row }
 import ./harness { Harness, Laid, Route, cutting_length }
@@ -12,8 +12,18 @@ pub type Schedules {
   // For each cable. It's empty for a single wire.
   twist_names: List<Text>,
 }
+  // The sheet's bundles are those of the sheet's harness, with none left out.
+  claim every channel: ChannelId {
+    holders(@bundles, channel) == if is_in_use(@harness, channel) { 1 } else { 0 }
+  }
+
+  claim every bundle in @bundles {
+    every channel in bundle.channels { bundle.wire_count == wires_through(@harness.laid, channel) }
+  }
 
 pub fn Schedules.new(take harness: Harness) -> Schedules {
+  claim identical(result.harness, old harness)
+
   bundles = bundles_of(harness)
   var bundle_in = Map<ChannelId, BundleId>()
   for id, bundle in bundles {
@@ -66,6 +76,11 @@ const wire_column = 1
 
 // A table for each connector. A pin has a row for each wire on it, or a blank one if it has none.
 pub fn Schedules.pin_tables(self) -> Map<PlaceId, Grid> {
+  // Every connector has a table with its name on it, and no junction has one.
+  claim every id, place in @harness.airframe.places {
+    result.get(id)?.title == if place.connector is none { none } else { place.name }
+  }
+
   var wired = Map<Terminal, List<Row>>()
   for at, laid in @harness.laid {
     for wire in laid.cable.wires {
@@ -76,6 +91,14 @@ pub fn Schedules.pin_tables(self) -> Map<PlaceId, Grid> {
 
   var tables = Map<PlaceId, Grid>()
   for id, place in @harness.airframe.places {
+    invariant every later: PlaceId {
+      if later >= id { not tables.has(later) }
+    }
+
+    invariant every done, each in @harness.airframe.places[..id] {
+      tables.get(done)?.title == if each.connector is none { none } else { each.name }
+    }
+
     connector = place.connector else continue
     var rows = List<Row>()
     for pin, name in connector.pins {
@@ -113,12 +136,48 @@ fn Schedules.pin_row(self, cable: Size, wire: Wire, here: Terminal, there: Termi
   ])
 }
 
+// Whether the row has the wire's name, and its cutting length or else a flag.
+spec fn is_cut_row(row: Row, wire: Wire, cut: Int?) -> Bool {
+  row.cells.size >= 2 and row.cells[0].text == wire.name and match cut {
+    some(length) => row.cells[1].text.bytes == signed_decimal(length) and row.cells[1].icon is none
+    none => row.cells[1].text == "LOOSE" and row.cells[1].icon == :flag
+  }
+}
+
+spec fn lists_cuts(rows: [Row], wires: [Wire], cut: Int?) -> Bool {
+  every wire in wires {
+    any row in rows { is_cut_row(row, wire, cut) }
+  }
+}
+
 pub fn Schedules.cutting_list(self, margins: Margins) -> Grid {
+  // Every wire has a row with its length, or with a flag if it's loose, and there are no other
+  // rows.
+  claim every laid in @harness.laid {
+    if cutting_length(@harness.airframe, laid, margins) returns cut {
+      lists_cuts(result.rows, laid.cable.wires, cut)
+    }
+  }
+
+  claim result.rows.size == @harness.laid.sum(laid => laid.cable.wires.size)
+
   airframe = @harness.airframe
   var rows = List<Row>()
   for at, laid in @harness.laid {
-    cut = cutting_length(airframe, laid, margins).map(length => cell("{length}")) else loose_cell()
-    for wire in laid.cable.wires {
+    invariant rows.size == @harness.laid[..at].sum(each => each.cable.wires.size)
+    invariant every each in @harness.laid[..at] {
+      if cutting_length(airframe, each, margins) returns length {
+        lists_cuts(rows, each.cable.wires, length)
+      }
+    }
+
+    length = cutting_length(airframe, laid, margins)
+    cut = length.map(mm => cell("{mm}")) else loose_cell()
+    spec before = rows
+    for done, wire in laid.cable.wires {
+      invariant rows.size == before.size + done and before.is_prefix_of(rows)
+      invariant lists_cuts(rows, laid.cable.wires[..done], length)
+
       route = match laid.placement {
         :loose(obstacle) => cell(obstacle.reason)
         :routed(way) if way.channels.is_empty() => cell("jumper")
@@ -156,6 +215,15 @@ pub fn Schedules.cutting_list(self, margins: Margins) -> Grid {
 }
 
 pub fn Schedules.bundle_list(self) -> Grid {
+  // Each bundle has a row, whose count is the number of wires in each of its channels.
+  claim result.rows.size == @bundles.size
+  claim every id, bundle in @bundles {
+    every channel in bundle.channels {
+      result.rows[id].cells.get(1) is some(count)
+        and count.text.bytes == signed_decimal(wires_through(@harness.laid, channel))
+    }
+  }
+
   airframe = @harness.airframe
   var rows = List<Row>()
   for id, bundle in @bundles {
