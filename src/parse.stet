@@ -185,6 +185,15 @@ fn Reader.wire_number(self, name: Str) -> Size {
 }
 
 fn Reader.read_twist(edit self, names: [Text]) {
+  // This line twists every wire that it names, and undoes no earlier twist.
+  claim if succeeds {
+    every name in names {
+      @wire_numbers.get(name) is some(number) and @twist_lines.get(number) == @line
+    }
+  }
+
+  claim every number, line in old @twist_lines { @twist_lines.get(number) == line }
+
   if names.size < 2 { fail @mistake("expected: twist WIRE WIRE...") }
   for name in names {
     number = @wire_number(name)
@@ -194,6 +203,21 @@ fn Reader.read_twist(edit self, names: [Text]) {
 }
 
 fn Reader.read_apart(edit self, words: [Text]) {
+  // Every wire that the line names is put on its own side of `from`.
+  claim if succeeds {
+    words.find_where(word => word == "from") is some(middle) and every at, name in words {
+      if at != middle {
+        @is_on(name, if at < middle { :before_from(@line) } else { :after_from(@line) })
+      }
+    }
+  }
+
+  // No wire loses a side that it had.
+  claim @wires.size == (old @wires).size
+  claim every at, wire in old @wires {
+    every side in wire.sides { @wires[at].sides.has(side) }
+  }
+
   usage = "expected: apart WIRE... from WIRE..."
   split = words.find_where(word => word == "from") else fail @mistake(usage)
   if split == 0 or split == words.size - 1 { fail @mistake(usage) }
@@ -209,14 +233,45 @@ fn Reader.read_apart(edit self, words: [Text]) {
   }
 }
 
+spec fn Reader.is_on(self, name: Text, side: Side) -> Bool {
+  @wire_numbers.get(name) is some(number)
+    and @wires.get(number) is some(wire)
+    and wire.sides.has(side)
+}
+
 // Groups the wires into cables, in the order of each cable's first wire.
 fn Reader.cables(self) -> List<Cable> {
+  // No wire is dropped, or listed twice.
+  claim result.sum(cable => cable.wires.size) == @wires.size
+  claim every wire in @wires {
+    any cable in result { cable.wires.has(wire) }
+  }
+
+  // Wires that one line twists are in one cable, and so can have only one route.
+  claim every a, one in @wires {
+    every b, other in @wires {
+      if @twist_lines.get(a) is some(line) and @twist_lines.get(b) == line {
+        any cable in result { cable.wires.has(one) and cable.wires.has(other) }
+      }
+    }
+  }
+
   var groups = List<List<Wire>>(), group_of_line = Map<Int, Size>()
+  spec var homes: List<Int> = []
   for number, wire in @wires {
+    invariant homes.size == number and groups.sum(wires => wires.size) == number
+    invariant every _, at in group_of_line { at < groups.size }
+    invariant every done, home in homes {
+      0 <= home < groups.size
+        and groups[home].has(@wires[done])
+        and if @twist_lines.get(done) is some(line) { group_of_line.get(line) == home }
+    }
+
     var group: Size = groups.size
     if @twist_lines.get(number) is some(line) { group = group_of_line.get_or_insert(line, group) }
     if group == groups.size { groups.push([]) }
     groups[group].push(wire)
+    spec homes = homes + [group]
   }
 
   groups.map(wires => Cable { wires })
