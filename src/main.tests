@@ -64,6 +64,6 @@ test "the drawing is printed, or saved, but never over the design" with scenario
     expect run_command("lamp -o ./lamp")
       == CommandResult { exit_code: 3, stderr: "harness: the drawing would replace the design\n" }
     expect read_file("lamp") == lamp
-    expect run_command("lamp -o nowhere/lamp.svg").exit_code != 0
+    expect run_command("lamp -o nowhere/lamp.svg").exit_code == 3
   })
 }

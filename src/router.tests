@@ -70,6 +70,15 @@ test "a motor's three leads detour together, even if only the last has to" {
   ) == "u=far v=far w=far gyro=a+c"
 }
 
+test "a twist counts for all its wires, when it and others can't both be routed" {
+  twist = "wire u A.1 B.1 noisy\nwire v A.2 B.2 noisy\nwire w A.3 B.3 noisy\ntwist u v w\n"
+  two = "wire x A.1 B.2 sensitive\nwire y A.2 B.1 sensitive\n"
+  expect outcome(frame + two + twist) == "x:blocked y:blocked u=a+b v=a+b w=a+b"
+
+  four = two + "wire p A.1 B.3 sensitive\nwire q A.3 B.1 sensitive\n"
+  expect outcome(frame + twist + four) == "u:blocked v:blocked w:blocked x=a+b y=a+b p=a+b q=a+b"
+}
+
 test "an `apart` line parts its two groups, and not the wires within a group" {
   expect outcome(
     frame + """

@@ -115,9 +115,9 @@ test "no allowed routing has fewer loose wires, or as few and less wire" (seed: 
   expect cost_of(sketch, checked_choices(sketch, routing)) == least_cost(sketch, edit choices)
 }
 
-test "however soon the search stops, no wire is loose while a way is open" (seed: Int, steps: u8) {
+fn expect_no_open_way(seed: Int, step_limit: Int) {
   sketch = random_sketch(seed, Scale { connectors: 5, junctions: 4, links: 13, leads: 12 })
-  choices = checked_choices(sketch, router.route(parse(sketch.text()), step_limit: 8 * Int(steps)))
+  choices = checked_choices(sketch, router.route(parse(sketch.text()), step_limit))
   for wire, choice in choices {
     if choice is not none { continue }
     for path in paths_for(sketch, wire) {
@@ -126,6 +126,16 @@ test "however soon the search stops, no wire is loose while a way is open" (seed
       expect not is_allowed(sketch, changed)
     }
   }
+}
+
+test "however soon the search stops, no wire is loose while a way is open" (seed: Int, steps: u8) {
+  expect_no_open_way(seed, 8 * Int(steps))
+}
+
+// Few sketches do this. To find another, take the last `settle` out of `find_best`, and run the
+// test above with `--for`.
+test "a wire that the search shut out of a channel gets it back if it ends up free" {
+  for steps in 0..256 { expect_no_open_way(3395723, 8 * steps) }
 }
 
 test "a search is sure only when it's right, and unsure only when a wire is loose" (seed: Int) {

@@ -37,8 +37,8 @@ expect_text err 'would replace the design'
 expect_exit 3 "$PROGRAM" -o link < design
 cmp design "$example"
 
-# Any other file can be, and the design may come down a pipe.
-echo old > other.svg
+# Any other file can be, even a copy of it, and the design may come down a pipe.
+cp design other.svg
 expect_exit 0 "$PROGRAM" -o other.svg < design
 cmp other.svg quad.svg
 cat design | expect_exit 0 "$PROGRAM" -o other.svg
