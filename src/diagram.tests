@@ -3,15 +3,22 @@ import ./picture { Label, Line, Picture, Spot }
 import ./specimen { random_specimen }
 
 // `core` is the innermost of the bundle's strokes.
-type DrawnBundle { name: Text, above: Label, below: Label, outline: Line, core: Line }
+type DrawnBundle {
+  name: Text,
+  above: Label,
+  below: Label,
+  clearance: Line,
+  outline: Line,
+  core: Line,
+}
 
 fn drawn_bundles(picture: Picture) -> List<DrawnBundle> {
   captions = picture.labels.filter(label => label.style.starts_with("caption"))
   captions.chunks_by(label => label.group).map(pair => {
     [above, below] = pair else panic("a bundle has two captions")
-    [_, outline, core] = picture.lines.filter(line => line.group == above.group)
+    [clearance, outline, core] = picture.lines.filter(line => line.group == above.group)
       else panic("a bundle has three strokes")
-    DrawnBundle { name: above.text.cut(' ').0, above, below, outline, core }
+    DrawnBundle { name: above.text.cut(' ').0, above, below, clearance, outline, core }
   })
 }
 
@@ -24,7 +31,22 @@ test "each bundle is drawn between the two places where its channels end" (seed:
   for bundle in drawn_bundles(specimen.picture) {
     expect bundle.core.ends().map(end => stop_at(specimen.picture, end)).sorted()
       == specimen.ends_of(specimen.links_of(bundle.name))
-    expect bundle.outline.spots == bundle.core.spots
+  }
+}
+
+test "a bundle's strokes follow one line, which never doubles back" (seed: Int) {
+  for bundle in drawn_bundles(random_specimen(seed).picture) {
+    spots = bundle.core.spots
+    expect bundle.outline.spots == spots and bundle.clearance.spots == spots
+    width = bundle.core.width else panic("a bundle has a width")
+    expect bundle.outline.width == width + 2.0 and bundle.clearance.width == width + 7.0
+
+    across = spots.map(spot => spot.x)
+    expect across.is_sorted() or across.reversed().is_sorted()
+
+    // It may rise and then fall, but only with a level stretch between the two.
+    slopes = List.filled_by(spots.size - 1, at => (spots[at + 1].y - spots[at].y).sign())
+    for at in 1..slopes.size { expect slopes[at - 1] * slopes[at] >= 0 }
   }
 }
 

@@ -27,8 +27,7 @@ fn row_at(picture: Picture, spot: Spot) -> Text {
 
 // What's written on the flagged tags at the bottom of the line's sag.
 fn tags_on(picture: Picture, line: Line) -> List<Text> {
-  [_, _, _, one, other, ..] = line.spots else panic("a loose wire drops, and then sags")
-  bottom = Spot { x: (one.x + other.x) / 2, y: one.y + sag }
+  bottom = line.spots.max_by(spot => spot.y) else panic("a line has a start")
   tags = picture.areas("tag").filter(tag => tag.has(bottom) and picture.has_flag_in(tag))
   tags.flat_map(tag => picture.labels_in(tag).map(label => label.text))
 }

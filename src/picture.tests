@@ -23,12 +23,14 @@ fn around(a: Spot, b: Spot) -> Area {
   Area { left: min(a.x, b.x), top: min(a.y, b.y), right: max(a.x, b.x), bottom: max(a.y, b.y) }
 }
 
-// In each of these, `style` is the element's classes, and `group` numbers the innermost group.
-pub data Label { text: Text, area: Area, style: Text, group: Int }
-pub data Panel { area: Area, style: Text }
+// In each of these, `style` is the element's classes, and `group` numbers the innermost group. A
+// shape is painted over those with a lower `layer`.
+pub data Label { text: Text, area: Area, style: Text, group: Int, layer: Int }
+pub data Panel { area: Area, style: Text, layer: Int }
+pub data Swatch { center: Spot, paint: Text }
 
-// `spots` are where the line starts, and where each piece of it ends.
-pub data Line { spots: List<Spot>, width: F64?, style: Text, group: Int }
+// `spots` are where the line starts, where each piece of it ends, and the middle of each sag or S.
+pub data Line { spots: List<Spot>, width: F64?, style: Text, group: Int, layer: Int }
 
 pub fn Line.ends(self) -> [Spot; 2] { [@spots[0], @spots[@spots.size - 1]] }
 
@@ -50,6 +52,7 @@ pub data Picture {
   labels: List<Label> = [],
   panels: List<Panel> = [],
   lines: List<Line> = [],
+  swatches: List<Swatch> = [],
 }
 
 type Group { number: Int, origin: Spot }
@@ -63,16 +66,29 @@ pub fn read_picture(svg: Str) -> Picture {
     Group { number: group, origin } = groups[groups.size - 1]
     style = tag.get("class") else ""
     match tag.name[..] {
-      "svg" => picture.page = area_of(tag, origin)
+      "svg" => {
+        picture.page = area_of(tag, origin)
+        expect tag.get("viewbox") == "0 0 {picture.page.right} {picture.page.bottom}"
+      }
+      "circle" => {
+        center = spot_at(origin, tag.get("cx") else "", tag.get("cy") else "")
+        picture.swatches.push(Swatch { center, paint: tag.get("fill") else "" })
+      }
       "g" => groups.push(Group { number: at, origin: moved(origin, tag.get("transform")) })
-      "rect" => picture.panels.push(Panel { area: area_of(tag, origin), style })
+      "rect" => picture.panels.push(Panel { area: area_of(tag, origin), style, layer: at })
       "text" => if tokens[at + 1] is :text(text) {
         area = ink_area(text, corner_of(tag, origin), style)
-        picture.labels.push(Label { text, area, style, group })
+        picture.labels.push(Label { text, area, style, group, layer: at })
       }
       "path" => {
         spots = walk(tag.get("d") else panic("a path has its data"), origin)
-        picture.lines.push(Line { spots, width: tag.get("stroke-width")?.to_float(), style, group })
+        picture.lines.push(Line {
+          spots,
+          width: tag.get("stroke-width")?.to_float(),
+          style,
+          group,
+          layer: at,
+        })
       }
       else => {}
     }
@@ -83,8 +99,12 @@ pub fn read_picture(svg: Str) -> Picture {
 
 fn number(text: Str) -> Int { text.to_int() else panic("a coordinate is a whole number") }
 
+fn spot_at(origin: Spot, x: Str, y: Str) -> Spot {
+  Spot { x: origin.x + number(x), y: origin.y + number(y) }
+}
+
 fn corner_of(tag: html.Tag, origin: Spot) -> Spot {
-  Spot { x: origin.x + number(tag.get("x") else "0"), y: origin.y + number(tag.get("y") else "0") }
+  spot_at(origin, tag.get("x") else "0", tag.get("y") else "0")
 }
 
 fn area_of(tag: html.Tag, origin: Spot) -> Area {
@@ -96,7 +116,7 @@ fn area_of(tag: html.Tag, origin: Spot) -> Area {
 fn moved(origin: Spot, transform: Str?) -> Spot {
   offset = (transform else return origin).trim_prefix("translate(").trim_suffix(")")
   [x, y] = offset.words().list() else panic("a group is only ever moved")
-  Spot { x: origin.x + number(x), y: origin.y + number(y) }
+  spot_at(origin, x, y)
 }
 
 // In the stylesheet's fonts, a letter is 0.6 of the font's size wide, and a capital 0.75 tall.
@@ -118,9 +138,15 @@ fn walk(data: Str, origin: Spot) -> List<Spot> {
     (command, values) = (data[start], data[start + 1..end].words().list())
     start = end
     match (command, values) {
-      ('M' | 'Q' | 'C', [.., x, y]) => at = Spot {
-        x: origin.x + number(x),
-        y: origin.y + number(y),
+      ('M' | 'Q', [.., x, y]) => at = spot_at(origin, x, y)
+      ('C', [x1, y1, x2, y2, x, y]) => {
+        (a, b, to) = (spot_at(origin, x1, y1), spot_at(origin, x2, y2), spot_at(origin, x, y))
+        spots.push(Spot {
+          x: (at.x + 3 * a.x + 3 * b.x + to.x) / 8,
+          y: (at.y + 3 * a.y + 3 * b.y + to.y) / 8,
+        })
+
+        at = to
       }
       ('H', [x]) => at.x = origin.x + number(x)
       ('V', [y]) => at.y = origin.y + number(y)

@@ -1,5 +1,9 @@
 // These tests read the tables off the finished picture, and compare them with the design.
-import ./picture { TableRow }
+import ./design { Color }
+import ./parse { parse }
+import ./picture { Picture, TableRow, read_picture }
+import ./router
+import ./sheet
 import ./sketch { Sketch, pins }
 import ./specimen { Specimen, random_specimen }
 
@@ -39,6 +43,13 @@ fn expected_cut(specimen: Specimen, wire: Int) -> Text {
   "{cut + 2 * sketch.allowance}"
 }
 
+// A loose wire's row has a flag, and is in red on a red stripe. No other row has any of those.
+fn expect_marks(picture: Picture, row: TableRow, is_loose: Bool) {
+  expect picture.has_flag_in(row.area) == is_loose
+  expect picture.areas("alarm-stripe").any(stripe => stripe.holds(row.area)) == is_loose
+  expect picture.labels_in(row.area).all(cell => cell.style.words().has("alarm") == is_loose)
+}
+
 test "the cutting list has each wire's ends, length and route" (seed: Int) {
   specimen = random_specimen(seed)
   rows = specimen.picture.rows("Cutting list")
@@ -53,7 +64,7 @@ test "the cutting list has each wire's ends, length and route" (seed: Int) {
       :loose(obstacle) => obstacle.reason
     }
 
-    expect specimen.picture.has_flag_in(row.area) == (specimen.placements[wire] is :loose(_))
+    expect_marks(specimen.picture, row, is_loose: specimen.placements[wire] is :loose(_))
   }
 }
 
@@ -85,7 +96,7 @@ test "a pin table has a row for each wire on each pin, and no others" (seed: Int
       == expected.sorted()
     expect rows.map(row => row.under("PIN")) == expected.map(row => Text(row.cut('|').0))
     for row in rows {
-      expect specimen.picture.has_flag_in(row.area) == (row.under("VIA") == "LOOSE")
+      expect_marks(specimen.picture, row, is_loose: row.under("VIA") == "LOOSE")
     }
   }
 }
@@ -102,4 +113,30 @@ test "the list of bundles has each one's count, length, load and ends" (seed: In
       expect row.under("CARRIES") == specimen.load_of(link).replace("plain", "")
     }
   }
+}
+
+fn swatches_in(picture: Picture, title: Str) -> List<Text> {
+  picture.rows(title).map(row => {
+    picture.swatches.first_where(swatch => row.area.has(swatch.center))?.paint else "none"
+  })
+}
+
+test "the tables show each wire's color, the connector's label and the number of wires" {
+  color = each(Color.all)
+  design = parse("""
+    connector A "Main board" pins 1 2
+    connector B pins 1 2
+    channel c A B 10
+    wire x A.1 B.2 {color.name}
+    wire y A.2 B.1
+    twist x y
+    """)
+  picture = read_picture(sheet.draw(design, router.route(design)))
+  expect swatches_in(picture, "A") == [color.paint, "none"]
+  expect swatches_in(picture, "B") == ["none", color.paint]
+  expect swatches_in(picture, "Cutting list") == [color.paint, "none"]
+  expect picture.rows("Cutting list").map(row => row.under("COLOR")) == [color.name, ""]
+
+  banners = picture.areas("banner").map(area => picture.labels_in(area).map(each => each.text))
+  expect banners == [["A", "Main board"], ["B"], ["Cutting list", "2 wires"], ["Bundles"]]
 }

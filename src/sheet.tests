@@ -180,6 +180,17 @@ fn expect_legible(picture: Picture) {
   pieces = lines.flat_map(line => line.pieces())
   for piece in pieces { expect solids.filter(solid => solid.overlaps(piece)) == [] }
   expect (texts + boxes + pieces).filter(area => not picture.page.holds(area)) == []
+
+  // No text is painted over. A table's border has no fill.
+  for text in picture.labels {
+    covers = picture.panels.filter(panel => panel.layer > text.layer and panel.style != "border")
+    expect covers.filter(panel => panel.area.overlaps(text.area)) == []
+    for line in lines {
+      if line.layer > text.layer {
+        expect not line.pieces().any(piece => piece.overlaps(text.area))
+      }
+    }
+  }
 }
 
 test "everything is on the page, and nothing covers a table or any text" (seed: Int) {
@@ -249,6 +260,15 @@ test "the legend shows each color and thickness beside its meaning" {
     "5 wires: line plain 13.5",
     "10 wires: line plain 26",
   ]
+}
+
+test "the legend is scaled down with the bundles" {
+  text = sample + List.filled_by(87, wire => "\nwire extra{wire} B.1 C.1").join("")
+  picture = read_picture(svg_of(text))
+  one_wire = picture.lines.filter(line => line.style == "line noisy")[0].width
+  group = picture.labels.first_where(label => label.text == "1 wire")?.group
+  samples = picture.lines.filter(line => line.group == group and line.style == "line plain")
+  expect one_wire == 1.49 and samples[1].width == one_wire
 }
 
 test "the stylesheet gives each kind of line a color of its own" {
