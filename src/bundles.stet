@@ -131,31 +131,21 @@ fn Traffic.follow(self, harness: Harness, from: PlaceId, first: ChannelId) -> Bu
   var channels: List<ChannelId> = [first], last = first
   var to = harness.airframe.channels[first].other_end(from)
   wire_count = @counts[first]
-  proof joins_two_places(harness, first)
   while @onward(harness, to, last) is some(next) {
     invariant channels.first() == first and channels.last() == last and reaches(harness, last, to)
-    invariant has_no_repeats(channels) and is_joined_up(harness, channels)
-    invariant leads(harness.airframe, channels, from, to)
-    invariant every channel in channels { have_same_wires(harness, first, channel) }
-    invariant is_open_only_at(harness, channels, last, to)
-    invariant every channel in channels {
-      is_in_use(harness, channel) and wire_count == wires_through(harness.laid, channel)
-    }
 
+    // Only its growing end leads anywhere new, which is why it never meets itself.
+    invariant is_open_only_at(harness, channels, last, to)
+
+    beyond = harness.airframe.channels[next].other_end(to)
     proof same_wires_run_on(harness, to, last, next)
-    proof stays_open(
-      harness,
-      channels,
-      last,
-      to,
-      next,
-      harness.airframe.channels[next].other_end(to),
-    )
+    proof stays_open(harness, channels, last, to, next, beyond)
     channels.push(next)
     last = next
-    to = harness.airframe.channels[next].other_end(to)
+    to = beyond
   }
 
+  // The wires run on at neither end, so each is a connector or a branch point.
   proof stops_at_a_stop(harness, from, first)
   proof stops_at_a_stop(harness, to, last)
   Bundle { from, to, channels, wire_count }
@@ -218,7 +208,6 @@ fn used_channels_by_place(harness: Harness, counts: [Int]) -> List<List<ChannelI
 
     proof counted_if_in_use(harness, id)
     if counts[id] == 0 { continue }
-    proof joins_two_places(harness, id)
     by_place[channel.from].push(id)
     by_place[channel.to].push(id)
   }

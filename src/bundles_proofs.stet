@@ -105,13 +105,6 @@ proof fn counted_if_in_use(harness: Harness, channel: ChannelId) {
   claim (wires_through(harness.laid, channel) != 0) == is_in_use(harness, channel)
 }
 
-proof fn joins_two_places(harness: Harness, channel: ChannelId) {
-  require is_in_use(harness, channel)
-  claim harness.airframe.channels.get(channel) is some(ends)
-    and ends.from != ends.to
-    and max(ends.from, ends.to) < harness.airframe.places.size
-}
-
 proof fn runs_on_between_two(
   harness: Harness,
   place: PlaceId,
@@ -123,14 +116,10 @@ proof fn runs_on_between_two(
   require every channel: ChannelId { channels.has(channel) == reaches(harness, channel, place) }
   claim if runs_on(harness, place, a, b) { channels.size == 2 }
 
-  prove channels.has(a) == reaches(harness, a, place)
-    and channels.has(b) == reaches(harness, b, place)
-
   if channels.size > 2 {
     prove reaches(harness, channels[0], place)
       and reaches(harness, channels[1], place)
       and reaches(harness, channels[2], place)
-    prove channels[0] != channels[1] and channels[0] != channels[2] and channels[1] != channels[2]
   }
 }
 
@@ -142,16 +131,6 @@ proof fn passes_through(harness: Harness, laid: Laid, channel: ChannelId, place:
 
   if laid.placement is :routed(route) and route.channels.find(channel) is some(at) {
     prove is_path(harness.airframe, route)
-    if route.places[at] == place {
-      prove at > 0
-        and route.channels[at - 1] != channel
-        and reaches(harness, route.channels[at - 1], place)
-    } else {
-      prove route.places[at + 1] == place
-      prove at + 1 < route.channels.size
-        and route.channels[at + 1] != channel
-        and reaches(harness, route.channels[at + 1], place)
-    }
   }
 }
 
@@ -171,14 +150,9 @@ proof fn stops_at_a_stop(harness: Harness, place: PlaceId, channel: ChannelId) {
   require reaches(harness, channel, place), stops_at(harness, place, channel)
   claim is_stop(harness, place)
 
-  joins_two_places(harness, channel)
   if harness.airframe.places[place].connector is none
       and harness.laid.first_where(each => each.channels().has(channel)) is some(laid) {
     passes_through(harness, laid, channel, place)
-    if laid.channels().first_where(each => each != channel and reaches(harness, each, place))
-        is some(next) {
-      prove not runs_on(harness, place, channel, next)
-    }
   }
 }
 
@@ -197,7 +171,6 @@ proof fn stays_open(
   claim not channels.has(next) and reaches(harness, next, next_end)
   claim is_open_only_at(harness, channels + [next], next, next_end)
 
-  joins_two_places(harness, next)
   prove every place: PlaceId {
     every b: ChannelId {
       runs_on(harness, place, next, b) == runs_on(harness, place, b, next)
@@ -213,8 +186,6 @@ proof fn closed_both_ways(harness: Harness, channels: [ChannelId]) {
         if runs_on(harness, place, a, b) { channels.has(a) == channels.has(b) }
       }
     }
-  } by {
-    prove runs_on(harness, place, b, a)
   }
 }
 
@@ -258,12 +229,8 @@ proof fn taken_along(harness: Harness, taken: Set<ChannelId>, laid: Laid, at: In
   claim taken.has(laid.channels()[at])
   decreases at
 
-  if laid.placement is :routed(route) {
-    prove is_path(harness.airframe, route)
-    prove reaches(harness, route.channels[at], route.places[at])
-    if at > 0 {
-      taken_along(harness, taken, laid, at - 1)
-      prove reaches(harness, route.channels[at - 1], route.places[at])
-    }
+  if laid.placement is :routed(route) and at > 0 {
+    taken_along(harness, taken, laid, at - 1)
+    prove reaches(harness, route.channels[at - 1], route.places[at])
   }
 }

@@ -140,12 +140,6 @@ pub spec fn has_wire_on(harness: Harness, channel: ChannelId, side: Side) -> Boo
 // No channel of any harness has both a noisy wire and a sensitive one.
 pub proof fn noise_stays_apart(harness: Harness, channel: ChannelId) {
   claim not (has_wire_on(harness, channel, :noisy) and has_wire_on(harness, channel, :sensitive))
-
-  if harness.laid.first_where(each => puts(each, channel, :noisy)) is some(one)
-      and harness.laid.first_where(each => puts(each, channel, :sensitive)) is some(other) {
-    prove are_opposed(:noisy, :sensitive)
-    prove clash(one, other)
-  }
 }
 
 fn is_link(airframe: Airframe, id: ChannelId, a: PlaceId, b: PlaceId) -> Bool {
@@ -178,7 +172,6 @@ fn are_distinct(places: [PlaceId]) -> Bool {
   var seen = Set<PlaceId>()
   for at, place in places {
     invariant every each: PlaceId { seen.has(each) == places[..at].has(each) }
-    invariant has_no_repeats(places[..at])
 
     if seen.has(place) { return false }
     seen.add(place)

@@ -260,7 +260,6 @@ fn Reader.cables(self) -> List<Cable> {
   spec var homes: List<Int> = []
   for number, wire in @wires {
     invariant homes.size == number and groups.sum(wires => wires.size) == number
-    invariant every _, at in group_of_line { at < groups.size }
     invariant every done, home in homes {
       0 <= home < groups.size
         and groups[home].has(@wires[done])

@@ -164,13 +164,6 @@ pub fn Schedules.cutting_list(self, margins: Margins) -> Grid {
   airframe = @harness.airframe
   var rows = List<Row>()
   for at, laid in @harness.laid {
-    invariant rows.size == @harness.laid[..at].sum(each => each.cable.wires.size)
-    invariant every each in @harness.laid[..at] {
-      if cutting_length(airframe, each, margins) returns length {
-        lists_cuts(rows, each.cable.wires, length)
-      }
-    }
-
     length = cutting_length(airframe, laid, margins)
     cut = length.map(mm => cell("{mm}")) else loose_cell()
     spec before = rows
