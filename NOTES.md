@@ -8,10 +8,11 @@
 ## Rules that must always hold
 1. Wires that I declared incompatible never share a channel, and nor do a noisy wire and a sensitive one.
 2. The wires of a twisted pair follow the same route, or are loose together.
-3. The count on a bundle is the number of wires that run through it.
-4. A routed wire runs unbroken through my channels from one of its connectors to the other, and if I cut it to the listed length, it reaches.
+3. The count on a bundle is the number of wires that run through it, and every channel that has wires is in exactly one bundle.
+4. A routed wire runs unbroken through my channels from one of its connectors to the other, never through a third or back on itself, and if I cut it to the listed length, it reaches.
 5. A wire that can't be routed is drawn loose and flagged, and has no cutting length. A wire is never loose while a way is open to it.
 6. Nothing goes missing from the drawing: every connector has its pin table, every wire is in the cutting list, and no table covers another.
+7. The picture shows the harness that was routed: each bundle joins its own two ends, and each loose wire hangs from its own two pins.
 
 ## Other rules
 - A pin may have several wires, and has a row in its table for each. A pin with none still has a row.
@@ -20,5 +21,6 @@
 - A channel holds any number of wires, and is from 1 mm to 1 km long.
 - A junction is drawn only if wires part there. Otherwise the bundle runs on through it. A channel with no wires isn't drawn.
 - A bundle is 1 pixel thick, and 2.5 more for each wire. If the thickest would be over 45 pixels, each wire counts for less, in every bundle alike. Its drawn length means nothing.
-- Only the first mistake in a design is reported, and nothing is then written. The drawing is never saved over the design's own file.
+- Only the first mistake in a design is reported, and nothing is then written. The drawing is never saved over the design's own file, even if that came in by `< FILE`.
+- The warning that the search was cut short appears only if a wire is loose for lack of an open way.
 - The same design always gives the same drawing, on any machine.

@@ -51,16 +51,32 @@ The router leaves as few wires loose as it can, and then uses as little wire as 
 
 ## What's proved, and what's tested
 
-**Proved,** of the design as it was read:
-- Incompatible wires never share a channel, and a routed wire runs through an unbroken chain of channels between its own two connectors. The search itself isn't proved. Each route that it proposes is checked on every run, by a check that's proved to let no breach through, and a refusal would stop the program.
-- Every wire is in the harness, routed or loose.
-- Each bundle's count equals the number of wires routed through each of its channels.
-- A cutting length is the route with its slack and both allowances, rounded up by less than a millimeter. A loose wire has none, and every other wire has one.
+The proofs run from the design as it was read to the text in the tables' cells. They don't cover the SVG itself, and they say nothing about a run that stops with a panic.
 
-Twisted wires follow the same route because the program holds only one route for the whole twist.
+**Checked on every run,** by a check that's proved to let no breach through and to refuse nothing else:
+- Incompatible wires never share a channel.
+- A routed wire runs through an unbroken chain of channels between its own two connectors. It passes through no connector, and never uses a channel or a junction twice.
+
+The search that proposes the routes isn't proved. A route that failed the check would stop the program before it drew anything.
+
+**Proved:**
+- Every wire is in the harness, routed or loose.
+- Each channel that has wires is in exactly one bundle, and no empty channel is in any.
+- A bundle is a chain of channels with the same wires all along it. It ends at connectors, or at junctions that wires reach by three channels or more.
+- Each bundle's count equals the number of wires routed through each of its channels, and its row in the list of bundles has that number.
+- A bundle counts as noisy, or as sensitive, just when it has such a wire. Coloring and listing it that way are only tested.
+- A cutting length is the route with its slack and both allowances, rounded up by less than a millimeter. A loose wire has none, and every other wire has one.
+- The cutting list has as many rows as there are wires. Each wire has a row with its name, and its cutting length or else a flag.
+- A pin table is made for every connector, with its name as the title. Its rows are only tested.
+- A `twist` or `apart` line marks every wire that it names. Grouping the wires into cables drops none, and puts those that are marked as one twist in one cable. The program holds only one route for a cable, so they can't part.
 
 **Only tested:**
-- Reading the design, including which wires are twisted or incompatible.
-- That the routes have the fewest loose wires and the least wire, against a model that tries every path on small designs. Also that no wire passes through a connector, and that none is loose while a way is open to it.
-- That each channel in use is in exactly one bundle, and that bundles end only at connectors and branch points.
-- The drawing: that it shows the numbers above, that loose wires are drawn and flagged, and that nothing covers a pin table or a bundle's label.
+- The rest of reading a design: splitting it into lines and words, looking up names, reading `noisy` and `sensitive`, and that other kinds of line leave those marks alone.
+- That the routes have the fewest loose wires and the least wire, against a model that tries every path on small random designs. Those have twists of two to four wires, and `apart` lines with up to three on a side.
+- That no wire is loose while a way is open to it, however soon the search stops.
+- The finished picture. Tests read the SVG of random designs back into shapes, and compare them with the design and its routes:
+  - each bundle joins the frames of its own two ends, with the right count, length, color and thickness;
+  - the tables' cells are right, and under the right headings;
+  - each loose wire hangs between its own two rows, with its own flag;
+  - everything is on the page, and nothing covers a table or any text. That assumes a monospaced font of the usual width, since no test renders the SVG.
+- The warnings on the sheet and on standard error, the exit codes, and that the drawing is never saved over the design.
