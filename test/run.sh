@@ -28,13 +28,16 @@ python3 -c 'import xml.dom.minidom; xml.dom.minidom.parse("quad.svg")'
 
 expect_exit 3 "$PROGRAM" "$example" -o /dev/full
 
-# The design is never replaced, whether it's named, linked to or redirected to standard input.
+# The design is never replaced, whether it's named, linked to, redirected or piped.
 cp "$example" design
 ln -s design link
 expect_exit 3 "$PROGRAM" design -o link
 expect_exit 3 "$PROGRAM" -o design < design
 expect_text err 'would replace the design'
 expect_exit 3 "$PROGRAM" -o link < design
+cat design | expect_exit 3 "$PROGRAM" -o design
+expect_exit 3 "$PROGRAM" -o design <> design
+expect_exit 3 "$PROGRAM" -o design < /dev/null
 cmp design "$example"
 
 # Any other file can be, even a copy of it, and the design may come down a pipe.
