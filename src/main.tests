@@ -1,6 +1,7 @@
 // These tests run the real main on a simulated machine.
 import unix { FakeStderr }
-import server/scenarios { CommandResult, read_file, run_command }
+import server/scenarios { CommandResult, read_file, run_command, write_file }
+import ./sketch { Scale, random_sketch }
 
 const lamp = """
   connector BAT pins + -
@@ -65,5 +66,36 @@ test "the drawing is printed, or saved, but never over the design" with scenario
       == CommandResult { exit_code: 3, stderr: "harness: the drawing would replace the design\n" }
     expect read_file("lamp") == lamp
     expect run_command("lamp -o nowhere/lamp.svg").exit_code == 3
+  })
+}
+
+test "no run replaces a design, whichever design it draws and however it gets it" (seed: Int)
+    with scenarios {
+  design = random_sketch(seed, Scale { connectors: 3, junctions: 2, links: 4, leads: 3 }).text()
+  runs: List<(Text, Text)> = [
+    ("mine", ""),
+    ("lamp", ""),
+    ("", design),
+    ("", design.replace("noisy", "")),
+    ("", ""),
+  ]
+  with_tool(() => {
+    write_file("mine", design)
+    for (file, input) in runs {
+      expect run_command("{file} -o mine", input).exit_code == 3
+      expect read_file("mine") == design
+    }
+  })
+}
+
+test "a file that isn't a design is replaced" with scenarios {
+  with_tool(() => {
+    printed = run_command("lamp").stdout
+    others: List<List<u8>> = [[], [10], [0xff, 0], copy "to do".bytes, copy printed.bytes]
+    for contents in others {
+      write_file("old.svg", contents)
+      expect run_command("-o old.svg", input: lamp) == CommandResult {}
+      expect read_file("old.svg") == printed
+    }
   })
 }
