@@ -79,4 +79,4 @@ The search that proposes the routes isn't proved. A route that failed the check 
   - the tables' cells are right, and under the right headings;
   - each loose wire hangs between its own two rows, with its own flag;
   - everything is on the page, and nothing covers a table or any text. That assumes a monospaced font of the usual width, since no test renders the SVG.
-- The warnings on the sheet and on standard error, the exit codes, and that the drawing is never saved over the design.
+- The warnings on the sheet and on standard error, the exit codes, and that the drawing is never saved over a design.

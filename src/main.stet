@@ -19,47 +19,44 @@ Options is cli.Cli { file as "FILE", out as "-o --out" }
 // The ways that a run can fail. Each one holds the message for the user.
 type Failure = bad_design(Text) | read_failed(Text) | write_failed(Text)
 
-// `source` identifies the file that the design came from, if it came from one.
-type Input { text: Text, source: io.Stat? }
-
-fn read_input(file: cli.File?) -> Input {
-  (bytes, source) = read_bytes(file) catch e { fail Failure.read_failed("{e}") }
-  text = bytes.into_text() else fail Failure.bad_design("the design isn't UTF-8 text")
-  Input { text, source }
+fn read_input(file: cli.File?) -> Text {
+  bytes = io.reader_or_stdin(file?.path()).read_all() catch e { fail Failure.read_failed("{e}") }
+  bytes.into_text() else fail Failure.bad_design("the design isn't UTF-8 text")
 }
 
-fn read_bytes(file: cli.File?) -> (List<u8>, io.Stat?) {
-  if file is some(named) {
-    return (io.reader(named.path()).read_all(), io.stat(named.path()))
-  }
-
-  redirected = io.open_stdin() else return (io.read_stdin(), none)
-  (redirected.read_all(), redirected.stat())
+// This goes by what's in the file, since a pipe doesn't say where the design came from.
+fn holds_design(out: Path?) -> Bool {
+  path = out else return false
+  stat = io.stat(path) else return false
+  if stat.kind != :file or stat.size == 0 { return false }
+  text = io.read(path).into_text() else return false
+  _ = parse.parse(text) catch _ { return false }
+  not text.is_blank()
 }
 
-fn write_output(out: cli.File?, source: io.Stat?, svg: Str) {
+fn write_output(out: Path?, svg: Str) {
+  // The drawing is saved only where no design was found.
+  claim before io.save_or_print(path, _) { holds_design(path) returned false }
+
   {
-    if source is some(design)
-        and out is some(file)
-        and io.stat(file.path()) is some(target)
-        and target.is_same_file(design) {
-      fail Failure.write_failed("the drawing would replace the design")
+    if holds_design(out) {
+      fail Failure.write_failed("the drawing would replace a design")
     }
 
-    io.save_or_print(out?.path(), add => add(svg))
+    io.save_or_print(out, add => add(svg))
   } catch io.Error(e) {
     fail Failure.write_failed("{e}")
   }
 }
 
 fn run(options: Options) {
-  Input { text, source } = read_input(options.file)
+  text = read_input(options.file)
   design = parse.parse(text) catch mistake {
     fail Failure.bad_design("line {mistake.line}: {mistake.message}")
   }
 
   routing = router.route(design)
-  write_output(options.out, source, sheet.draw(design, routing))
+  write_output(options.out?.path(), sheet.draw(design, routing))
   warn_of_loose_wires(routing)
 }
 

@@ -54,7 +54,7 @@ test "standard error names each loose wire, and says when the search was cut sho
       }
 }
 
-test "the drawing is printed, or saved, but never over the design" with scenarios {
+test "the drawing is printed, or saved, but never over a design" with scenarios {
   with_tool(() => {
     printed = run_command("lamp").stdout
     expect printed.starts_with("<svg ") and printed.ends_with("</svg>\n")
@@ -63,7 +63,7 @@ test "the drawing is printed, or saved, but never over the design" with scenario
 
     expect run_command("bad -o lamp.svg").exit_code == 1 and read_file("lamp.svg") == printed
     expect run_command("lamp -o ./lamp")
-      == CommandResult { exit_code: 3, stderr: "harness: the drawing would replace the design\n" }
+      == CommandResult { exit_code: 3, stderr: "harness: the drawing would replace a design\n" }
     expect read_file("lamp") == lamp
     expect run_command("lamp -o nowhere/lamp.svg").exit_code == 3
   })

@@ -33,15 +33,20 @@ cp "$example" design
 ln -s design link
 expect_exit 3 "$PROGRAM" design -o link
 expect_exit 3 "$PROGRAM" -o design < design
-expect_text err 'would replace the design'
+expect_text err 'would replace a design'
 expect_exit 3 "$PROGRAM" -o link < design
 cat design | expect_exit 3 "$PROGRAM" -o design
 expect_exit 3 "$PROGRAM" -o design <> design
 expect_exit 3 "$PROGRAM" -o design < /dev/null
 cmp design "$example"
 
-# Any other file can be, even a copy of it, and the design may come down a pipe.
-cp design other.svg
+# Nor is a copy of it.
+cp design copy
+expect_exit 3 "$PROGRAM" -o copy < design
+cmp copy "$example"
+
+# Any other file can be, and the design may come down a pipe.
+echo 'not a design' > other.svg
 expect_exit 0 "$PROGRAM" -o other.svg < design
 cmp other.svg quad.svg
 cat design | expect_exit 0 "$PROGRAM" -o other.svg
