@@ -86,3 +86,8 @@ test "mistakes in the wires" {
   expect complaint("apart a b from a") == "6: `a` can't be kept apart from itself"
   expect complaint(each("apart a b", "apart from a", "apart a from")).contains("expected: apart")
 }
+
+test "a carriage return doesn't hide the next statement in a comment" {
+  expect complaint("# keep the gyro clean\rapart a from b")
+    == "6: there's a carriage return in the middle of the line"
+}
