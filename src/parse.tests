@@ -1,3 +1,6 @@
+import random
+import ./sketch { Scale, random_sketch }
+
 const two_plugs = """
   connector A "Flight controller" pins 1 2 3.3V
   connector B pins 1 2 3
@@ -90,4 +93,24 @@ test "mistakes in the wires" {
 test "a carriage return doesn't hide the next statement in a comment" {
   expect complaint("# keep the gyro clean\rapart a from b")
     == "6: there's a carriage return in the middle of the line"
+}
+
+test "however its lines end, a design means the same, or is refused for a lone CR" (seed: Int) {
+  var rng = random.new(seed), text = ""
+  plain = random_sketch(seed, Scale { connectors: 3, junctions: 2, links: 3, leads: 4 }).text()
+  var first_lone_cr: Int? = none
+  for index, line in plain.lines() {
+    // A CR is only alone if a line comes after it.
+    is_lone_cr = index + 1 < plain.lines().size and rng.chance(0.05)
+    if is_lone_cr { first_lone_cr = first_lone_cr else index + 1 }
+    text.add(line + ["", " # a note"][rng.below(2)])
+    text.add(if is_lone_cr { "\r" } else { ["\n", "\r\n", "\r\r\n"][rng.below(3)] })
+  }
+
+  design = parse(text) catch mistake {
+    expect mistake.line == first_lone_cr
+    return
+  }
+
+  expect design == parse(plain)
 }
