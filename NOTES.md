@@ -21,6 +21,7 @@
 - A channel holds any number of wires, and is from 1 mm to 1 km long.
 - A junction is drawn only if wires part there. Otherwise the bundle runs on through it. A channel with no wires isn't drawn.
 - A bundle is 1 pixel thick, and 2.5 more for each wire. If the thickest would be over 45 pixels, each wire counts for less, in every bundle alike. Its drawn length means nothing.
+- Lines end in LF or CR LF. A CR in the middle of a line is a mistake, even in a comment.
 - Only the first mistake in a design is reported, and nothing is then written.
 - `-o` never replaces a file that holds a valid design, whether or not it's the one being drawn, or a file that it can't read. It replaces any other.
 - The warning that the search was cut short appears only if a wire is loose for lack of an open way.

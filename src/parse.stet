@@ -37,6 +37,11 @@ pub fn parse(text: Str) -> Design {
 fn Reader.mistake(self, message: Str) -> Mistake { Mistake { line: @line, message } }
 
 fn Reader.read_line(edit self, line: Str) {
+  // Some editors begin a new line there, and others don't, so either reading could be wrong.
+  if line.trim_end().has('\r') {
+    fail @mistake("there's a carriage return in the middle of the line")
+  }
+
   words = shlex.split(line, skip_comments: true)
     else fail @mistake("a quote is never closed, or the line ends in \\")
   for word in words {
