@@ -122,9 +122,10 @@ test "a search that's cut short says so" {
   expect not routing.has_fewest_loose and routing.harness.laid[1].placement == :loose(:blocked)
 }
 
-test "a search that ends with nothing blocked is sure, even if it ran out of steps on the way" {
+// Copies of `shortcut`, which each have one conflict that a detour resolves.
+fn shortcuts(count: Int) -> Text {
   var text = ""
-  for n in 0..20 {
+  for n in 0..count {
     for name in ["A", "B", "C", "D"] { text.add("connector {name}{n} pins 1\n") }
     text.add("""
       junction hub{n} side{n}
@@ -140,8 +141,12 @@ test "a search that ends with nothing blocked is sure, even if it ran out of ste
       """)
   }
 
+  text
+}
+
+test "a search that ends with nothing blocked is sure, even if it ran out of steps on the way" {
   // Every wire can be routed, and only the larger limits are enough to find out how.
-  design = parse(text)
+  design = parse(shortcuts(20))
   var outcomes = Set<Bool>()
   for step_limit in 0..20_000 by 500 {
     routing = route(design, step_limit)
@@ -167,4 +172,28 @@ test "one hopeless conflict after many easy ones doesn't use up the search" {
   routing = route(parse(text), step_limit: 200_000)
   expect routing.has_fewest_loose
   expect routing.harness.laid.count(laid => laid.placement is :loose(_)) == 1
+}
+
+test "a thousand easy conflicts around one hub are all resolved" {
+  spokes = List.filled_by(1000, n => "channel spoke{n} hub{n} core 200\n").join("")
+  routing = route(parse(shortcuts(1000) + "junction core\n" + spokes))
+  expect routing.harness.laid.count(laid => laid.placement is :loose(_)) == 0
+}
+
+test "sixteen arms that each have one channel for two incompatible wires don't stump the search" {
+  var text = ""
+  for arm in 0..16 {
+    text.add("""
+      connector E{arm} pins 1 2
+      connector M{arm} pins 1 2
+      channel arm{arm} E{arm} M{arm} 100
+      wire phase{arm} E{arm}.1 M{arm}.1 noisy
+      wire hall{arm} E{arm}.2 M{arm}.2 sensitive
+
+      """)
+  }
+
+  routing = route(parse(text))
+  expect routing.has_fewest_loose
+  expect routing.harness.laid.count(laid => laid.placement is :loose(_)) == 16
 }
