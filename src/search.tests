@@ -149,3 +149,27 @@ test "a search is sure only when it's right, and unsure only when a wire is loos
     expect if routing.has_fewest_loose { loose == fewest } else { loose > 0 }
   }
 }
+
+// The sketch's airframe and wires under other names, without its settings.
+fn renamed(sketch: Sketch) -> Text {
+  text = sketch.text().lines()[3..].join("\n")
+  text.replace(" P", " Q").replace("channel c", "channel d").replace(" w", " v")
+}
+
+// Each wire with the channels that it runs through, by their names.
+fn named_routes(routing: router.Routing) -> List<Text> {
+  routing.harness.laid.map(laid => {
+    channels = laid.channels().map(id => routing.harness.airframe.channels[id].name)
+    "{laid.cable.wires[0].name}={channels.join("+")}"
+  })
+}
+
+test "unrelated parts are routed just as each would be alone" (seeds: (Int, Int), steps: u8) {
+  scale = Scale { connectors: 5, junctions: 4, links: 13, leads: 12 }
+  texts = [random_sketch(seeds.0, scale).text(), renamed(random_sketch(seeds.1, scale))]
+  step_limit = 8 * Int(steps)
+  alone = texts.map(text => router.route(parse(text), step_limit))
+  together = router.route(parse(texts.join("")), step_limit)
+  expect named_routes(together) == alone.flat_map(routing => named_routes(routing))
+  expect together.has_fewest_loose == alone.all(routing => routing.has_fewest_loose)
+}
