@@ -47,7 +47,9 @@ Lengths are whole millimeters. Declare a name before you use it, put quotes arou
 
 ## How routes are chosen
 
-The router leaves as few wires loose as it can, and then uses as little wire as it can. That's a hard search, so it stops after a fixed number of steps, and keeps the best routes so far. If it stops before it's sure that no other routes leave fewer wires loose, the drawing and a warning say so. A design with 2,000 wires takes about a second, and one with 10,000 about six.
+The router leaves as few wires loose as it can, and then uses as little wire as it can. That's a hard search. Parts of the design that meet at only one place, or not at all, are searched one at a time. In each, the search stops after a fixed number of steps, a fraction of a second, and keeps the best routes so far. If it stops before it's sure that no other routes leave fewer wires loose, the drawing and a warning say so. That's usual for a part of a hundred wires if dozens of them have to be loose.
+
+A tangled design with 2,000 wires takes about a second, and one with 10,000 about six. One with a hundred hard parts takes half a minute.
 
 ## What's proved, and what's tested
 
@@ -74,6 +76,7 @@ The search that proposes the routes isn't proved. A route that failed the check 
 - The rest of reading a design: splitting it into lines and words, looking up names, reading `noisy` and `sensitive`, and that other kinds of line leave those marks alone.
 - That the routes have the fewest loose wires and the least wire, against a model that tries every path on small random designs. Those have twists of two to four wires, and `apart` lines with up to three on a side.
 - That no wire is loose while a way is open to it, however soon the search stops.
+- That parts of a design that aren't joined are routed just as each would be alone.
 - The finished picture. Tests read the SVG of random designs back into shapes, and compare them with the design and its routes:
   - each bundle joins the frames of its own two ends, with the right count, length, color and thickness;
   - the tables' cells are right, and under the right headings;

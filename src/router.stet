@@ -1,6 +1,7 @@
 // Turns a design into a harness.
 import ./design { Cable, Design, PlaceId, Side }
 import ./harness { Harness, Laid, Obstacle, Placement }
+import ./parts
 import ./pathfinder { Pathfinder }
 import ./plan { Plan, Run, RunId }
 import ./search
@@ -19,7 +20,8 @@ pub fn route(design: Design, step_limit: Int = search.usual_step_limit) -> Routi
 
   var finder = Pathfinder.new(design.airframe)
   (runs, roles) = gather_runs(design.cables, edit finder)
-  outcome = search.find_best(Plan.new(runs, design.airframe.channels.size), finder, step_limit)
+  empty = Plan.new(runs, design.airframe.channels.size)
+  outcome = search.find_best(empty, parts.split(design.airframe, runs), finder, step_limit)
 
   var harness = Harness.new(design.airframe)
   for at, cable in design.cables {

@@ -144,9 +144,20 @@ fn shortcuts(count: Int) -> Text {
   text
 }
 
+// A long way around between each pair of connectors. They all share one channel, so they make the
+// design one part, which has to be searched as a whole.
+fn common_detour(from: Str, to: Str, count: Int) -> Text {
+  var text = "junction left right\nchannel common left right 1000\n"
+  for n in 0..count {
+    text.add("channel left{n} {from}{n} left 1000\nchannel right{n} right {to}{n} 1000\n")
+  }
+
+  text
+}
+
 test "a search that ends with nothing blocked is sure, even if it ran out of steps on the way" {
   // Every wire can be routed, and only the larger limits are enough to find out how.
-  design = parse(shortcuts(20))
+  design = parse(shortcuts(20) + common_detour("A", "B", 20))
   var outcomes = Set<Bool>()
   for step_limit in 0..20_000 by 500 {
     routing = route(design, step_limit)
@@ -162,14 +173,16 @@ test "one hopeless conflict after many easy ones doesn't use up the search" {
   var text = ""
   for arm in 0..=30 {
     text.add("connector E{arm} pins 1 2\nconnector M{arm} pins 1 2\n")
-    text.add("channel in{arm} E{arm} M{arm} 100\n")
-    if arm < 30 { text.add("channel out{arm} E{arm} M{arm} 120\n") }
+    if arm < 30 {
+      text.add("channel in{arm} E{arm} M{arm} 100\nchannel out{arm} E{arm} M{arm} 120\n")
+    }
+
     text.add(
       "wire phase{arm} E{arm}.1 M{arm}.1 noisy\nwire hall{arm} E{arm}.2 M{arm}.2 sensitive\n"
     )
   }
 
-  routing = route(parse(text), step_limit: 200_000)
+  routing = route(parse(text + common_detour("E", "M", 31)), step_limit: 200_000)
   expect routing.has_fewest_loose
   expect routing.harness.laid.count(laid => laid.placement is :loose(_)) == 1
 }

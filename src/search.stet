@@ -5,11 +5,14 @@
 // opposite sides meet in a channel, any valid plan keeps one of them out of it, so the search tries
 // closing the channel to each in turn. Closing a channel never lowers the cost, so a branch ends as
 // soon as it costs as much as the best valid plan so far.
+//
+// It takes one part of the design at a time. Outside that part, the trial is the same as the best.
 import ./design { ChannelId, Side }
 import ./pathfinder { Pathfinder, Way }
 import ./plan { Cost, Plan, RunId }
 
-// The problem is NP-hard, so each of the two goals gets this many steps, a fraction of a second.
+// The problem is NP-hard, so in each part each of the two goals gets this many steps, a fraction of
+// a second.
 pub const usual_step_limit = 20_000_000
 
 // `has_fewest_loose` is false if the search ran out of steps before it could be sure of that.
@@ -30,35 +33,54 @@ type Search {
   closed: List<List<Side>>,
   // How often a closure has made each run loose.
   trouble: List<Int>,
-  // The order in which runs are checked for conflicts.
-  order: List<RunId>,
+  // The runs of the part that's being searched, in the order that they're checked for conflicts.
+  order: List<RunId> = [],
   own_steps: Int = 0,
 }
 
-// Takes a plan in which every run is loose.
-pub fn find_best(empty: Plan, take finder: Pathfinder, step_limit: Int) -> Outcome {
-  var trial = copy empty, best = copy empty
-  for id, run in empty.runs { trial.move(id, finder.shortest(run.from, run.to, _ => true)) }
+// Takes a plan in which every run is loose. Runs can only conflict with others in the same part.
+pub fn find_best(
+  empty: Plan,
+  parts: [List<RunId>],
+  take finder: Pathfinder,
+  step_limit: Int,
+) -> Outcome {
+  var best = copy empty
   best.settle(edit finder)
 
   var search = Search {
     finder,
-    trial,
+    trial: best,
     best,
     closed: List.filled(empty.channel_count(), []),
     trouble: List.filled(empty.runs.size, 0),
-    order: List.filled_by(empty.runs.size, id => RunId(id)),
   }
 
-  is_finished = search.reduce_loose_wires(step_limit)
-  _ = search.explore(:less_wire, [], stop_at: search.steps() + step_limit)
+  var in_doubt = List<RunId>()
+  for runs in parts {
+    if not search.improve(runs, step_limit) { in_doubt.extend(runs) }
+  }
 
   // A search that was cut short may have kept a run out of a channel that ended up free.
   search.best.settle(edit search.finder)
 
-  // Even if the first goal ran out of steps, what came after may have routed everything.
-  has_fewest_loose = is_finished or search.best.cost.loose_wires == 0
+  // Even if the first goal ran out of steps, what came after may have routed that whole part.
+  has_fewest_loose = in_doubt.all(run => search.best.ways[run] is not none)
   Outcome { plan: search.best, has_fewest_loose }
+}
+
+// Searches one part. Returns false if it ran out of steps while looking for fewer loose wires.
+fn Search.improve(edit self, runs: [RunId], step_limit: Int) -> Bool {
+  @order = copy runs
+  for id in runs {
+    way = @finder.shortest(@trial.runs[id].from, @trial.runs[id].to, _ => true)
+    @trial.move(id, way)
+  }
+
+  is_finished = @reduce_loose_wires(step_limit)
+  _ = @explore(:less_wire, [], stop_at: @steps() + step_limit)
+  for id in runs { @trial.move(id, @best.ways[id]) }
+  is_finished
 }
 
 fn Search.steps(self) -> Int { @finder.steps + @own_steps }
@@ -91,7 +113,7 @@ fn Search.explore(edit self, goal: Goal, just_moved: [RunId], stop_at: Int) -> B
 
   // Following up the last move shows soonest whether it was a bad one.
   (channel, side) = @first_conflict(just_moved + @order) else {
-    @best = @trial
+    for id in @order { @best.move(id, @trial.ways[id]) }
     return true
   }
 
@@ -126,7 +148,8 @@ fn Search.first_conflict(edit self, runs: [RunId]) -> (ChannelId, Side)? {
 fn Search.weigh(edit self, channel: ChannelId, side: Side) -> Closure {
   var moves = List<Move>()
   @closed[channel].push(side)
-  for id, run in @trial.runs {
+  for id in @order {
+    run = @trial.runs[id]
     @own_steps += 1 + run.sides.size
     if not run.sides.has(side) { continue }
     current = @trial.ways[id] else continue

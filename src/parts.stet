@@ -1,0 +1,70 @@
+// Splits the runs into parts that can never meet in a channel, so that each can be searched alone.
+//
+// Draw a line straight between each run's two ends. With any way that the run could take, that line
+// makes a loop. So two runs can share a channel only if their lines are in one block, which is a
+// set of edges that loops tie together by more than a single place.
+import graph
+import ./design { Airframe, PlaceId }
+import ./plan { Run, RunId }
+
+// Leaves out the runs that can't be in a conflict: jumpers, and those that are on no side.
+pub fn split(airframe: Airframe, runs: [Run]) -> List<List<RunId>> {
+  ids = List
+    .filled_by(runs.size, id => RunId(id))
+    .filter(id => not runs[id].sides.is_empty() and runs[id].from != runs[id].to)
+  lines = ids.map(id => (runs[id].from, runs[id].to))
+  channels = airframe.channels.map(channel => (channel.from, channel.to))
+  blocks = blocks_of(airframe.places.size, lines + channels)
+
+  var parts = Map<Size, List<RunId>>()
+  for line, id in ids { parts.get_or_insert(blocks[line], []).push(id) }
+  parts.values()
+}
+
+// The edge by which a spanning tree reaches a place, and the place at its other end.
+type Stem { edge: Size, parent: PlaceId, depth: Int }
+
+// Numbers the edges, so that two have the same number just when some loop has them both.
+fn blocks_of(place_count: Size, edges: [(PlaceId, PlaceId)]) -> List<Size> {
+  stems = spanning_trees(place_count, edges)
+  var blocks = graph.UnionFind.new()
+
+  // Each edge is tied to the way through the tree between its two ends.
+  for edge, ends in edges {
+    var deeper = ends.0, other = ends.1
+    while deeper != other {
+      if (stems[deeper]?.depth else 0) < (stems[other]?.depth else 0) {
+        swap(edit deeper, edit other)
+      }
+
+      stem = stems[deeper] else panic("an edge's ends have the same root")
+      _ = blocks.union(edge, stem.edge)
+      deeper = stem.parent
+    }
+  }
+
+  blocks.labels(edges.size)
+}
+
+// A root has no stem. The search is breadth first, which keeps the ways through the trees short.
+fn spanning_trees(place_count: Size, edges: [(PlaceId, PlaceId)]) -> List<Stem?> {
+  var neighbors: List<List<(Size, PlaceId)>> = List.filled(place_count, [])
+  for edge, (a, b) in edges {
+    neighbors[a].push((edge, b))
+    neighbors[b].push((edge, a))
+  }
+
+  var stems: List<Stem?> = List.filled(place_count, none), queue = Deque<(PlaceId, Int)>()
+  for root in 0..place_count {
+    if stems[root] is none { queue.push_back((root, 0)) }
+    while queue.pop_front() is some((parent, depth)) {
+      for (edge, place) in neighbors[parent] {
+        if place == root or stems[place] is not none { continue }
+        stems[place] = Stem { edge, parent, depth: depth + 1 }
+        queue.push_back((place, depth + 1))
+      }
+    }
+  }
+
+  stems
+}
