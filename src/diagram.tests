@@ -1,4 +1,5 @@
 // These tests follow the lines of the finished picture, and compare them with the routes.
+import graph
 import ./picture { Label, Line, Picture, Spot }
 import ./specimen { random_specimen }
 
@@ -93,5 +94,21 @@ test "a bundle's captions are just above and just below its own line" (seed: Int
         and 0 <= piece.top - above.bottom <= 8
         and 0 <= below.top - piece.bottom <= 8
     })
+  }
+}
+
+test "the bundles that close a loop are painted after the tree, and so pass over it" (seed: Int) {
+  picture = random_specimen(seed).picture
+  stops = picture.stops()
+  var joined = graph.UnionFind.new(), has_closed_a_loop = false
+  for bundle in drawn_bundles(picture).sorted_by(each => each.core.layer) {
+    ends = bundle.core.ends().map(end => {
+      stops.find_where(((_, area)) => area.has_on_side(end)) else panic("a bundle ends at a stop")
+    })
+
+    closes_loop = joined.find(ends[0]) == joined.find(ends[1])
+    expect closes_loop or not has_closed_a_loop
+    has_closed_a_loop = closes_loop
+    _ = joined.union(ends[0], ends[1])
   }
 }
