@@ -1,5 +1,5 @@
 // What the sheet's tables say.
-import ./bundles { Bundle, BundleId, bundles_of, holders, is_in_use, wires_through }
+import ./bundles { Bundle, BundleId, bundles_of, holders, is_in_use, is_whole, wires_through }
 import ./design { ChannelId, Margins, PlaceId, Terminal, Wire }
 import ./grid { Cell, Column, Grid, Row }
 import ./harness { Harness, Laid, Route, cutting_length }
@@ -19,6 +19,11 @@ pub type Schedules {
 
   claim every bundle in @bundles {
     every channel in bundle.channels { bundle.wire_count == wires_through(@harness.laid, channel) }
+  }
+
+  // None is made up, or has other ends than its channels do.
+  claim every bundle in @bundles {
+    not bundle.channels.is_empty() and is_whole(@harness, bundle)
   }
 
 pub fn Schedules.new(take harness: Harness) -> Schedules {
