@@ -5,7 +5,7 @@ Routes a drone's wires through the channels of its airframe, keeps noisy wires a
     stet build
     tmp/main examples/quad.harness -o tmp/quad.svg
 
-With no file it reads standard input, and with no `-o` it prints the SVG. Each loose wire also gets a warning on standard error. It exits with 0 if it made a drawing, even one with loose wires, with 1 for a mistake in the design, with 2 for a wrong option or a file that it can't read, and with 3 if it can't write the drawing.
+With no file it reads standard input, and with no `-o` it prints the SVG. Each loose wire also gets a warning on standard error. It exits with 0 if it made a drawing, even one with loose wires, with 1 for a mistake in the design, with 2 for a wrong option or a file that it can't read, and with 3 if it can't write the drawing, or if that would replace a design.
 
 ## Writing a design
 
@@ -43,7 +43,7 @@ Here `tx` is sensitive, so it takes the clips, and `rx` goes with it.
 | `slack PERCENT` | Added to the length of each route. It's 3 unless given. |
 | `twist-slack PERCENT` | Added on top of the slack for twisted wires. It's 5 unless given. |
 
-Lengths are whole millimeters. Declare a name before you use it, put quotes around a word that has spaces or an apostrophe, and begin a comment with `#`. The colors are black, brown, red, orange, yellow, green, blue, violet, gray, white and pink.
+Lengths are whole millimeters. Declare a name before you use it, and begin a comment with `#`. Words are quoted as in a shell, so put quotes around one that has a space, an apostrophe or a backslash, or that begins with `#`. The colors are black, brown, red, orange, yellow, green, blue, violet, gray, white and pink.
 
 ## How routes are chosen
 
@@ -59,7 +59,7 @@ The proofs run from the design as it was read to the text in the tables' cells. 
 - Incompatible wires never share a channel.
 - A routed wire runs through an unbroken chain of channels between its own two connectors. It passes through no connector, and never uses a channel or a junction twice.
 
-The search that proposes the routes isn't proved. A route that failed the check would stop the program before it drew anything.
+The search that proposes the routes isn't proved. A route that failed the check would stop the program before it drew anything. The check accepts any loose wire, so only tests say that a wire is routed when it can be.
 
 **Proved:**
 - Every wire is in the harness, routed or loose.
@@ -70,7 +70,8 @@ The search that proposes the routes isn't proved. A route that failed the check 
 - A cutting length is the route with its slack and both allowances, rounded up by less than a millimeter. A loose wire has none, and every other wire has one.
 - The cutting list has as many rows as there are wires. Each wire has a row with its name, and its cutting length or else a flag.
 - A pin table is made for every connector, with its name as the title. Its rows are only tested.
-- A `twist` or `apart` line marks every wire that it names. Grouping the wires into cables drops none, and puts those that are marked as one twist in one cable. The program holds only one route for a cable, so they can't part.
+- A `twist` or `apart` line marks every wire that it names. Grouping the wires into cables drops none, and puts those that are marked as one twist in one cable. The program holds only one route for a cable, so they can't part. That no other wire is marked or grouped with them is only tested.
+- The drawing is saved only after a look at the file has found no design in it. Recognizing a design is only tested.
 
 **Only tested:**
 - The rest of reading a design: splitting it into lines and words, looking up names, reading `noisy` and `sensitive`, and that other kinds of line leave those marks alone.
@@ -81,5 +82,5 @@ The search that proposes the routes isn't proved. A route that failed the check 
   - each bundle joins the frames of its own two ends, with the right count, length, color and thickness;
   - the tables' cells are right, and under the right headings;
   - each loose wire hangs between its own two rows, with its own flag;
-  - everything is on the page, and nothing covers a table or any text. That assumes a monospaced font of the usual width, since no test renders the SVG.
-- The warnings on the sheet and on standard error, the exit codes, and that the drawing is never saved over a design.
+  - everything is on the page, and nothing covers a table or any text. That assumes a monospaced font of the usual width, since no test renders the SVG. A name with many symbols that the font lacks, such as ① or Ⅷ, can run into the next cell.
+- The warnings on the sheet and on standard error, and the exit codes.
