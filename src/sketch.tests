@@ -143,3 +143,12 @@ pub fn Sketch.text(self) -> Text {
   for (one, other) in @aparts { text.add("apart {names(one)} from {names(other)}\n") }
   text
 }
+
+// The diameter of things that are bundled together, in hundredths of a millimeter.
+pub fn bundled(things: [Int]) -> Int {
+  [.., second, thickest] = things.sorted() else return things.sum()
+  squares = things.sum(thing => thing * thing)
+  var diameter = thickest + second
+  while 100 * 100 * diameter * diameter < 125 * 125 * squares { diameter += 1 }
+  diameter
+}
