@@ -1,4 +1,5 @@
 // What the drone maker describes: the airframe, and the wires that have to run through it.
+import ./sizes { Diameter, Packing }
 
 // Positions in an Airframe's lists.
 pub type PlaceId = Size
@@ -66,6 +67,7 @@ pub data Wire {
   to: Terminal,
   color: Color? = none,
   gauge: Gauge? = none,
+  diameter: Diameter? = none,
   sides: List<Side> = [],
 }
 
@@ -78,6 +80,13 @@ pub fn Wire.joins(self, a: PlaceId, b: PlaceId) -> Bool {
 pub data Cable { wires: List<Wire> } where wires.size >= 1
 
 pub fn Cable.is_twisted(self) -> Bool { @wires.size > 1 }
+
+// It's unknown if one of the wires has none.
+pub fn Cable.diameter(self) -> Int? {
+  var packing = Packing {}
+  for wire in @wires { packing = packing.plus(try wire.diameter) }
+  packing.diameter()
+}
 
 // What's added to the length of a route to get a cutting length.
 pub data Margins { allowance: Allowance = 10, slack: Percent = 3, twist_slack: Percent = 5 }

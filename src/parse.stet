@@ -4,6 +4,7 @@ import ./design {
   Airframe, Allowance, Cable, Channel, Color, Connector, Design, Gauge, Length, Margins, Percent,
   Place, PlaceId, Side, Terminal, Wire, max_length,
 }
+import ./sizes { Diameter, read_size }
 
 pub data Mistake { line: Int, message: Text }
 
@@ -17,6 +18,7 @@ type Reader {
   place_ids: Map<Text, PlaceId> = Map(),
   pin_numbers: Map<(PlaceId, Text), Size> = Map(),
   channel_names: Set<Text> = Set(),
+  gauge_diameters: Map<Gauge, Diameter> = Map(),
   wires: List<Wire> = [],
   wire_numbers: Map<Text, Size> = Map(),
   // The line that twists each wire, for those that are twisted.
@@ -30,6 +32,7 @@ pub fn parse(text: Str) -> Design {
     reader.read_line(line)
   }
 
+  reader.size_wires()
   cables = reader.cables()
   Design { title: reader.title, airframe: reader.airframe, cables, margins: reader.margins }
 }
@@ -56,6 +59,7 @@ fn Reader.read_line(edit self, line: Str) {
     "allowance" => @margins.allowance = @allowance(@setting(keyword, rest))
     "slack" => @margins.slack = @percent(@setting(keyword, rest))
     "twist-slack" => @margins.twist_slack = @percent(@setting(keyword, rest))
+    "diameter" => @read_diameter(rest)
     "connector" => @read_connector(rest)
     "junction" => @read_junctions(rest)
     "channel" => @read_channel(rest)
@@ -92,6 +96,18 @@ fn Reader.length(self, word: Str) -> Length {
 fn Reader.percent(self, word: Str) -> Percent {
   if number_with_unit(word, "%") is some(n) and Percent.of(n) is some(percent) { return percent }
   fail @mistake("`{word}` isn't a whole percentage from 0 to 100")
+}
+
+fn Reader.millimeters(self, word: Str) -> Diameter {
+  read_size(word.trim_suffix("mm"))
+    else fail @mistake("`{word}` isn't from 0.01 to 1000 millimeters, with at most two decimals")
+}
+
+fn Reader.read_diameter(edit self, words: [Text]) {
+  [name, size] = words else fail @mistake("expected: diameter GAUGE SIZE")
+  gauge = gauge_of(name.lower_ascii()) else fail @mistake("`{name}` isn't 0awg to 50awg")
+  if @gauge_diameters.has(gauge) { fail @mistake("`{name}` already has a diameter") }
+  @gauge_diameters[gauge] = @millimeters(size)
 }
 
 fn Reader.add_place(edit self, take place: Place) {
@@ -171,9 +187,14 @@ fn Reader.read_detail(self, edit wire: Wire, word: Str) {
   } else if gauge_of(detail) is some(gauge) {
     if wire.gauge is not none { fail @mistake("a wire has only one gauge") }
     wire.gauge = gauge
+  } else if detail.ends_with("mm") {
+    if wire.diameter is not none { fail @mistake("a wire has only one diameter") }
+    wire.diameter = @millimeters(detail)
   } else {
     colors = Color.all.map(color => color.name).join(", ")
-    fail @mistake("`{word}` isn't noisy, sensitive, 0awg to 50awg or a color ({colors})")
+    fail @mistake(
+      "`{word}` isn't noisy, sensitive, 0awg to 50awg, a size in mm or a color ({colors})"
+    )
   }
 }
 
@@ -242,6 +263,15 @@ spec fn Reader.is_on(self, name: Text, side: Side) -> Bool {
   @wire_numbers.get(name) is some(number)
     and @wires.get(number) is some(wire)
     and wire.sides.has(side)
+}
+
+// This comes after the last line, since a `diameter` line may stand anywhere.
+fn Reader.size_wires(edit self) {
+  for edit wire in @wires {
+    if wire.diameter is none and wire.gauge is some(gauge) {
+      wire.diameter = @gauge_diameters.get(gauge)
+    }
+  }
 }
 
 // Groups the wires into cables, in the order of each cable's first wire.

@@ -90,6 +90,40 @@ test "mistakes in the wires" {
   expect complaint(each("apart a b", "apart from a", "apart a from")).contains("expected: apart")
 }
 
+test "a wire has its own diameter, or else its gauge's, wherever that's given" {
+  design = parse(
+    two_plugs + """
+      diameter 22AWG 1.7
+      wire early A.1 B.1 22awg
+      wire late A.1 B.1 28awg
+      wire own A.1 B.1 1.13mm 22awg
+      wire unlisted A.1 B.1 30awg
+      wire bare A.1 B.1
+      diameter 28awg 0.8mm
+      """
+  )
+  expect design.cables.map(cable => cable.diameter()) == [170, 80, 113, none, none]
+}
+
+test "a twist has the diameter of its wires together, unless one has none" {
+  pair = two_plugs + "wire a A.1 B.1 1.2mm\nwire b A.2 B.2 1mm\nwire c A.1 B.3\n"
+  expect parse(pair + "twist a b").cables[0].diameter() == 220
+  expect parse(pair + "twist a b c").cables[0].diameter() is none
+}
+
+test "mistakes in diameters" {
+  expect complaint(each("diameter 22awg", "diameter 22awg 1 2"))
+    == "6: expected: diameter GAUGE SIZE"
+  expect complaint("diameter 22 1.7") == "6: `22` isn't 0awg to 50awg"
+  expect complaint("diameter 22awg 1\ndiameter 22AWG 1") == "7: `22AWG` already has a diameter"
+  expect complaint("wire c A.1 B.1 1mm 1mm") == "6: a wire has only one diameter"
+  expect complaint("wire c A.1 B.1 1.13").contains("isn't noisy")
+
+  size = each("0mm", "1000.01mm", "1.135mm", "mm", "1mmmm")
+  expect complaint(each("diameter 22awg ", "wire c A.1 B.1 ") + size)
+    == "6: `{size}` isn't from 0.01 to 1000 millimeters, with at most two decimals"
+}
+
 test "a carriage return doesn't hide the next statement in a comment" {
   expect complaint("# keep the gyro clean\rapart a from b")
     == "6: there's a carriage return in the middle of the line"
