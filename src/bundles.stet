@@ -219,6 +219,8 @@ pub fn Bundle.length(self, harness: Harness) -> Int {
   @channels.sum(id => Int(harness.airframe.channels[id].length))
 }
 
+pub fn Bundle.diameter(self, harness: Harness) -> Int? { harness.diameter_in(@channels[0]) }
+
 // A harness keeps noisy and sensitive wires apart, so at most one of the two is ever found.
 pub fn Bundle.load(self, harness: Harness) -> Load {
   claim if is_whole(harness, self) {

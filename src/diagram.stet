@@ -6,6 +6,7 @@ import ./grid { Grid }
 import ./loose
 import ./layout { Edge, Frame, Jog, Node, Trace, lay_out }
 import ./schedules { Schedules, bundle_name }
+import ./sizes { size_text }
 import ./svg { Figure, label, rectangle, text_width }
 
 // Bundles are drawn to scale, unless that would make the thickest one wider than this.
@@ -70,9 +71,10 @@ fn stops(schedules: Schedules, pin_tables: Map<PlaceId, Grid>) -> Map<PlaceId, S
 // The lines above and below a bundle.
 fn captions(schedules: Schedules, id: BundleId) -> (Text, Text) {
   bundle = schedules.bundles[id]
+  diameter = bundle.diameter(schedules.harness).map(size => " · Ø {size_text(size)} mm") else ""
   (
     "{bundle_name(id)} · {bundle.wire_count.with_noun("wire", "wires")}",
-    "{bundle.length(schedules.harness)} mm",
+    "{bundle.length(schedules.harness)} mm{diameter}",
   )
 }
 

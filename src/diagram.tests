@@ -1,7 +1,8 @@
 // These tests follow the lines of the finished picture, and compare them with the routes.
 import graph
 import ./picture { Label, Line, Picture, Spot }
-import ./specimen { random_specimen }
+import ./sketch { decimal }
+import ./specimen { random_specimen, sized_specimen }
 
 // `core` is the innermost of the bundle's strokes.
 type DrawnBundle {
@@ -80,6 +81,19 @@ test "a bundle's captions, color and thickness match the wires in its channels" 
       expect bundle.core.width == 1.0 + 2.5 * F64(count)
       expect bundle.core.style == "line {specimen.load_of(link)}"
       expect bundle.outline.style == "line {specimen.load_of(link)}-edge"
+    }
+  }
+}
+
+test "a bundle is labeled with its diameter, if known, and is as thick as its count" (seed: Int) {
+  specimen = sized_specimen(seed)
+  for bundle in drawn_bundles(specimen.picture) {
+    links = specimen.links_of(bundle.name)
+    for link in links {
+      wires = specimen.wires_in(link)
+      diameter = specimen.sketch.diameter_of(wires).map(size => " · Ø {decimal(size)} mm") else ""
+      expect bundle.below.text == "{specimen.length_of(links)} mm{diameter}"
+      expect bundle.core.width == 1.0 + 2.5 * F64(wires.size)
     }
   }
 }

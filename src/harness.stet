@@ -1,5 +1,6 @@
 // The routed harness. A router may propose any route, and only this module decides what's laid.
 import ./design { Airframe, Cable, ChannelId, Margins, PlaceId, Side, Wire }
+import ./sizes { Packing }
 
 part harness_proofs
 
@@ -33,6 +34,8 @@ pub type Harness {
   pub readonly laid: List<Laid> = [],
   // Which sides run through each channel, so that laying a cable needn't look at every other one.
   occupied: Set<(ChannelId, Side)> = Set(),
+  // What's in each channel, or none if it has a wire with no diameter.
+  packings: List<Packing?>,
 }
   // Incompatible wires never share a channel, whether or not they're in the same cable.
   claim every one in @laid {
@@ -123,7 +126,14 @@ spec fn puts(one: Laid, channel: ChannelId, side: Side) -> Bool {
 pub fn Harness.new(airframe: Airframe) -> Harness {
   claim result.laid.is_empty() and result.airframe == airframe
 
-  Harness { airframe }
+  Harness { airframe, packings: List.filled(airframe.channels.size, Packing {}) }
+}
+
+// The diameter of the wires in the channel. It's unknown if one of them has none.
+pub fn Harness.diameter_in(self, channel: ChannelId) -> Int? { @packings[channel]?.diameter() }
+
+fn Harness.packing_with(self, channel: ChannelId, cable: Cable) -> Packing? {
+  @packings[channel]?.plus(try cable.diameter())
 }
 
 // Whether the channel has a wire on this side in it.
@@ -214,6 +224,7 @@ pub fn Harness.lay(edit self, new: Laid) -> Bool {
   proof clash_by_occupied(new, @laid, @occupied)
   if meets_opposite(new, own) or meets_opposite(new, @occupied) { return false }
 
+  for channel in new.channels() { @packings[channel] = @packing_with(channel, new.cable) }
   @occupied.add_all(own)
   @laid.push(new)
   true

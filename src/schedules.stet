@@ -3,6 +3,7 @@ import ./bundles { Bundle, BundleId, bundles_of, holders, is_in_use, is_whole, w
 import ./design { ChannelId, Margins, PlaceId, Terminal, Wire }
 import ./grid { Cell, Column, Grid, Row }
 import ./harness { Harness, Laid, Route, cutting_length }
+import ./sizes { size_text }
 
 // A harness, with the names that the sheet gives to its bundles and twists.
 pub type Schedules {
@@ -47,6 +48,8 @@ pub fn Schedules.new(take harness: Harness) -> Schedules {
 pub fn bundle_name(id: BundleId) -> Text { "B{id + 1}" }
 
 fn cell(text: Str) -> Cell { Cell { text } }
+
+fn size_cell(size: Int?) -> Cell { cell(size.map(known => size_text(known)) else "") }
 
 fn loose_cell() -> Cell { Cell { text: "LOOSE", icon: :flag } }
 
@@ -231,6 +234,7 @@ pub fn Schedules.bundle_list(self) -> Grid {
         cell(bundle_name(id)),
         cell("{bundle.wire_count}"),
         cell("{bundle.length(@harness)}"),
+        size_cell(bundle.diameter(@harness)),
         cell(if load == :plain { "" } else { load.name }),
         cell(airframe.places[bundle.from].name),
         cell(airframe.places[bundle.to].name),
@@ -239,6 +243,7 @@ pub fn Schedules.bundle_list(self) -> Grid {
     })
   }
 
+  has_sizes = @harness.laid.any(laid => laid.cable.wires.any(wire => wire.diameter is not none))
   Grid {
     title: "Bundles",
     subtitle: "",
@@ -246,6 +251,7 @@ pub fn Schedules.bundle_list(self) -> Grid {
       Column { heading: "BUNDLE" },
       Column { heading: "WIRES", is_number: true },
       Column { heading: "mm", is_number: true },
+      Column { heading: "DIA mm", is_number: true, is_essential: has_sizes },
       Column { heading: "CARRIES", is_essential: false },
       Column { heading: "FROM" },
       Column { heading: "TO" },

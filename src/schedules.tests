@@ -4,8 +4,8 @@ import ./parse { parse }
 import ./picture { Picture, TableRow, read_picture }
 import ./router
 import ./sheet
-import ./sketch { Sketch, pins }
-import ./specimen { Specimen, random_specimen }
+import ./sketch { Sketch, decimal, pins }
+import ./specimen { Specimen, random_specimen, sized_specimen }
 
 fn cells_of(row: TableRow, headings: [Str]) -> Text {
   headings.map(heading => row.under(heading)).join("|")
@@ -111,6 +111,16 @@ test "the list of bundles has each one's count, length, load and ends" (seed: In
     for link in links {
       expect row.under("WIRES") == "{specimen.wires_in(link).size}"
       expect row.under("CARRIES") == specimen.load_of(link).replace("plain", "")
+    }
+  }
+}
+
+test "the list of bundles has each one's diameter, or a blank" (seed: Int) {
+  specimen = sized_specimen(seed)
+  for row in specimen.picture.rows("Bundles") {
+    for link in specimen.links_of(row.under("BUNDLE")) {
+      diameter = specimen.sketch.diameter_of(specimen.wires_in(link))
+      expect row.under("DIA mm") == (diameter.map(size => decimal(size)) else "")
     }
   }
 }

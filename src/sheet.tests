@@ -3,7 +3,7 @@ import ./parse { parse }
 import ./picture { Area, Picture, read_picture }
 import ./router
 import ./sketch { Scale, random_sketch }
-import ./specimen { random_specimen }
+import ./specimen { random_specimen, sized_specimen }
 
 fn svg_of(text: Str) -> Text {
   design = parse(text)
@@ -196,6 +196,8 @@ fn expect_legible(picture: Picture) {
 test "everything is on the page, and nothing covers a table or any text" (seed: Int) {
   expect_legible(random_specimen(seed).picture)
 }
+
+test "sizes leave the sheet legible" (seed: Int) { expect_legible(sized_specimen(seed).picture) }
 
 test "long names and thick bundles leave the sheet legible" {
   long = "x".repeat(150)

@@ -5,7 +5,15 @@ pub type Noise = plain | noisy | sensitive
 
 // Places are numbers, and the connectors come first.
 pub data Link { from: Int, to: Int, length: Int }
-pub data Lead { from: Int, to: Int, from_pin: Text, to_pin: Text, noise: Noise }
+
+pub data Lead {
+  from: Int,
+  to: Int,
+  from_pin: Text,
+  to_pin: Text,
+  noise: Noise,
+  diameter: Int? = none,
+}
 
 // Every connector has these.
 pub const pins: List<Text> = ["a", "b", "c"]
@@ -105,6 +113,16 @@ fn partner_for(edit rng: random.Rng, first: Lead, take partner: Lead) -> Lead {
   Lead { ..partner, from, to }
 }
 
+// Gives most of the wires a diameter.
+pub fn Sketch.with_diameters(take self, seed: Int) -> Sketch {
+  var rng = random.new(seed), sketch = self
+  for edit lead in sketch.leads {
+    if rng.chance(0.9) { lead.diameter = 1 + rng.below(500) }
+  }
+
+  sketch
+}
+
 // The wires that are twisted with this one, and itself.
 pub fn Sketch.twist_of(self, wire: Int) -> List<Int> {
   @twists.first_where(twist => twist.has(wire)) else [wire]
@@ -116,6 +134,9 @@ pub fn Sketch.must_be_apart(self, a: Int, b: Int) -> Bool {
 }
 
 fn names(wires: [Int]) -> Text { wires.map(wire => "w{wire}").join(" ") }
+
+// Hundredths of a millimeter, as a design and a drawing have them.
+pub fn decimal(size: Int) -> Text { "{size / 100}.{(size % 100).zero_pad(2)}" }
 
 // Place 1 is named P1, link 1 is c1, and lead 1 is w1.
 pub fn Sketch.text(self) -> Text {
@@ -136,7 +157,8 @@ pub fn Sketch.text(self) -> Text {
 
   for at, lead in @leads {
     noise = if lead.noise == :plain { "" } else { lead.noise.name }
-    text.add("wire w{at} P{lead.from}.{lead.from_pin} P{lead.to}.{lead.to_pin} {noise}\n")
+    size = lead.diameter.map(diameter => "{decimal(diameter)}mm") else ""
+    text.add("wire w{at} P{lead.from}.{lead.from_pin} P{lead.to}.{lead.to_pin} {noise} {size}\n")
   }
 
   for twist in @twists { text.add("twist {names(twist)}\n") }
@@ -151,4 +173,11 @@ pub fn bundled(things: [Int]) -> Int {
   var diameter = thickest + second
   while 100 * 100 * diameter * diameter < 125 * 125 * squares { diameter += 1 }
   diameter
+}
+
+// The diameter of these wires together, with each twist counted as one thing.
+pub fn Sketch.diameter_of(self, wires: [Int]) -> Int? {
+  if wires.any(wire => @leads[wire].diameter is none) { return none }
+  twists = wires.filter(wire => @twist_of(wire)[0] == wire).map(wire => @twist_of(wire))
+  bundled(twists.map(twist => bundled(twist.filter_map(wire => @leads[wire].diameter))))
 }

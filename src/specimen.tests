@@ -12,7 +12,14 @@ pub data Specimen { sketch: Sketch, placements: List<Placement>, picture: Pictur
 const usual_scale = Scale { connectors: 6, junctions: 6, links: 16, leads: 10 }
 
 pub fn random_specimen(seed: Int, scale: Scale = usual_scale) -> Specimen {
-  sketch = random_sketch(seed, scale)
+  specimen_of(random_sketch(seed, scale))
+}
+
+pub fn sized_specimen(seed: Int) -> Specimen {
+  specimen_of(random_sketch(seed, usual_scale).with_diameters(seed))
+}
+
+fn specimen_of(sketch: Sketch) -> Specimen {
   design = parse(sketch.text())
   routing = router.route(design)
   placements = List.filled_by(sketch.leads.size, number => {
