@@ -221,6 +221,11 @@ pub fn Bundle.length(self, harness: Harness) -> Int {
 
 pub fn Bundle.diameter(self, harness: Harness) -> Int? { harness.diameter_in(@channels[0]) }
 
+// The narrowest bore along the bundle, if any of its channels has one.
+pub fn Bundle.bore(self, harness: Harness) -> Int? {
+  @channels.filter_map(id => harness.airframe.channels[id].bore).min()
+}
+
 // A harness keeps noisy and sensitive wires apart, so at most one of the two is ever found.
 pub fn Bundle.load(self, harness: Harness) -> Load {
   claim if is_whole(harness, self) {

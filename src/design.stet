@@ -20,14 +20,16 @@ pub data Place { name: Text, connector: Connector? = none }
 
 pub fn Place.is_junction(self) -> Bool { @connector is none }
 
-// A channel has no direction.
-pub data Channel { name: Text, from: PlaceId, to: PlaceId, length: Length }
+// A channel has no direction. One with no bore holds anything.
+pub data Channel { name: Text, from: PlaceId, to: PlaceId, length: Length, bore: Diameter? = none }
 
 pub fn Channel.other_end(self, place: PlaceId) -> PlaceId {
   if place == @from { @to } else { @from }
 }
 
 pub data Airframe { places: List<Place> = [], channels: List<Channel> = [] }
+
+pub fn Airframe.has_bores(self) -> Bool { @channels.any(channel => channel.bore is not none) }
 
 // One side of a rule that keeps wires apart. Each `apart` line is a rule, known by its line number.
 pub type Side = noisy | sensitive | before_from(Int) | after_from(Int)

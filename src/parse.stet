@@ -21,6 +21,7 @@ type Reader {
   gauge_diameters: Map<Gauge, Diameter> = Map(),
   wires: List<Wire> = [],
   wire_numbers: Map<Text, Size> = Map(),
+  wire_lines: List<Int> = [],
   // The line that twists each wire, for those that are twisted.
   twist_lines: Map<Size, Int> = Map(),
 }
@@ -144,9 +145,16 @@ fn Reader.place(self, name: Str) -> PlaceId {
 }
 
 fn Reader.read_channel(edit self, words: [Text]) {
-  [name, from, to, length] = words else fail @mistake("expected: channel NAME PLACE PLACE LENGTH")
+  usage = "expected: channel NAME PLACE PLACE LENGTH [bore SIZE]"
+  [name, from, to, length, ..] = words else fail @mistake(usage)
+  bore: Diameter? = match words[4..] {
+    [] => none
+    ["bore", size] => @millimeters(size)
+    else => fail @mistake(usage)
+  }
+
   if @channel_names.has(name) { fail @mistake("`{name}` is already a channel") }
-  channel = Channel { name, from: @place(from), to: @place(to), length: @length(length) }
+  channel = Channel { name, from: @place(from), to: @place(to), length: @length(length), bore }
   if channel.from == channel.to { fail @mistake("a channel has to join two different places") }
   @channel_names.add(name)
   @airframe.channels.push(channel)
@@ -174,6 +182,7 @@ fn Reader.read_wire(edit self, words: [Text]) {
 
   @wire_numbers[name] = @wires.size
   @wires.push(wire)
+  @wire_lines.push(@line)
 }
 
 fn Reader.read_detail(self, edit wire: Wire, word: Str) {
@@ -265,11 +274,17 @@ spec fn Reader.is_on(self, name: Text, side: Side) -> Bool {
     and wire.sides.has(side)
 }
 
-// This comes after the last line, since a `diameter` line may stand anywhere.
+// This comes after the last line, since a `diameter` line or a bore may stand anywhere.
 fn Reader.size_wires(edit self) {
-  for edit wire in @wires {
+  has_bores = @airframe.has_bores()
+  for number, edit wire in @wires {
     if wire.diameter is none and wire.gauge is some(gauge) {
       wire.diameter = @gauge_diameters.get(gauge)
+    }
+
+    if has_bores and wire.diameter is none and wire.from.place != wire.to.place {
+      message = "`{wire.name}` needs a diameter, since a channel has a bore"
+      fail Mistake { line: @wire_lines[number], message }
     }
   }
 }

@@ -124,6 +124,34 @@ test "mistakes in diameters" {
     == "6: `{size}` isn't from 0.01 to 1000 millimeters, with at most two decimals"
 }
 
+test "a channel may have a bore" {
+  design = parse(two_plugs + "channel a A B 9 bore 4.5\nchannel b A B 9 bore 3mm\nchannel c A B 9")
+  expect design.airframe.channels.map(channel => channel.bore) == [450, 300, none]
+  expect complaint("channel c A B 9 {each("bore", "4.5", "bore 4 5", "hole 4")}")
+    == "6: expected: channel NAME PLACE PLACE LENGTH [bore SIZE]"
+  expect complaint("channel c A B 9 bore 0").contains("from 0.01 to 1000")
+}
+
+test "with a bore anywhere, the first wire that has no diameter is a mistake, unless it's a jumper" {
+  text = two_plugs + """
+    wire jumper A.1 A.2
+    wire sized A.1 B.1 22awg
+    wire bare A.1 B.1 28awg
+    wire later A.1 B.1 28awg
+    twist sized later
+    diameter 22awg 1.7
+    channel unused A hub 9 bore 6
+
+    """
+  expect parse(text) fails Mistake {
+    line: 6,
+    message: "`bare` needs a diameter, since a channel has a bore",
+  }
+
+  expect parse(text + "diameter 28awg 1") succeeds
+  expect parse(text + "diamter 28awg 1") fails Mistake { line: 11, .. }
+}
+
 test "a carriage return doesn't hide the next statement in a comment" {
   expect complaint("# keep the gyro clean\rapart a from b")
     == "6: there's a carriage return in the middle of the line"

@@ -235,6 +235,7 @@ pub fn Schedules.bundle_list(self) -> Grid {
         cell("{bundle.wire_count}"),
         cell("{bundle.length(@harness)}"),
         size_cell(bundle.diameter(@harness)),
+        size_cell(bundle.bore(@harness)),
         cell(if load == :plain { "" } else { load.name }),
         cell(airframe.places[bundle.from].name),
         cell(airframe.places[bundle.to].name),
@@ -243,7 +244,8 @@ pub fn Schedules.bundle_list(self) -> Grid {
     })
   }
 
-  has_sizes = @harness.laid.any(laid => laid.cable.wires.any(wire => wire.diameter is not none))
+  has_sizes = airframe.has_bores()
+    or @harness.laid.any(laid => laid.cable.wires.any(wire => wire.diameter is not none))
   Grid {
     title: "Bundles",
     subtitle: "",
@@ -252,6 +254,7 @@ pub fn Schedules.bundle_list(self) -> Grid {
       Column { heading: "WIRES", is_number: true },
       Column { heading: "mm", is_number: true },
       Column { heading: "DIA mm", is_number: true, is_essential: has_sizes },
+      Column { heading: "BORE mm", is_number: true, is_essential: has_sizes },
       Column { heading: "CARRIES", is_essential: false },
       Column { heading: "FROM" },
       Column { heading: "TO" },

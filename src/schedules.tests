@@ -115,10 +115,13 @@ test "the list of bundles has each one's count, length, load and ends" (seed: In
   }
 }
 
-test "the list of bundles has each one's diameter, or a blank" (seed: Int) {
+test "the list of bundles has each one's diameter and narrowest bore, or blanks" (seed: Int) {
   specimen = sized_specimen(seed)
   for row in specimen.picture.rows("Bundles") {
-    for link in specimen.links_of(row.under("BUNDLE")) {
+    links = specimen.links_of(row.under("BUNDLE"))
+    bore = links.filter_map(link => specimen.sketch.links[link].bore).min()
+    expect row.under("BORE mm") == (bore.map(size => decimal(size)) else "")
+    for link in links {
       diameter = specimen.sketch.diameter_of(specimen.wires_in(link))
       expect row.under("DIA mm") == (diameter.map(size => decimal(size)) else "")
     }

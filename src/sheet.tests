@@ -70,6 +70,15 @@ test "the cutting list and the bundles" {
   expect not svg.contains("LOOSE") and not svg.contains("couldn")
 }
 
+test "the list of bundles has both columns of sizes if the design has any, and else neither" {
+  texts = texts_in(svg_of(sample))
+  expect not texts.has("DIA mm") and not texts.has("BORE mm")
+
+  sized =
+    texts_in(svg_of(each(sample + "\ndiameter 28awg 1", "junction a b\nchannel c a b 9 bore 4")))
+  expect sized.has("DIA mm") and sized.has("BORE mm")
+}
+
 test "a loose wire has a flag and a reason in place of a length" {
   svg = svg_of(sample.replace("channel spare A C 500", ""))
   expect rows_of(svg, "Cutting list")[2]

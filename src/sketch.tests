@@ -4,7 +4,7 @@ import random
 pub type Noise = plain | noisy | sensitive
 
 // Places are numbers, and the connectors come first.
-pub data Link { from: Int, to: Int, length: Int }
+pub data Link { from: Int, to: Int, length: Int, bore: Int? = none }
 
 pub data Lead {
   from: Int,
@@ -115,9 +115,28 @@ fn partner_for(edit rng: random.Rng, first: Lead, take partner: Lead) -> Lead {
 
 // Gives most of the wires a diameter.
 pub fn Sketch.with_diameters(take self, seed: Int) -> Sketch {
-  var rng = random.new(seed), sketch = self
+  var rng = random.stream(seed, 1), sketch = self
   for edit lead in sketch.leads {
     if rng.chance(0.9) { lead.diameter = 1 + rng.below(500) }
+  }
+
+  sketch
+}
+
+// Gives every wire a diameter, and most links a bore that only a few wires fit in. So that like
+// wires are common, there are few diameters, and some wires are copies of the one before.
+pub fn Sketch.with_bores(take self, seed: Int) -> Sketch {
+  var rng = random.stream(seed, 1), sketch = self
+  diameters = List.filled_by(1 + rng.below(4), _ => 2 + rng.below(9))
+  for at in 0..sketch.leads.size {
+    sketch.leads[at].diameter = diameters[rng.below(diameters.size)]
+    if at > 0 and sketch.twist_of(at).size == 1 and rng.chance(0.4) {
+      sketch.leads[at] = sketch.leads[at - 1]
+    }
+  }
+
+  for edit link in sketch.links {
+    if rng.chance(0.8) { link.bore = diameters[0] - 1 + rng.below(3 * diameters[0]) }
   }
 
   sketch
@@ -152,7 +171,8 @@ pub fn Sketch.text(self) -> Text {
   }
 
   for at, link in @links {
-    text.add("channel c{at} P{link.from} P{link.to} {link.length}\n")
+    bore = link.bore.map(size => "bore {decimal(size)}") else ""
+    text.add("channel c{at} P{link.from} P{link.to} {link.length} {bore}\n")
   }
 
   for at, lead in @leads {

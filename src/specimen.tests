@@ -15,8 +15,10 @@ pub fn random_specimen(seed: Int, scale: Scale = usual_scale) -> Specimen {
   specimen_of(random_sketch(seed, scale))
 }
 
+// Half of these have bores, and the others may have wires with no diameter.
 pub fn sized_specimen(seed: Int) -> Specimen {
-  specimen_of(random_sketch(seed, usual_scale).with_diameters(seed))
+  sketch = random_sketch(seed, usual_scale)
+  specimen_of(if seed % 2 == 0 { sketch.with_bores(seed) } else { sketch.with_diameters(seed) })
 }
 
 fn specimen_of(sketch: Sketch) -> Specimen {
