@@ -65,7 +65,7 @@ pub spec fn is_whole(harness: Harness, bundle: Bundle) -> Bool {
     and every channel in bundle.channels { have_same_wires(harness, bundle.channels[0], channel) }
 }
 
-fn wire_counts(harness: Harness) -> List<Int> {
+pub fn wire_counts(harness: Harness) -> List<Int> {
   claim result.size == harness.airframe.channels.size
   claim every channel in 0..result.size { result[channel] == wires_through(harness.laid, channel) }
 

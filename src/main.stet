@@ -1,9 +1,11 @@
-// harness [FILE] [-o OUT]
+// harness [FILE] [--fit] [-o OUT]
 //
-// Reads a design from the file, or from standard input, routes it, and draws it as an SVG.
+// Reads a design from the file, or from standard input, routes it, and draws it as an SVG, or
+// reports how full each channel is.
 import cli
 import io
 import system
+import ./fit
 import ./parse
 import ./router
 import ./sheet
@@ -11,7 +13,8 @@ import ./sheet
 // Draws a drone's wiring harness.
 data Options {
   file: cli.File?,  // the design, if it isn't on standard input
-  out: cli.File?,   // where to save the SVG, in place of printing it
+  out: cli.File?,   // where to save the output, in place of printing it
+  fit: Bool,        // list each channel's wires, diameter and bore, in place of the SVG
 }
 
 Options is cli.Cli { file as "FILE", out as "-o --out" }
@@ -34,7 +37,7 @@ fn holds_design(out: Path?) -> Bool {
   not text.is_blank()
 }
 
-fn write_output(out: Path?, svg: Str) {
+fn write_output(out: Path?, output: Str) {
   // The drawing is saved only where no design was found.
   claim before io.save_or_print(path, _) { holds_design(path) returned false }
 
@@ -43,7 +46,7 @@ fn write_output(out: Path?, svg: Str) {
       fail Failure.write_failed("the drawing would replace a design")
     }
 
-    io.save_or_print(out, add => add(svg))
+    io.save_or_print(out, add => add(output))
   } catch io.Error(e) {
     fail Failure.write_failed("{e}")
   }
@@ -56,7 +59,8 @@ fn run(options: Options) {
   }
 
   routing = router.route(design)
-  write_output(options.out?.path(), sheet.draw(design, routing))
+  output = if options.fit { fit.report(routing.harness) } else { sheet.draw(design, routing) }
+  write_output(options.out?.path(), output)
   warn_of_loose_wires(routing)
 }
 

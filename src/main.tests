@@ -99,3 +99,24 @@ test "a file that isn't a design is replaced" with scenarios {
     }
   })
 }
+
+test "`--fit` gives text, with the drawing's warnings, exit codes and care for designs"
+    with scenarios {
+  with_tool(() => {
+    report = "CHANNEL\tWIRES\tDIAMETER\tBORE\nboom\t2\t-\t-\n"
+    expect run_command("--fit", input: lamp + "connector FAN pins 1\nwire fan BAT.+ FAN.1")
+      == CommandResult {
+        stdout: report,
+        stderr: "harness: fan is loose: no channels join its connectors\n",
+      }
+
+    write_file("fit.txt", report.replace("boom", "old"))
+    expect run_command("lamp --fit -o fit.txt") == CommandResult {}
+      and read_file("fit.txt") == report
+    expect run_command("lamp --fit -o lamp").exit_code == 3 and read_file("lamp") == lamp
+    expect run_command("--fit", input: lamp + "channel tube BAT LED 100 bore 6") == CommandResult {
+      exit_code: 1,
+      stderr: "harness: line 4: `plus` needs a diameter, since a channel has a bore\n",
+    }
+  })
+}
