@@ -207,6 +207,11 @@ fn meets_opposite(new: Laid, others: Set<(ChannelId, Side)>) -> Bool {
   }))
 }
 
+fn Harness.has_room(self, channel: ChannelId, cable: Cable) -> Bool {
+  bore = @airframe.channels[channel].bore else return true
+  @packing_with(channel, cable) is some(packing) and packing.diameter() <= bore
+}
+
 // Adds the cable to the harness. If that would break a rule, returns false and changes nothing.
 pub fn Harness.lay(edit self, new: Laid) -> Bool {
   claim @airframe == old @airframe
@@ -219,6 +224,7 @@ pub fn Harness.lay(edit self, new: Laid) -> Bool {
     or (new.placement is :routed(route) and not is_unbroken(@airframe, route, new.cable))
 
   if new.placement is :routed(route) and not serves(@airframe, route, new.cable) { return false }
+  if not new.channels().all(channel => @has_room(channel, new.cable)) { return false }
   own = footprint(new)
   prove clash(new, new) == meets_opposite(new, own) by { clash_by_sides(new, new) }
   proof clash_by_occupied(new, @laid, @occupied)

@@ -43,6 +43,26 @@ test "a channel refuses a wire that's incompatible with one that's in it" {
   expect harness.laid.size == 3
 }
 
+test "a channel refuses a wire that would take it over its bore, or that has no diameter" {
+  design = parse("""
+    connector A pins 1 2
+    connector B pins 1 2
+    channel tube A B 10 bore 3
+    wire a A.1 B.1 2mm
+    wire b A.1 B.1 1.01mm
+    wire c A.1 B.1 1mm
+    """)
+  route = Route { places: [0, 1], channels: [0] }
+  bare = Cable { wires: [Wire { ..design.cables[2].wires[0], diameter: none }] }
+  var harness = Harness.new(design.airframe)
+  expect not harness.lay(Laid { cable: bare, placement: :routed(route) })
+  for cable in design.cables {
+    expect harness.lay(Laid { cable, placement: :routed(route) }) == (cable.wires[0].name != "b")
+  }
+
+  expect harness.diameter_in(0) == 300
+}
+
 test "a route has to be unbroken, and end at the wire's connectors" {
   var harness = Harness.new(sample().airframe)
   route = each(

@@ -6,12 +6,14 @@
 import graph
 import ./design { Airframe, PlaceId }
 import ./plan { Run, RunId }
+import ./sizes { Packing }
 
-// Leaves out the runs that can't be in a conflict: jumpers, and those that are on no side.
+// Leaves out the runs that can't be in a conflict: jumpers, and those with no side or diameter.
 pub fn split(airframe: Airframe, runs: [Run]) -> List<List<RunId>> {
   ids = List
     .filled_by(runs.size, id => RunId(id))
-    .filter(id => not runs[id].sides.is_empty() and runs[id].from != runs[id].to)
+    .filter(id => runs[id].from != runs[id].to)
+    .filter(id => not runs[id].sides.is_empty() or runs[id].diameter is not none)
   lines = ids.map(id => (runs[id].from, runs[id].to))
   channels = airframe.channels.map(channel => (channel.from, channel.to))
   blocks = blocks_of(airframe.places.size, lines + channels)
@@ -19,6 +21,29 @@ pub fn split(airframe: Airframe, runs: [Run]) -> List<List<RunId>> {
   var parts = Map<Size, List<RunId>>()
   for line, id in ids { parts.get_or_insert(blocks[line], []).push(id) }
   parts.values()
+}
+
+// For each run, whether its block has a bore that wouldn't hold all of the block's runs at once.
+pub fn may_lack_room(airframe: Airframe, runs: [Run]) -> List<Bool> {
+  if not airframe.has_bores() { return List.filled(runs.size, false) }
+  lines = runs.map(run => (run.from, run.to))
+  channels = airframe.channels.map(channel => (channel.from, channel.to))
+  blocks = blocks_of(airframe.places.size, lines + channels)
+
+  // Only a jumper has no diameter, and its line is a block by itself.
+  var packings = List.filled(blocks.size, Packing {}), is_tight = List.filled(blocks.size, false)
+  for line, run in runs {
+    if run.diameter is some(diameter) {
+      packings[blocks[line]] = packings[blocks[line]].plus(diameter)
+    }
+  }
+
+  for id, channel in airframe.channels {
+    block = blocks[lines.size + id]
+    if channel.bore is some(bore) and packings[block].diameter() > bore { is_tight[block] = true }
+  }
+
+  blocks[..lines.size].map(block => is_tight[block])
 }
 
 // The edge by which a spanning tree reaches a place, and the place at its other end.

@@ -1,9 +1,11 @@
 // A router's working copy of the routes. Unlike a Harness, it may hold conflicts for a while.
-import ./design { ChannelId, PlaceId, Side }
+import ./design { Channel, ChannelId, PlaceId, Side }
+import ./fill { Fill }
 import ./pathfinder { Pathfinder, Way }
 
 // Cables with the same ends and the same sides, which have no reason to part and so move as one.
-pub data Run { from: PlaceId, to: PlaceId, sides: List<Side>, wire_count: Int }
+// Where room may run out they do have one, so there each cable is a run, and has its diameter.
+pub data Run { from: PlaceId, to: PlaceId, sides: List<Side>, wire_count: Int, diameter: Int? }
 
 pub type RunId = Size
 
@@ -18,15 +20,18 @@ pub type Plan {
   pub readonly cost: Cost,
   // For each channel, how many runs of each side are in it.
   users: List<Map<Side, Int>>,
+  // For each channel with a bore.
+  pub readonly fills: List<Fill?>,
 }
 
 // A plan in which every run is loose.
-pub fn Plan.new(runs: [Run], channel_count: Size) -> Plan {
+pub fn Plan.new(runs: [Run], channels: [Channel]) -> Plan {
   Plan {
     runs,
     ways: List.filled(runs.size, none),
     cost: Cost { loose_wires: runs.sum(run => run.wire_count) },
-    users: List.filled(channel_count, Map()),
+    users: List.filled(channels.size, Map()),
+    fills: channels.map(channel => channel.bore.map(bore => Fill.new(bore))),
   }
 }
 
@@ -51,6 +56,9 @@ fn Plan.tally(edit self, id: RunId, sign: Int) {
   @cost.wire_length += sign * run.wire_count * way.length
   for channel in way.route.channels {
     for side in run.sides { @users[channel].get_or_insert(side, 0) += sign }
+    if run.diameter is some(diameter) and edit @fills[channel] is some(fill) {
+      fill.add(diameter, sign)
+    }
   }
 }
 
@@ -63,6 +71,18 @@ pub fn Plan.opposed_side(self, run: RunId, channel: ChannelId) -> Side? {
   none
 }
 
+// Whether the run fits in the channel, along with the others that are there.
+pub fn Plan.has_room(self, run: RunId, channel: ChannelId) -> Bool {
+  diameter = @runs[run].diameter else return true
+  fill = @fills[channel] else return true
+  if @ways[run] is some(way) and way.route.channels.has(channel) { return not fill.is_overfull() }
+  fill.room_for(diameter) > 0
+}
+
+pub fn Plan.is_open(self, run: RunId, channel: ChannelId) -> Bool {
+  @opposed_side(run, channel) is none and @has_room(run, channel)
+}
+
 // Moves each run to the shortest way that the others leave open, until none can do better. This
 // adds no conflict, and afterward a run is loose only if every way is closed to it.
 pub fn Plan.settle(edit self, edit finder: Pathfinder) {
@@ -71,7 +91,7 @@ pub fn Plan.settle(edit self, edit finder: Pathfinder) {
     for id in 0..@runs.size {
       from = @runs[id].from
       to = @runs[id].to
-      way = finder.shortest(from, to, channel => @opposed_side(id, channel) is none) else continue
+      way = finder.shortest(from, to, channel => @is_open(id, channel)) else continue
       if @ways[id] is some(current) and current.length <= way.length { continue }
       @move(id, way)
     }

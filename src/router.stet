@@ -19,8 +19,8 @@ pub fn route(design: Design, step_limit: Int = search.usual_step_limit) -> Routi
   claim result.harness.airframe == design.airframe
 
   var finder = Pathfinder.new(design.airframe)
-  (runs, roles) = gather_runs(design.cables, edit finder)
-  empty = Plan.new(runs, design.airframe.channels.size)
+  (runs, roles) = gather_runs(design, edit finder)
+  empty = Plan.new(runs, design.airframe.channels)
   outcome = search.find_best(empty, parts.split(design.airframe, runs), finder, step_limit)
 
   var harness = Harness.new(design.airframe)
@@ -40,22 +40,44 @@ fn placement_of(role: Role, plan: Plan) -> Placement {
   }
 }
 
-fn gather_runs(cables: [Cable], edit finder: Pathfinder) -> (List<Run>, List<Role>) {
-  var runs = List<Run>(), roles = List<Role>()
-  var run_ids = Map<(PlaceId, PlaceId, List<Side>), RunId>()
-  for cable in cables {
+fn gather_runs(design: Design, edit finder: Pathfinder) -> (List<Run>, List<Role>) {
+  var singles = List<Run>(), roles = List<Role>()
+  for cable in design.cables {
     run = run_of(cable)
     if obstacle_to(cable, run, edit finder) is some(obstacle) {
       roles.push(:hopeless(obstacle))
+    } else {
+      roles.push(:in_run(singles.size))
+      singles.push(run)
+    }
+  }
+
+  (runs, ids) = merge(singles, parts.may_lack_room(design.airframe, singles))
+  (runs, roles.map(role => if role is :in_run(single) { :in_run(ids[single]) } else { role }))
+}
+
+// Merges the runs that can move as one, and says which run each has become part of.
+fn merge(singles: [Run], may_lack_room: [Bool]) -> (List<Run>, List<RunId>) {
+  var runs = List<Run>(), ids = List<RunId>()
+  var known = Map<(PlaceId, PlaceId, List<Side>), RunId>()
+  for at, run in singles {
+    if may_lack_room[at] {
+      ids.push(runs.size)
+      runs.push(run)
       continue
     }
 
-    id = run_ids.get_or_insert((run.from, run.to, run.sides), runs.size)
-    if id == runs.size { runs.push(run) } else { runs[id].wire_count += run.wire_count }
-    roles.push(:in_run(id))
+    id = known.get_or_insert((run.from, run.to, run.sides), runs.size)
+    if id == runs.size {
+      runs.push(Run { ..run, diameter: none })
+    } else {
+      runs[id].wire_count += run.wire_count
+    }
+
+    ids.push(id)
   }
 
-  (runs, roles)
+  (runs, ids)
 }
 
 fn run_of(cable: Cable) -> Run {
@@ -65,6 +87,7 @@ fn run_of(cable: Cable) -> Run {
     to: max(first.from.place, first.to.place),
     sides: Set.of(cable.wires.flat_map(wire => wire.sides)).keys(),
     wire_count: cable.wires.size,
+    diameter: cable.diameter(),
   }
 }
 

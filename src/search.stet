@@ -58,7 +58,10 @@ pub fn find_best(
 
   var in_doubt = List<RunId>()
   for runs in parts {
-    if not search.improve(runs, step_limit) { in_doubt.extend(runs) }
+    // So far, the search knows nothing of bores.
+    if empty.runs[runs[0]].diameter is not none or not search.improve(runs, step_limit) {
+      in_doubt.extend(runs)
+    }
   }
 
   // A search that was cut short may have kept a run out of a channel that ended up free.

@@ -48,7 +48,22 @@ fn is_allowed(sketch: Sketch, choices: [Choice]) -> Bool {
     }
   }
 
+  for id, link in sketch.links {
+    bore = link.bore else continue
+    if diameter_in(sketch, choices, id) > bore { return false }
+  }
+
   true
+}
+
+// A twist counts in full as soon as one of its wires is in the link.
+fn diameter_in(sketch: Sketch, choices: [Choice], link: Int) -> Int {
+  var wires = Set<Int>()
+  for wire, choice in choices {
+    if choice is some(path) and path.has(link) { wires.extend(sketch.twist_of(wire)) }
+  }
+
+  sketch.diameter_of(wires.keys()) else panic("with bores, every wire has a diameter")
 }
 
 fn cost_of(sketch: Sketch, choices: [Choice]) -> (Int, Int) {
@@ -115,8 +130,9 @@ test "no allowed routing has fewer loose wires, or as few and less wire" (seed: 
   expect cost_of(sketch, checked_choices(sketch, routing)) == least_cost(sketch, edit choices)
 }
 
-fn expect_no_open_way(seed: Int, step_limit: Int) {
-  sketch = random_sketch(seed, Scale { connectors: 5, junctions: 4, links: 13, leads: 12 })
+const medium = Scale { connectors: 5, junctions: 4, links: 13, leads: 12 }
+
+fn expect_no_open_way(sketch: Sketch, step_limit: Int) {
   choices = checked_choices(sketch, router.route(parse(sketch.text()), step_limit))
   for wire, choice in choices {
     if choice is not none { continue }
@@ -129,13 +145,22 @@ fn expect_no_open_way(seed: Int, step_limit: Int) {
 }
 
 test "however soon the search stops, no wire is loose while a way is open" (seed: Int, steps: u8) {
-  expect_no_open_way(seed, 8 * Int(steps))
+  expect_no_open_way(random_sketch(seed, medium), 8 * Int(steps))
+}
+
+test "however soon the search stops, the wires fit, and none is loose that would" (
+  seed: Int,
+  steps: u8,
+) {
+  expect_no_open_way(random_sketch(seed, medium).with_bores(seed), 80 * Int(steps))
 }
 
 // Few sketches do this. To find another, take the last `settle` out of `find_best`, and run the
 // test above with `--for`.
 test "a wire that the search shut out of a channel gets it back if it ends up free" {
-  for steps in 0..256 { expect_no_open_way(3395723, 8 * steps) }
+  for steps in 0..256 {
+    expect_no_open_way(random_sketch(3395723, medium), 8 * steps)
+  }
 }
 
 test "a search is sure only when it's right, and unsure only when a wire is loose" (seed: Int) {

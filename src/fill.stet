@@ -1,0 +1,38 @@
+// What a router has put in a channel with a bore. Unlike a Packing, it can be taken out again.
+import ./sizes { Diameter }
+
+pub type Fill {
+  bore: Diameter,
+  // In ascending order.
+  diameters: List<Int> = [],
+  squares: Int = 0,
+}
+
+pub fn Fill.new(bore: Diameter) -> Fill { Fill { bore } }
+
+// Puts in `count` things of this diameter, or takes them out if it's negative.
+pub fn Fill.add(edit self, diameter: Int, count: Int) {
+  at = @diameters.partition_point(each => each < diameter)
+  for _ in 0..count { @diameters.insert(at, diameter) }
+  if count < 0 { @diameters.remove_range(at, at - count) }
+  @squares += count * diameter * diameter
+}
+
+// The most that the squared diameters of several things may add up to.
+fn Fill.most_squares(self) -> Int { 16 * @bore * @bore / 25 }
+
+pub fn Fill.is_overfull(self) -> Bool {
+  match @diameters {
+    [] => false
+    [only] => only > @bore
+    [.., second, thickest] => second + thickest > @bore or @squares > @most_squares()
+  }
+}
+
+// How many more things of this diameter would fit.
+pub fn Fill.room_for(self, diameter: Int) -> Int {
+  if @is_overfull() or (@diameters.last() else 0) + diameter > @bore { return 0 }
+  by_squares = max(@most_squares() - @squares, 0) / (diameter * diameter)
+  if 2 * diameter <= @bore { return by_squares }
+  if @diameters.is_empty() { 1 } else { min(by_squares, 1) }
+}
