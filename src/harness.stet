@@ -1,6 +1,6 @@
 // The routed harness. A router may propose any route, and only this module decides what's laid.
 import ./design { Airframe, Cable, ChannelId, Margins, PlaceId, Side, Wire }
-import ./sizes { Packing }
+import ./sizes { Packing, size_text }
 
 part harness_proofs
 
@@ -9,12 +9,13 @@ part harness_proofs
 pub data Route { places: List<PlaceId>, channels: List<ChannelId> }
 
 // Why a cable has no route.
-pub table Obstacle          | reason: Str {
-  no_channels               | "no channels join its connectors"
-  blocked                   | "every way to its connector carries an incompatible wire"
-  twisted_elsewhere         | "twisted with a wire that joins other connectors"
-  twisted_with_incompatible | "its twist holds incompatible wires"
-}
+pub type Obstacle =
+  | no_channels
+  | blocked
+  // those that it doesn't fit in, on the shortest way that isn't blocked
+  | no_room(List<ChannelId>)
+  | twisted_elsewhere
+  | twisted_with_incompatible
 
 pub type Placement = routed(Route) | loose(Obstacle)
 
@@ -134,6 +135,28 @@ pub fn Harness.diameter_in(self, channel: ChannelId) -> Int? { @packings[channel
 
 fn Harness.packing_with(self, channel: ChannelId, cable: Cable) -> Packing? {
   @packings[channel]?.plus(try cable.diameter())
+}
+
+// Tells the user why the cable is loose.
+pub fn Harness.reason(self, cable: Cable, obstacle: Obstacle) -> Text {
+  match obstacle {
+    :no_channels => "no channels join its connectors"
+    :blocked => "every way to its connector carries an incompatible wire"
+    :no_room(channels) => {
+      needs = channels.map(id => {
+        "{@airframe.channels[id].name} needs {size_text(@bore_needed(id, cable))} mm"
+      })
+
+      "no room: {needs.join(", ")}"
+    }
+    :twisted_elsewhere => "twisted with a wire that joins other connectors"
+    :twisted_with_incompatible => "its twist holds incompatible wires"
+  }
+}
+
+fn Harness.bore_needed(self, channel: ChannelId, cable: Cable) -> Int {
+  packing = @packing_with(channel, cable) else panic("with bores, only a jumper has no diameter")
+  packing.diameter()
 }
 
 // Whether the channel has a wire on this side in it.

@@ -67,9 +67,8 @@ fn run(options: Options) {
 fn warn_of_loose_wires(routing: router.Routing) {
   for laid in routing.harness.laid {
     :loose(obstacle) = laid.placement else continue
-    for wire in laid.cable.wires {
-      io.print_error("harness: {wire.name} is loose: {obstacle.reason}")
-    }
+    reason = routing.harness.reason(laid.cable, obstacle)
+    for wire in laid.cable.wires { io.print_error("harness: {wire.name} is loose: {reason}") }
   }
 
   if not routing.has_fewest_loose { io.print_error("harness: {sheet.cut_short_warning}") }

@@ -120,3 +120,20 @@ test "`--fit` gives text, with the drawing's warnings, exit codes and care for d
     }
   })
 }
+
+test "a wire with no room is told which channels to drill out" with scenarios {
+  with_tool(() => {
+    result = run_command("--fit", input: """
+      connector A pins 1 2 3
+      connector B pins 1 2 3
+      channel short A B 50 bore 10
+      channel thin A B 80 bore 1.5
+      wire m1 A.1 B.1 2mm noisy
+      wire m2 A.2 B.2 2mm noisy
+      wire video A.3 B.3 1.8mm sensitive
+      """)
+    expect result.stdout
+      == "CHANNEL\tWIRES\tDIAMETER\tBORE\nshort\t2\t4.00\t10.00\nthin\t0\t0.00\t1.50\n"
+    expect result.stderr.starts_with("harness: video is loose: no room: thin needs 1.80 mm\n")
+  })
+}

@@ -25,7 +25,8 @@ pub fn route(design: Design, step_limit: Int = search.usual_step_limit) -> Routi
 
   var harness = Harness.new(design.airframe)
   for at, cable in design.cables {
-    if not harness.lay(Laid { cable, placement: placement_of(roles[at], outcome.plan) }) {
+    placement = placement_of(roles[at], outcome.plan, edit finder)
+    if not harness.lay(Laid { cable, placement }) {
       panic("the router proposed a route that breaks a rule")
     }
   }
@@ -33,11 +34,22 @@ pub fn route(design: Design, step_limit: Int = search.usual_step_limit) -> Routi
   Routing { harness, has_fewest_loose: outcome.has_fewest_loose }
 }
 
-fn placement_of(role: Role, plan: Plan) -> Placement {
+fn placement_of(role: Role, plan: Plan, edit finder: Pathfinder) -> Placement {
   match role {
     :hopeless(obstacle) => :loose(obstacle)
-    :in_run(run) => if plan.ways[run] is some(way) { :routed(way.route) } else { :loose(:blocked) }
+    :in_run(run) if plan.ways[run] is some(way) => :routed(way.route)
+    :in_run(run) => :loose(obstacle_in(plan, run, edit finder))
   }
+}
+
+// What stops a run that the plan leaves loose.
+fn obstacle_in(plan: Plan, id: RunId, edit finder: Pathfinder) -> Obstacle {
+  run = plan.runs[id]
+  way = finder.shortest(run.from, run.to, channel => plan.opposed_side(id, channel) is none)
+    else return :blocked
+  full = way.route.channels.filter(channel => not plan.has_room(id, channel))
+  if full.is_empty() { panic("the router left a wire loose that has an open way") }
+  :no_room(full.sorted())
 }
 
 fn gather_runs(design: Design, edit finder: Pathfinder) -> (List<Run>, List<Role>) {

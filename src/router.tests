@@ -6,7 +6,7 @@ fn outcome(text: Str) -> Text {
   parts = harness.laid.flat_map(laid => laid.cable.wires.map(wire => match laid.placement {
     :routed(way) =>
       "{wire.name}={way.channels.map(id => harness.airframe.channels[id].name).join("+")}"
-    :loose(obstacle) => "{wire.name}:{obstacle.name}"
+    :loose(obstacle) => "{wire.name}:{obstacle}"
   }))
 
   parts.join(" ")

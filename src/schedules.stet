@@ -180,7 +180,7 @@ pub fn Schedules.cutting_list(self, margins: Margins) -> Grid {
       invariant lists_cuts(rows, laid.cable.wires[..done], length)
 
       route = match laid.placement {
-        :loose(obstacle) => cell(obstacle.reason)
+        :loose(obstacle) => cell(@harness.reason(laid.cable, obstacle))
         :routed(way) if way.channels.is_empty() => cell("jumper")
         :routed(way) => cell(@bundles_along(way, wire.from.place).join(" "))
       }

@@ -61,7 +61,7 @@ test "the cutting list has each wire's ends, length and route" (seed: Int) {
     expect row.under("TWIST") == twist_name(specimen.sketch, wire)
     expect row.under("ROUTE") == match specimen.placements[wire] {
       :routed(_) => bundles_from(specimen, wire, lead.from).join(" ")
-      :loose(obstacle) => obstacle.reason
+      :loose(_) => specimen.reason_for(wire)
     }
 
     expect_marks(specimen.picture, row, is_loose: specimen.placements[wire] is :loose(_))

@@ -1,7 +1,8 @@
 // Compares the router with a model that tries every path for every wire.
 import ./parse { parse }
 import ./router
-import ./sketch { Scale, Sketch, random_sketch }
+import ./sketch { Scale, Sketch, decimal, random_sketch }
+import ./specimen { specimen_of }
 
 // A wire's links in ascending order, or none if it's loose.
 type Choice = List<Int>?
@@ -41,13 +42,18 @@ fn go_together(sketch: Sketch, choices: [Choice], a: Int, b: Int) -> Bool {
   true
 }
 
-fn is_allowed(sketch: Sketch, choices: [Choice]) -> Bool {
+fn go_together_in_pairs(sketch: Sketch, choices: [Choice]) -> Bool {
   for b in 0..choices.size {
     for a in 0..b {
       if not go_together(sketch, choices, a, b) { return false }
     }
   }
 
+  true
+}
+
+fn is_allowed(sketch: Sketch, choices: [Choice]) -> Bool {
+  if not go_together_in_pairs(sketch, choices) { return false }
   for id, link in sketch.links {
     bore = link.bore else continue
     if diameter_in(sketch, choices, id) > bore { return false }
@@ -172,6 +178,55 @@ test "a search is sure only when it's right, and unsure only when a wire is loos
     routing = router.route(design, step_limit)
     loose = checked_choices(sketch, routing).count(choice => choice is none)
     expect if routing.has_fewest_loose { loose == fewest } else { loose > 0 }
+  }
+}
+
+// The reasons that a loose wire may be given. There are several if ways tie.
+fn reasons_for(sketch: Sketch, choices: [Choice], wire: Int) -> List<Text> {
+  twist = sketch.twist_of(wire)
+  if twist.any(each => ends_of(sketch, each) != ends_of(sketch, wire)) {
+    return ["twisted with a wire that joins other connectors"]
+  }
+
+  if twist.any(a => twist.any(b => sketch.must_be_apart(a, b))) {
+    return ["its twist holds incompatible wires"]
+  }
+
+  if paths_for(sketch, wire).is_empty() { return ["no channels join its connectors"] }
+  var found = List<(Int, Text)>()
+  for path in paths_for(sketch, wire) {
+    var changed = copy choices
+    for each in twist { changed[each] = path }
+    if not go_together_in_pairs(sketch, changed) { continue }
+    needs = path.filter_map(link => {
+      diameter = diameter_in(sketch, changed, link)
+      if diameter > try sketch.links[link].bore {
+        "c{link} needs {decimal(diameter)} mm"
+      } else {
+        none
+      }
+    })
+
+    found.push((path.sum(link => sketch.links[link].length), "no room: {needs.join(", ")}"))
+  }
+
+  shortest = found.map(each => each.0).min()
+    else return ["every way to its connector carries an incompatible wire"]
+  found.filter(each => each.0 == shortest).map(each => each.1)
+}
+
+test "the sheet says what to drill out, on the shortest way with no incompatible wire" (seed: Int) {
+  specimen = specimen_of(random_sketch(seed, medium).with_bores(seed))
+  choices = checked_choices(specimen.sketch, router.Routing {
+    harness: specimen.harness,
+    has_fewest_loose: true,
+  })
+
+  rows = specimen.picture.rows("Cutting list")
+  for wire, choice in choices {
+    if choice is not none { continue }
+    row = rows.first_where(each => each.under("WIRE") == "w{wire}") else panic("it's listed")
+    expect reasons_for(specimen.sketch, choices, wire).has(row.under("ROUTE"))
   }
 }
 

@@ -1,5 +1,5 @@
 // A random design that has been routed and drawn, for tests that compare the picture with the rest.
-import ./harness { Placement }
+import ./harness { Harness, Placement }
 import ./parse { parse }
 import ./picture { Picture, read_picture }
 import ./router
@@ -7,7 +7,12 @@ import ./sheet
 import ./sketch { Scale, Sketch, random_sketch }
 
 // `placements` has an entry for each of the sketch's leads.
-pub data Specimen { sketch: Sketch, placements: List<Placement>, picture: Picture }
+pub data Specimen {
+  sketch: Sketch,
+  placements: List<Placement>,
+  harness: Harness,
+  picture: Picture,
+}
 
 const usual_scale = Scale { connectors: 6, junctions: 6, links: 16, leads: 10 }
 
@@ -21,7 +26,7 @@ pub fn sized_specimen(seed: Int) -> Specimen {
   specimen_of(if seed % 2 == 0 { sketch.with_bores(seed) } else { sketch.with_diameters(seed) })
 }
 
-fn specimen_of(sketch: Sketch) -> Specimen {
+pub fn specimen_of(sketch: Sketch) -> Specimen {
   design = parse(sketch.text())
   routing = router.route(design)
   placements = List.filled_by(sketch.leads.size, number => {
@@ -31,7 +36,8 @@ fn specimen_of(sketch: Sketch) -> Specimen {
     laid.placement
   })
 
-  Specimen { sketch, placements, picture: read_picture(sheet.draw(design, routing)) }
+  picture = read_picture(sheet.draw(design, routing))
+  Specimen { sketch, placements, harness: routing.harness, picture }
 }
 
 // The numbers of the wires whose routes use this link.
@@ -39,6 +45,17 @@ pub fn Specimen.wires_in(self, link: Int) -> List<Int> {
   List.filled_by(@placements.size, wire => Int(wire)).filter(wire => {
     @placements[wire] is :routed(route) and route.channels.any(channel => channel == link)
   })
+}
+
+// Why a loose wire is loose, as the harness has it.
+pub fn Specimen.reason_for(self, wire: Int) -> Text {
+  for laid in @harness.laid {
+    if laid.placement is :loose(obstacle) and laid.cable.wires.any(each => each.name == "w{wire}") {
+      return @harness.reason(laid.cable, obstacle)
+    }
+  }
+
+  panic("the wire is loose")
 }
 
 // The links that the sheet's list of bundles gives for this one.
