@@ -134,6 +134,6 @@ test "a wire with no room is told which channels to drill out" with scenarios {
       """)
     expect result.stdout
       == "CHANNEL\tWIRES\tDIAMETER\tBORE\nshort\t2\t4.00\t10.00\nthin\t0\t0.00\t1.50\n"
-    expect result.stderr.starts_with("harness: video is loose: no room: thin needs 1.80 mm\n")
+    expect result.stderr == "harness: video is loose: no room: thin needs 1.80 mm\n"
   })
 }

@@ -4,12 +4,15 @@
 // makes a loop. So two runs can share a channel only if their lines are in one block, which is a
 // set of edges that loops tie together by more than a single place.
 import graph
-import ./design { Airframe, PlaceId }
+import ./design { Airframe, ChannelId, PlaceId }
 import ./plan { Run, RunId }
 import ./sizes { Packing }
 
+// Some runs, and all the channels that they could take.
+pub data Part { runs: List<RunId> = [], channels: List<ChannelId> = [] }
+
 // Leaves out the runs that can't be in a conflict: jumpers, and those with no side or diameter.
-pub fn split(airframe: Airframe, runs: [Run]) -> List<List<RunId>> {
+pub fn split(airframe: Airframe, runs: [Run]) -> List<Part> {
   ids = List
     .filled_by(runs.size, id => RunId(id))
     .filter(id => runs[id].from != runs[id].to)
@@ -18,8 +21,12 @@ pub fn split(airframe: Airframe, runs: [Run]) -> List<List<RunId>> {
   channels = airframe.channels.map(channel => (channel.from, channel.to))
   blocks = blocks_of(airframe.places.size, lines + channels)
 
-  var parts = Map<Size, List<RunId>>()
-  for line, id in ids { parts.get_or_insert(blocks[line], []).push(id) }
+  var parts = Map<Size, Part>()
+  for line, id in ids { parts.get_or_insert(blocks[line], Part {}).runs.push(id) }
+  for channel, block in blocks[lines.size..] {
+    if edit parts.get(block) is some(part) { part.channels.push(channel) }
+  }
+
   parts.values()
 }
 

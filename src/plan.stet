@@ -21,7 +21,7 @@ pub type Plan {
   // For each channel, how many runs of each side are in it.
   users: List<Map<Side, Int>>,
   // For each channel with a bore.
-  pub readonly fills: List<Fill?>,
+  fills: List<Fill?>,
 }
 
 // A plan in which every run is loose.
@@ -34,8 +34,6 @@ pub fn Plan.new(runs: [Run], channels: [Channel]) -> Plan {
     fills: channels.map(channel => channel.bore.map(bore => Fill.new(bore))),
   }
 }
-
-pub fn Plan.channel_count(self) -> Size { @users.size }
 
 // Puts the run on another way, or makes it loose, and returns the way that it had.
 pub fn Plan.move(edit self, run: RunId, take way: Way?) -> ignorable Way? {
@@ -77,6 +75,10 @@ pub fn Plan.has_room(self, run: RunId, channel: ChannelId) -> Bool {
   fill = @fills[channel] else return true
   if @ways[run] is some(way) and way.route.channels.has(channel) { return not fill.is_overfull() }
   fill.room_for(diameter) > 0
+}
+
+pub fn Plan.is_overfull(self, channel: ChannelId) -> Bool {
+  @fills[channel] is some(fill) and fill.is_overfull()
 }
 
 pub fn Plan.is_open(self, run: RunId, channel: ChannelId) -> Bool {

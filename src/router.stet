@@ -20,8 +20,7 @@ pub fn route(design: Design, step_limit: Int = search.usual_step_limit) -> Routi
 
   var finder = Pathfinder.new(design.airframe)
   (runs, roles) = gather_runs(design, edit finder)
-  empty = Plan.new(runs, design.airframe.channels)
-  outcome = search.find_best(empty, parts.split(design.airframe, runs), finder, step_limit)
+  outcome = search.find_best(design.airframe, runs, finder, step_limit)
 
   var harness = Harness.new(design.airframe)
   for at, cable in design.cables {

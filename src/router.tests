@@ -1,3 +1,4 @@
+import ./fit
 import ./parse { parse }
 
 // Each wire's name, with its channels or what stopped it.
@@ -209,4 +210,85 @@ test "sixteen arms that each have one channel for two incompatible wires don't s
   routing = route(parse(text))
   expect routing.has_fewest_loose
   expect routing.harness.laid.count(laid => laid.placement is :loose(_)) == 16
+}
+
+// How many wires each channel has, and then each different warning.
+fn crowding(text: Str) -> Text {
+  routing = route(parse(text))
+  var reasons = List<Text>()
+  for laid in routing.harness.laid {
+    if laid.placement is :loose(obstacle) {
+      reasons.push_unique(routing.harness.reason(laid.cable, obstacle))
+    }
+  }
+
+  if not routing.has_fewest_loose { reasons.push("cut short") }
+  (fit.report(routing.harness).lines()[1..].map(line => line.replace("\t", " ")) + reasons).join(
+    "; "
+  )
+}
+
+const plugs = "connector A pins 1\nconnector B pins 1\n"
+
+// Wires from A to B, named by the prefix and a number.
+fn like_wires(prefix: Str, count: Size, details: Str) -> Text {
+  List.filled_by(count, n => "wire {prefix}{n} A.1 B.1 {details}\n").join("")
+}
+
+test "a thick wire goes the long way, so that four thin ones needn't" {
+  channels = "channel slot A B 30 bore 3\nchannel round A B 100\n"
+  expect crowding(plugs + channels + like_wires("power", 1, "2mm") + like_wires("s", 4, "1mm"))
+    == "slot 4 2.50 3.00; round 1 2.00 -"
+}
+
+test "a twist gives way to more wires, and is told of each channel in the order declared" {
+  expect crowding(
+    plugs
+      + """
+        diameter 28awg 1.2
+        junction foot neck
+        channel tube foot neck 140 bore 3.4
+        channel cap neck B 10 bore 6
+        channel deck A foot 40 bore 3.5
+        wire tx A.1 B.1 28awg
+        wire rx B.1 A.1 28awg
+        twist tx rx
+
+        """
+      + like_wires("w", 3, "28awg")
+  )
+    == "tube 3 2.60 3.40; cap 3 2.60 6.00; deck 3 2.60 3.50; "
+      + "no room: tube needs 3.97 mm, deck needs 3.97 mm"
+}
+
+test "like wires part to fit, and push an incompatible one out" {
+  channels =
+    "channel inside A B 100 bore 3.6\nchannel clips A B 150 bore 4\nchannel long A B 400 bore 1\n"
+  wires = like_wires("sda", 1, "0.8mm sensitive") + like_wires("m", 3, "2mm noisy")
+  expect crowding(plugs + channels + wires)
+    == "inside 1 2.00 3.60; clips 2 4.00 4.00; long 1 0.80 1.00"
+}
+
+const keel_and_side = plugs + "channel keel A B 100 bore 5\nchannel side A B 140 bore 4\n"
+
+test "forty like wires and two channels don't cut the search short" {
+  expect crowding(keel_and_side + like_wires("w", 40, "1mm"))
+    == "keel 16 5.00 5.00; side 10 3.96 4.00; no room: keel needs 5.16 mm"
+}
+
+test "nor do twenty noisy wires and twenty sensitive ones" {
+  wires = like_wires("m", 20, "1mm noisy") + like_wires("s", 20, "0.9mm sensitive")
+  expect crowding(keel_and_side + wires)
+    == "keel 19 4.91 5.00; side 10 3.96 4.00; no room: side needs 4.15 mm; no room: keel needs 5.04 mm"
+}
+
+test "a wire that's too thick for any way leaves no doubt, however soon the search stops" {
+  design = parse(
+    keel_and_side
+      + like_wires("w", 1, "3mm")
+      + like_wires("x", 1, "2.5mm")
+      + like_wires("fat", 1, "6mm")
+  )
+  routing = route(design, step_limit: 0)
+  expect routing.has_fewest_loose and routing.harness.laid[2].placement == :loose(:no_room([0]))
 }

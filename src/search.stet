@@ -6,14 +6,25 @@
 // closing the channel to each in turn. Closing a channel never lowers the cost, so a branch ends as
 // soon as it costs as much as the best valid plan so far.
 //
+// A channel that's overfull is a conflict too. There the search picks a kind of run and a number,
+// and tries both allowing fewer than that in the channel, and keeping room for that many. It only
+// counts like runs, and never tries them in each other's places.
+//
 // It takes one part of the design at a time. Outside that part, the trial is the same as the best.
-import ./design { ChannelId, Side }
+import ./design { Airframe, ChannelId }
+import ./limits { Limit, Limits, Quota }
+import ./parts
 import ./pathfinder { Pathfinder, Way }
-import ./plan { Cost, Plan, RunId }
+import ./plan { Cost, Plan, Run, RunId }
+import ./spreader { Spreader }
 
 // The problem is NP-hard, so in each part each of the two goals gets this many steps, a fraction of
 // a second.
 pub const usual_step_limit = 20_000_000
+
+// About how many steps it takes to move a run, and for each arc, to spread a kind.
+const move_steps = 20
+const arc_steps = 20
 
 // `has_fewest_loose` is false if the search ran out of steps before it could be sure of that.
 pub data Outcome { plan: Plan, has_fewest_loose: Bool }
@@ -22,62 +33,78 @@ type Goal = fewer_loose_wires | less_wire
 
 type Move { run: RunId, way: Way? }
 
-// Closing a channel to one side, with the moves that this forces and the cost after them.
-type Closure { side: Side, moves: List<Move>, cost: Cost }
+// A limit on a channel, with the moves that it forces and the cost after them.
+type Branch { limit: Limit, moves: List<Move>, cost: Cost }
 
 type Search {
   finder: Pathfinder,
+  // For the part that's being searched.
+  spreader: Spreader,
   trial: Plan,
   best: Plan,
-  // The sides that each channel is closed to in the trial.
-  closed: List<List<Side>>,
-  // How often a closure has made each run loose.
+  limits: Limits,
+  // The first run of each kind lists all the runs that are like it, and the others list none.
+  kinds: List<List<RunId>>,
+  // How often a limit has made each run loose.
   trouble: List<Int>,
   // The runs of the part that's being searched, in the order that they're checked for conflicts.
   order: List<RunId> = [],
   own_steps: Int = 0,
 }
 
-// Takes a plan in which every run is loose. Runs can only conflict with others in the same part.
 pub fn find_best(
-  empty: Plan,
-  parts: [List<RunId>],
+  airframe: Airframe,
+  runs: [Run],
   take finder: Pathfinder,
   step_limit: Int,
 ) -> Outcome {
+  empty = Plan.new(runs, airframe.channels)
   var best = copy empty
   best.settle(edit finder)
 
   var search = Search {
     finder,
+    spreader: Spreader.new(airframe, []),
     trial: best,
     best,
-    closed: List.filled(empty.channel_count(), []),
-    trouble: List.filled(empty.runs.size, 0),
+    limits: Limits.new(airframe.channels),
+    kinds: kinds_of(runs),
+    trouble: List.filled(runs.size, 0),
   }
 
   var in_doubt = List<RunId>()
-  for runs in parts {
-    // So far, the search knows nothing of bores.
-    if empty.runs[runs[0]].diameter is not none or not search.improve(runs, step_limit) {
-      in_doubt.extend(runs)
-    }
+  for part in parts.split(airframe, runs) {
+    search.spreader = Spreader.new(airframe, part.channels)
+    if not search.improve(part.runs, step_limit) { in_doubt.extend(part.runs) }
   }
 
   // A search that was cut short may have kept a run out of a channel that ended up free.
   search.best.settle(edit search.finder)
 
-  // Even if the first goal ran out of steps, what came after may have routed that whole part.
-  has_fewest_loose = in_doubt.all(run => search.best.ways[run] is not none)
+  // Even if the first goal ran out of steps, what came after may have routed that whole part, but
+  // for the runs that are too thick for any way.
+  has_fewest_loose = in_doubt.all(id => {
+    search.best.ways[id] is not none
+      or search.finder.shortest(runs[id].from, runs[id].to, each => empty.has_room(id, each))
+        is none
+  })
+
   Outcome { plan: search.best, has_fewest_loose }
+}
+
+fn kinds_of(runs: [Run]) -> List<List<RunId>> {
+  var kinds: List<List<RunId>> = List.filled(runs.size, []), firsts = Map<Run, RunId>()
+  for id, run in runs { kinds[firsts.get_or_insert(run, id)].push(id) }
+  kinds
 }
 
 // Searches one part. Returns false if it ran out of steps while looking for fewer loose wires.
 fn Search.improve(edit self, runs: [RunId], step_limit: Int) -> Bool {
   @order = copy runs
-  for id in runs {
-    way = @finder.shortest(@trial.runs[id].from, @trial.runs[id].to, _ => true)
-    @trial.move(id, way)
+  for kind in runs {
+    if @kinds[kind].is_empty() { continue }
+    var moves = @best_moves(kind)
+    @exchange(edit moves)
   }
 
   is_finished = @reduce_loose_wires(step_limit)
@@ -115,60 +142,120 @@ fn Search.explore(edit self, goal: Goal, just_moved: [RunId], stop_at: Int) -> B
   if @steps() >= stop_at { return false }
 
   // Following up the last move shows soonest whether it was a bad one.
-  (channel, side) = @first_conflict(just_moved + @order) else {
+  (channel, limits) = @first_conflict(just_moved + @order) else {
     for id in @order { @best.move(id, @trial.ways[id]) }
     return true
   }
 
-  var closures = [@weigh(channel, side), @weigh(channel, side.opposite())]
-  if closures[1].cost < closures[0].cost { closures.swap(0, 1) }
-  for edit closure in closures {
-    @closed[channel].push(closure.side)
-    @exchange(edit closure.moves)
-    is_finished = @explore(goal, closure.moves.map(move => move.run), stop_at)
-    @exchange(edit closure.moves)
-    _ = @closed[channel].pop()
+  var branches = [@weigh(channel, limits[0]), @weigh(channel, limits[1])]
+  if branches[1].cost < branches[0].cost { branches.swap(0, 1) }
+  for edit branch in branches {
+    @limits.impose(channel, branch.limit)
+    @exchange(edit branch.moves)
+    is_finished = @explore(goal, branch.moves.map(move => move.run), stop_at)
+    @exchange(edit branch.moves)
+    @limits.lift_latest()
     if not is_finished { return false }
   }
 
   true
 }
 
-fn Search.first_conflict(edit self, runs: [RunId]) -> (ChannelId, Side)? {
+// A channel that breaks a rule, and two limits on it, of which any valid plan keeps one.
+fn Search.first_conflict(edit self, runs: [RunId]) -> (ChannelId, [Limit; 2])? {
   @own_steps += runs.size
   for run in runs {
     way = @trial.ways[run] else continue
     for channel in way.route.channels {
       @own_steps += 1 + @trial.runs[run].sides.size
-      if @trial.opposed_side(run, channel) is some(side) { return (channel, side) }
+      if @trial.opposed_side(run, channel) is some(side) {
+        return (channel, [:closed_to(side), :closed_to(side.opposite())])
+      }
+
+      if @trial.is_overfull(channel) { return (channel, @halve_quota(channel)) }
     }
   }
 
   none
 }
 
-// Works out what closing the channel to this side would do.
-fn Search.weigh(edit self, channel: ChannelId, side: Side) -> Closure {
-  var moves = List<Move>()
-  @closed[channel].push(side)
-  for id in @order {
-    run = @trial.runs[id]
-    @own_steps += 1 + run.sides.size
-    if not run.sides.has(side) { continue }
-    current = @trial.ways[id] else continue
-    @own_steps += current.route.channels.size
-    if not current.route.channels.has(channel) { continue }
-
-    way = @finder.shortest(run.from, run.to, each => not @closed[each].any(s => run.sides.has(s)))
-    if way is none { @trouble[id] += 1 }
-    moves.push(Move { run: id, way })
+// Splits the quota of the kind that takes the most room beyond what's kept for it. What's kept
+// always fits, so an overfull channel has such a kind.
+fn Search.halve_quota(edit self, channel: ChannelId) -> [Limit; 2] {
+  var chosen: (RunId, Int, Int) = (0, 0, 0), most_taken = 0
+  for at in 0..@order.size {
+    kind = @order[at]
+    diameter = @trial.runs[kind].diameter else panic("where room may run out, runs have diameters")
+    extra = @count_in(channel, kind) - @limits.quota(channel, kind).least
+    if extra * diameter * diameter > most_taken {
+      most_taken = extra * diameter * diameter
+      chosen = (kind, diameter, extra)
+    }
   }
 
-  _ = @closed[channel].pop()
+  (kind, diameter, extra) = chosen
+  quota = @limits.quota(channel, kind)
+  middle = quota.least + extra / 2
+  [
+    :quota(kind, diameter, Quota { ..quota, most: middle }),
+    :quota(kind, diameter, Quota { ..quota, least: middle + 1 }),
+  ]
+}
+
+// How many runs of the kind the trial has in the channel.
+fn Search.count_in(edit self, channel: ChannelId, kind: RunId) -> Int {
+  var count = 0
+  for id in @kinds[kind] {
+    way = @trial.ways[id] else continue
+    @own_steps += way.route.channels.size
+    if way.route.channels.has(channel) { count += 1 }
+  }
+
+  count
+}
+
+// Works out what this limit on the channel would do.
+fn Search.weigh(edit self, channel: ChannelId, limit: Limit) -> Branch {
+  var moves = List<Move>()
+  @limits.impose(channel, limit)
+  for at in 0..@order.size {
+    kind = @order[at]
+    @own_steps += 1 + @trial.runs[kind].sides.size
+    if limit is :closed_to(side) and not @trial.runs[kind].sides.has(side) { continue }
+    count = @count_in(channel, kind)
+    if count == 0 or count <= @limits.room(channel, kind, @trial.runs[kind]) { continue }
+
+    for move in take @best_moves(kind) {
+      if move.way is none and @trial.ways[move.run] is not none { @trouble[kind] += 1 }
+      moves.push(move)
+    }
+  }
+
+  @limits.lift_latest()
   @exchange(edit moves)
   cost = @trial.cost
   @exchange(edit moves)
-  Closure { side, moves, cost }
+  Branch { limit, moves, cost }
+}
+
+// The best that the runs of a kind can do within the limits, if all other runs are ignored.
+fn Search.best_moves(edit self, kind: RunId) -> List<Move> {
+  run = @trial.runs[kind]
+  ids = @kinds[kind]
+  way = @finder.shortest(run.from, run.to, channel => @limits.room(channel, kind, run) > 0)
+  if ids.size == 1 { return [Move { run: kind, way }] }
+
+  @own_steps += move_steps * ids.size
+  if way is none
+      or way is some(shortest)
+        and shortest.route.channels.all(channel => @limits.room(channel, kind, run) >= ids.size) {
+    return ids.map(id => Move { run: id, way })
+  }
+
+  @own_steps += arc_steps * @spreader.arc_count()
+  var ways =
+    @spreader.spread(run.from, run.to, ids.size, channel => @limits.room(channel, kind, run))
+  ids.map(id => Move { run: id, way: ways.pop() })
 }
 
 // Makes the moves, and turns each into the one that undoes it.

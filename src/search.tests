@@ -128,12 +128,22 @@ test "the sketches have routed twists of three, and groups that are routed apart
   expect triples >= 10 and groups >= 10
 }
 
-test "no allowed routing has fewer loose wires, or as few and less wire" (seed: Int) {
-  sketch = random_sketch(seed, small)
+fn expect_least_cost(sketch: Sketch) {
   routing = router.route(parse(sketch.text()))
   var choices = List<Choice>()
   expect routing.has_fewest_loose
   expect cost_of(sketch, checked_choices(sketch, routing)) == least_cost(sketch, edit choices)
+}
+
+test "no allowed routing has fewer loose wires, or as few and less wire" (seed: Int) {
+  expect_least_cost(random_sketch(seed, small))
+}
+
+// More wires between fewer connectors, so that they compete for room.
+const crowded = Scale { connectors: 3, junctions: 2, links: 7, leads: 6 }
+
+test "no routing that fits has fewer loose wires, or as few and less wire" (seed: Int) {
+  expect_least_cost(random_sketch(seed, each(small, crowded)).with_bores(seed))
 }
 
 const medium = Scale { connectors: 5, junctions: 4, links: 13, leads: 12 }
@@ -169,16 +179,23 @@ test "a wire that the search shut out of a channel gets it back if it ends up fr
   }
 }
 
-test "a search is sure only when it's right, and unsure only when a wire is loose" (seed: Int) {
-  sketch = random_sketch(seed, small)
+fn expect_sure_only_if_right(sketch: Sketch, stride: Int) {
   design = parse(sketch.text())
   var choices = List<Choice>()
   fewest = least_cost(sketch, edit choices).0
-  for step_limit in 0..200 by 5 {
-    routing = router.route(design, step_limit)
+  for strides in 0..40 {
+    routing = router.route(design, step_limit: strides * stride)
     loose = checked_choices(sketch, routing).count(choice => choice is none)
     expect if routing.has_fewest_loose { loose == fewest } else { loose > 0 }
   }
+}
+
+test "a search is sure only when it's right, and unsure only when a wire is loose" (seed: Int) {
+  expect_sure_only_if_right(random_sketch(seed, small), stride: 5)
+}
+
+test "that holds for lack of room too" (seed: Int) {
+  expect_sure_only_if_right(random_sketch(seed, crowded).with_bores(seed), stride: 50)
 }
 
 // The reasons that a loose wire may be given. There are several if ways tie.
@@ -244,12 +261,25 @@ fn named_routes(routing: router.Routing) -> List<Text> {
   })
 }
 
-test "unrelated parts are routed just as each would be alone" (seeds: (Int, Int), steps: u8) {
-  scale = Scale { connectors: 5, junctions: 4, links: 13, leads: 12 }
-  texts = [random_sketch(seeds.0, scale).text(), renamed(random_sketch(seeds.1, scale))]
-  step_limit = 8 * Int(steps)
+fn expect_routed_as_if_alone(one: Sketch, other: Sketch, step_limit: Int) {
+  texts = [one.text(), renamed(other)]
   alone = texts.map(text => router.route(parse(text), step_limit))
   together = router.route(parse(texts.join("")), step_limit)
   expect named_routes(together) == alone.flat_map(routing => named_routes(routing))
   expect together.has_fewest_loose == alone.all(routing => routing.has_fewest_loose)
+}
+
+test "unrelated parts are routed just as each would be alone" (seeds: (Int, Int), steps: u8) {
+  (one, other) = (random_sketch(seeds.0, medium), random_sketch(seeds.1, medium))
+  expect_routed_as_if_alone(one, other, 8 * Int(steps))
+  expect_routed_as_if_alone(one.with_bores(seeds.0), other.with_bores(seeds.1), 80 * Int(steps))
+}
+
+test "bores that hold everything change no route" (seed: Int, steps: u8) {
+  plain = random_sketch(seed, medium)
+  var roomy = copy plain
+  for edit lead in roomy.leads { lead.diameter = 100 }
+  for edit link in roomy.links { link.bore = 1000 }
+  routings = [plain, roomy].map(sketch => router.route(parse(sketch.text()), 8 * Int(steps)))
+  expect named_routes(routings[0]) == named_routes(routings[1])
 }
