@@ -14,6 +14,15 @@ pub data Cost { loose_wires: Int = 0, wire_length: Int = 0 }
 
 pub Cost is Ordered
 
+pub type Goal = fewer_loose_wires | less_wire
+
+pub fn Goal.prefers(self, cost: Cost, other: Cost) -> Bool {
+  match self {
+    :fewer_loose_wires => cost.loose_wires < other.loose_wires
+    :less_wire => cost < other
+  }
+}
+
 pub type Plan {
   pub readonly runs: List<Run>,
   pub readonly ways: List<Way?>,

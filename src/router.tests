@@ -1,5 +1,6 @@
 import ./fit
 import ./parse { parse }
+import ./sizes { size_text }
 
 // Each wire's name, with its channels or what stopped it.
 fn outcome(text: Str) -> Text {
@@ -291,4 +292,16 @@ test "a wire that's too thick for any way leaves no doubt, however soon the sear
   )
   routing = route(design, step_limit: 0)
   expect routing.has_fewest_loose and routing.harness.laid[2].placement == :loose(:no_room([0]))
+}
+
+// Forty wires from 1.39 mm down to 1 mm. The 22 thinnest take 26.95 of the 27.30 square
+// millimeters that the two channels allow, and no 23 take less than 28.4.
+fn unlike_wires() -> Text {
+  wires = List.filled_by(40, n => "wire w{n} A.1 B.1 {size_text(139 - n)}mm\n")
+  plugs + "channel keel A B 100 bore 5.1\nchannel side A B 140 bore 4.08\n" + wires.join("")
+}
+
+test "as many unlike wires are routed as fit, though there are too many mixes to try" {
+  routing = route(parse(unlike_wires()), step_limit: 1_000_000)
+  expect routing.harness.laid.count(laid => laid.placement is :routed(_)) == 22
 }

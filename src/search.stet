@@ -11,11 +11,13 @@
 // counts like runs, and never tries them in each other's places.
 //
 // It takes one part of the design at a time. Outside that part, the trial is the same as the best.
+import random
 import ./design { Airframe, ChannelId }
 import ./limits { Limit, Limits, Quota }
 import ./parts
 import ./pathfinder { Pathfinder, Way }
-import ./plan { Cost, Plan, Run, RunId }
+import ./plan { Cost, Goal, Plan, Run, RunId }
+import ./reshuffle { reshuffle }
 import ./spreader { Spreader }
 
 // The problem is NP-hard, so in each part each of the two goals gets this many steps, a fraction of
@@ -28,8 +30,6 @@ const arc_steps = 20
 
 // `has_fewest_loose` is false if the search ran out of steps before it could be sure of that.
 pub data Outcome { plan: Plan, has_fewest_loose: Bool }
-
-type Goal = fewer_loose_wires | less_wire
 
 type Move { run: RunId, way: Way? }
 
@@ -50,6 +50,7 @@ type Search {
   // The runs of the part that's being searched, in the order that they're checked for conflicts.
   order: List<RunId> = [],
   own_steps: Int = 0,
+  rng: random.Rng = random.new(0),
 }
 
 pub fn find_best(
@@ -101,6 +102,7 @@ fn kinds_of(runs: [Run]) -> List<List<RunId>> {
 // Searches one part. Returns false if it ran out of steps while looking for fewer loose wires.
 fn Search.improve(edit self, runs: [RunId], step_limit: Int) -> Bool {
   @order = copy runs
+  @rng = random.new(0)
   for kind in runs {
     if @kinds[kind].is_empty() { continue }
     var moves = @best_moves(kind)
@@ -108,7 +110,10 @@ fn Search.improve(edit self, runs: [RunId], step_limit: Int) -> Bool {
   }
 
   is_finished = @reduce_loose_wires(step_limit)
-  _ = @explore(:less_wire, [], stop_at: @steps() + step_limit)
+  if not @explore(:less_wire, [], stop_at: @steps() + step_limit) {
+    @reshuffle_best(:less_wire, step_limit)
+  }
+
   for id in runs { @trial.move(id, @best.ways[id]) }
   is_finished
 }
@@ -123,22 +128,26 @@ fn Search.reduce_loose_wires(edit self, step_limit: Int) -> Bool {
   loop {
     if @explore(:fewer_loose_wires, [], stop_at: min(@steps() + attempt_steps, end)) { return true }
     if @steps() >= end { return false }
+    @reshuffle_best(:fewer_loose_wires, min(attempt_steps, end - @steps()))
     @order.sort_by_int(run => -@trouble[run])
     attempt_steps *= 2
   }
 }
 
-fn is_better(goal: Goal, cost: Cost, best: Cost) -> Bool {
-  match goal {
-    :fewer_loose_wires => cost.loose_wires < best.loose_wires
-    :less_wire => cost < best
+// Spends about this many steps on reshuffling the best plan, if room may run out in this part.
+fn Search.reshuffle_best(edit self, goal: Goal, steps: Int) {
+  if @best.runs[@order[0]].diameter is none { return }
+  end = @steps() + steps
+  while @steps() < end {
+    reshuffle(edit @best, @order, goal, edit @finder, edit @rng)
+    @own_steps += 200 + 4 * @order.size
   }
 }
 
 // Tries every way to resolve the trial's conflicts, and leaves the trial as it found it. Returns
 // false if it ran out of steps.
 fn Search.explore(edit self, goal: Goal, just_moved: [RunId], stop_at: Int) -> Bool {
-  if not is_better(goal, @trial.cost, @best.cost) { return true }
+  if not goal.prefers(@trial.cost, @best.cost) { return true }
   if @steps() >= stop_at { return false }
 
   // Following up the last move shows soonest whether it was a bad one.
