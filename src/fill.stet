@@ -36,3 +36,12 @@ pub fn Fill.room_for(self, diameter: Int) -> Int {
   if 2 * diameter <= @bore { return by_squares }
   if @diameters.is_empty() { 1 } else { min(by_squares, 1) }
 }
+
+// If the channel were empty, the most that the squared diameters of any of these things that fit in
+// it together could add up to. It may be too high, but not if they're all alike.
+pub fn Fill.most_area(self, diameters: [Int]) -> Int {
+  fitting = diameters.filter(diameter => diameter <= @bore).sorted()
+  thinnest = fitting.first() else return 0
+  largest = fitting[fitting.size - 1].pow(2)
+  min(max(@most_squares(), largest), Fill.new(@bore).room_for(thinnest) * largest)
+}

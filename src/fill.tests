@@ -20,3 +20,13 @@ test "a channel has room for just as many things as keep it within its bore" (
   expect room == 0 or bundled(things) <= bore
   expect bundled(things + [added]) > bore
 }
+
+test "no things that fit have more area than the most" (
+  bore: Bore,
+  inside: List<Thin>,
+  outside: List<Thin>,
+) {
+  things = inside.map(thing => Int(thing))
+  most = Fill.new(bore).most_area(things + outside.map(thing => Int(thing)))
+  expect bundled(things) > bore or things.sum(thing => thing * thing) <= most
+}

@@ -30,7 +30,7 @@ pub type Plan {
   // For each channel, how many runs of each side are in it.
   users: List<Map<Side, Int>>,
   // For each channel with a bore.
-  fills: List<Fill?>,
+  pub readonly fills: List<Fill?>,
 }
 
 // A plan in which every run is loose.
@@ -67,6 +67,10 @@ fn Plan.tally(edit self, id: RunId, sign: Int) {
       fill.add(diameter, sign)
     }
   }
+}
+
+pub fn Plan.loose_wires_in(self, runs: [RunId]) -> Int {
+  runs.sum(id => if @ways[id] is none { @runs[id].wire_count } else { 0 })
 }
 
 // One of the run's sides whose opposite is in the channel, if there is one.

@@ -304,4 +304,24 @@ fn unlike_wires() -> Text {
 test "as many unlike wires are routed as fit, though there are too many mixes to try" {
   routing = route(parse(unlike_wires()), step_limit: 1_000_000)
   expect routing.harness.laid.count(laid => laid.placement is :routed(_)) == 22
+  expect routing.has_fewest_loose
+}
+
+test "forty like wires from different connectors, and two channels, don't cut the search short" {
+  var text = "junction A B\nchannel keel A B 100 bore 5\nchannel side A B 140 bore 4\n"
+  for n in 0..40 {
+    text.add("""
+      connector F{n} pins 1
+      connector T{n} pins 1
+      channel f{n} F{n} A {10 + n}
+      channel t{n} B T{n} 10
+      wire w{n} F{n}.1 T{n}.1 1mm
+
+      """)
+  }
+
+  // The wires that are left loose are the longest.
+  routing = route(parse(text))
+  expect routing.has_fewest_loose
+  for n, laid in routing.harness.laid { expect (laid.placement is :routed(_)) == (n < 26) }
 }

@@ -12,9 +12,10 @@
 //
 // It takes one part of the design at a time. Outside that part, the trial is the same as the best.
 import random
+import ./bottlenecks { Bottlenecks }
 import ./design { Airframe, ChannelId }
 import ./limits { Limit, Limits, Quota }
-import ./parts
+import ./parts { Part }
 import ./pathfinder { Pathfinder, Way }
 import ./plan { Cost, Goal, Plan, Run, RunId }
 import ./reshuffle { reshuffle }
@@ -24,8 +25,10 @@ import ./spreader { Spreader }
 // a second.
 pub const usual_step_limit = 20_000_000
 
-// About how many steps it takes to move a run, and for each arc, to spread a kind.
+// About how many steps it takes to move a run, to reshuffle a few, and for each arc, to spread a
+// kind.
 const move_steps = 20
+const reshuffle_steps = 200
 const arc_steps = 20
 
 // `has_fewest_loose` is false if the search ran out of steps before it could be sure of that.
@@ -38,8 +41,6 @@ type Branch { limit: Limit, moves: List<Move>, cost: Cost }
 
 type Search {
   finder: Pathfinder,
-  // For the part that's being searched.
-  spreader: Spreader,
   trial: Plan,
   best: Plan,
   limits: Limits,
@@ -49,8 +50,11 @@ type Search {
   trouble: List<Int>,
   // The runs of the part that's being searched, in the order that they're checked for conflicts.
   order: List<RunId> = [],
-  own_steps: Int = 0,
+  // These begin anew in each part too, so that no part affects another.
+  spreader: Spreader = Spreader.new(Airframe {}, []),
+  bottlenecks: Bottlenecks = Bottlenecks.new([]),
   rng: random.Rng = random.new(0),
+  own_steps: Int = 0,
 }
 
 pub fn find_best(
@@ -59,13 +63,11 @@ pub fn find_best(
   take finder: Pathfinder,
   step_limit: Int,
 ) -> Outcome {
-  empty = Plan.new(runs, airframe.channels)
-  var best = copy empty
+  var best = Plan.new(runs, airframe.channels)
   best.settle(edit finder)
 
   var search = Search {
     finder,
-    spreader: Spreader.new(airframe, []),
     trial: best,
     best,
     limits: Limits.new(airframe.channels),
@@ -73,23 +75,16 @@ pub fn find_best(
     trouble: List.filled(runs.size, 0),
   }
 
-  var in_doubt = List<RunId>()
+  var fewest_loose = 0
   for part in parts.split(airframe, runs) {
-    search.spreader = Spreader.new(airframe, part.channels)
-    if not search.improve(part.runs, step_limit) { in_doubt.extend(part.runs) }
+    fewest_loose += search.improve(airframe, part, step_limit)
   }
 
   // A search that was cut short may have kept a run out of a channel that ended up free.
   search.best.settle(edit search.finder)
 
-  // Even if the first goal ran out of steps, what came after may have routed that whole part, but
-  // for the runs that are too thick for any way.
-  has_fewest_loose = in_doubt.all(id => {
-    search.best.ways[id] is not none
-      or search.finder.shortest(runs[id].from, runs[id].to, each => empty.has_room(id, each))
-        is none
-  })
-
+  // Even if the first goal ran out of steps, what came after may have reached it.
+  has_fewest_loose = search.best.cost.loose_wires == fewest_loose
   Outcome { plan: search.best, has_fewest_loose }
 }
 
@@ -99,55 +94,85 @@ fn kinds_of(runs: [Run]) -> List<List<RunId>> {
   kinds
 }
 
-// Searches one part. Returns false if it ran out of steps while looking for fewer loose wires.
-fn Search.improve(edit self, runs: [RunId], step_limit: Int) -> Bool {
-  @order = copy runs
+// Searches one part. Returns how many of its wires it has shown that any plan leaves loose.
+fn Search.improve(edit self, airframe: Airframe, part: Part, step_limit: Int) -> Int {
+  @order = copy part.runs
+  @spreader = Spreader.new(airframe, part.channels)
+  @bottlenecks = Bottlenecks.new(part.channels)
   @rng = random.new(0)
-  for kind in runs {
+  for kind in part.runs {
     if @kinds[kind].is_empty() { continue }
     var moves = @best_moves(kind)
     @exchange(edit moves)
   }
 
-  is_finished = @reduce_loose_wires(step_limit)
-  if not @explore(:less_wire, [], stop_at: @steps() + step_limit) {
-    @reshuffle_best(:less_wire, step_limit)
+  fewest_loose = if @reduce_loose_wires(step_limit) {
+    @best.loose_wires_in(part.runs)
+  } else {
+    @trial.loose_wires_in(part.runs) + @bottlenecks.excess(@trial)
   }
 
-  for id in runs { @trial.move(id, @best.ways[id]) }
-  is_finished
+  if not @explore(:less_wire, [], stop_at: @steps() + step_limit) and @may_lack_room() {
+    @reshuffle_best(:less_wire, stop_at: @steps() + step_limit)
+  }
+
+  for id in part.runs { @trial.move(id, @best.ways[id]) }
+  fewest_loose
 }
+
+fn Search.may_lack_room(self) -> Bool { @best.runs[@order[0]].diameter is not none }
 
 fn Search.steps(self) -> Int { @finder.steps + @own_steps }
 
 // A conflict with no way out, if it's met late, is met again after every mix of the unrelated
 // choices before it. So the search restarts now and then, with the most troubled runs first.
+// Returns false if it ran out of steps.
 fn Search.reduce_loose_wires(edit self, step_limit: Int) -> Bool {
   end = @steps() + step_limit
   var attempt_steps = 1000
   loop {
     if @explore(:fewer_loose_wires, [], stop_at: min(@steps() + attempt_steps, end)) { return true }
     if @steps() >= end { return false }
-    @reshuffle_best(:fewer_loose_wires, min(attempt_steps, end - @steps()))
+    if @may_lack_room() {
+      @reshuffle_best(:fewer_loose_wires, stop_at: min(@steps() + attempt_steps, end))
+      @find_bottlenecks(stop_at: min(@steps() + attempt_steps / 4, end))
+    }
+
     @order.sort_by_int(run => -@trouble[run])
     attempt_steps *= 2
   }
 }
 
-// Spends about this many steps on reshuffling the best plan, if room may run out in this part.
-fn Search.reshuffle_best(edit self, goal: Goal, steps: Int) {
-  if @best.runs[@order[0]].diameter is none { return }
-  end = @steps() + steps
-  while @steps() < end {
+fn Search.reshuffle_best(edit self, goal: Goal, stop_at: Int) {
+  while @steps() < stop_at {
+    @own_steps += reshuffle_steps + 4 * @order.size
     reshuffle(edit @best, @order, goal, edit @finder, edit @rng)
-    @own_steps += 200 + 4 * @order.size
   }
+}
+
+// Looks at what stops the runs that the best plan leaves loose.
+fn Search.find_bottlenecks(edit self, stop_at: Int) {
+  var loose = @order.filter(id => @best.ways[id] is none)
+  @rng.shuffle(edit loose)
+  for id in loose {
+    if @steps() >= stop_at { return }
+    @own_steps += @spreader.arc_count()
+    channels = @bottlenecks.barrier_to(id, @best, edit @finder, edit @rng) else continue
+    @bottlenecks.consider(channels, @order, @trial, edit @finder)
+  }
+}
+
+// No valid plan within the limits costs less.
+fn Search.least_cost(edit self) -> Cost {
+  @own_steps += @bottlenecks.steps()
+  excess = @bottlenecks.excess(@trial)
+  if excess == 0 { @trial.cost } else { Cost { loose_wires: @trial.cost.loose_wires + excess } }
 }
 
 // Tries every way to resolve the trial's conflicts, and leaves the trial as it found it. Returns
 // false if it ran out of steps.
 fn Search.explore(edit self, goal: Goal, just_moved: [RunId], stop_at: Int) -> Bool {
-  if not goal.prefers(@trial.cost, @best.cost) { return true }
+  if not goal.prefers(@least_cost(), @best.cost) { return true }
   if @steps() >= stop_at { return false }
 
   // Following up the last move shows soonest whether it was a bad one.
