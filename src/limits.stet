@@ -33,9 +33,16 @@ pub fn Limits.quota(self, channel: ChannelId, kind: RunId) -> Quota {
 }
 
 // The most runs of this kind that the channel may have.
-pub fn Limits.room(self, channel: ChannelId, kind: RunId, run: Run) -> Int {
+pub inline fn Limits.room(self, channel: ChannelId, kind: RunId, run: Run) -> Int {
   if @closed[channel].any(side => run.sides.has(side)) { return 0 }
-  diameter = run.diameter else return Int.max_value()
+  if run.diameter is some(diameter) {
+    @room_by_size(channel, kind, diameter)
+  } else {
+    Int.max_value()
+  }
+}
+
+fn Limits.room_by_size(self, channel: ChannelId, kind: RunId, diameter: Int) -> Int {
   kept = @kept[channel] else return Int.max_value()
   quota = @quota(channel, kind)
   min(quota.most, quota.least + kept.room_for(diameter))

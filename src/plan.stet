@@ -14,6 +14,14 @@ pub data Cost { loose_wires: Int = 0, wire_length: Int = 0 }
 
 pub Cost is Ordered
 
+// Counts the run on this way if `sign` is 1, and stops counting it if it's -1.
+pub fn Cost.add(edit self, run: Run, way: Way?, sign: Int) {
+  match way {
+    none => @loose_wires += sign * run.wire_count
+    some(taken) => @wire_length += sign * run.wire_count * taken.length
+  }
+}
+
 pub type Goal = fewer_loose_wires | less_wire
 
 pub fn Goal.prefers(self, cost: Cost, other: Cost) -> Bool {
@@ -55,12 +63,8 @@ pub fn Plan.move(edit self, run: RunId, take way: Way?) -> ignorable Way? {
 // Adds the run to the totals if `sign` is 1, and takes it out of them if it's -1.
 fn Plan.tally(edit self, id: RunId, sign: Int) {
   run = @runs[id]
-  way = @ways[id] else {
-    @cost.loose_wires += sign * run.wire_count
-    return
-  }
-
-  @cost.wire_length += sign * run.wire_count * way.length
+  @cost.add(run, @ways[id], sign)
+  way = @ways[id] else return
   for channel in way.route.channels {
     for side in run.sides { @users[channel].get_or_insert(side, 0) += sign }
     if run.diameter is some(diameter) and edit @fills[channel] is some(fill) {

@@ -266,9 +266,12 @@ fn Search.weigh(edit self, channel: ChannelId, limit: Limit) -> Branch {
   }
 
   @limits.lift_latest()
-  @exchange(edit moves)
-  cost = @trial.cost
-  @exchange(edit moves)
+  var cost = @trial.cost
+  for move in moves {
+    cost.add(@trial.runs[move.run], @trial.ways[move.run], -1)
+    cost.add(@trial.runs[move.run], move.way, 1)
+  }
+
   Branch { limit, moves, cost }
 }
 
