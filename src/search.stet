@@ -25,6 +25,10 @@ import ./spreader { Spreader }
 // a second.
 pub const usual_step_limit = 20_000_000
 
+// Where room may run out, even a part with a few runs can use up all its steps. So one with fewer
+// than this gets only its share of them, or a hundred wires in small parts would take too long.
+const runs_for_all_steps = 40
+
 // About how many steps it takes to move a run, to reshuffle a few, and for each arc, to spread a
 // kind.
 const move_steps = 20
@@ -95,7 +99,7 @@ fn kinds_of(runs: [Run]) -> List<List<RunId>> {
 }
 
 // Searches one part. Returns how many of its wires it has shown that any plan leaves loose.
-fn Search.improve(edit self, airframe: Airframe, part: Part, step_limit: Int) -> Int {
+fn Search.improve(edit self, airframe: Airframe, part: Part, full_limit: Int) -> Int {
   @order = copy part.runs
   @spreader = Spreader.new(airframe, part.channels)
   @bottlenecks = Bottlenecks.new(part.channels)
@@ -106,6 +110,13 @@ fn Search.improve(edit self, airframe: Airframe, part: Part, step_limit: Int) ->
     @exchange(edit moves)
   }
 
+  share = if @may_lack_room() {
+    min(part.runs.size, runs_for_all_steps)
+  } else {
+    runs_for_all_steps
+  }
+
+  step_limit = full_limit * share / runs_for_all_steps
   fewest_loose = if @reduce_loose_wires(step_limit) {
     @best.loose_wires_in(part.runs)
   } else {

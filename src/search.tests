@@ -168,7 +168,7 @@ test "however soon the search stops, the wires fit, and none is loose that would
   seed: Int,
   steps: u8,
 ) {
-  expect_no_open_way(random_sketch(seed, medium).with_bores(seed), 80 * Int(steps))
+  expect_no_open_way(random_sketch(seed, medium).with_bores(seed), 400 * Int(steps))
 }
 
 // Few sketches do this. To find another, take the last `settle` out of `find_best`, and run the
@@ -195,7 +195,7 @@ test "a search is sure only when it's right, and unsure only when a wire is loos
 }
 
 test "that holds for lack of room too" (seed: Int) {
-  expect_sure_only_if_right(random_sketch(seed, crowded).with_bores(seed), stride: 50)
+  expect_sure_only_if_right(random_sketch(seed, crowded).with_bores(seed), stride: 2000)
 }
 
 // The reasons that a loose wire may be given. There are several if ways tie.
@@ -272,7 +272,7 @@ fn expect_routed_as_if_alone(one: Sketch, other: Sketch, step_limit: Int) {
 test "unrelated parts are routed just as each would be alone" (seeds: (Int, Int), steps: u8) {
   (one, other) = (random_sketch(seeds.0, medium), random_sketch(seeds.1, medium))
   expect_routed_as_if_alone(one, other, 8 * Int(steps))
-  expect_routed_as_if_alone(one.with_bores(seeds.0), other.with_bores(seeds.1), 80 * Int(steps))
+  expect_routed_as_if_alone(one.with_bores(seeds.0), other.with_bores(seeds.1), 400 * Int(steps))
 }
 
 test "bores that hold everything change no route" (seed: Int, steps: u8) {

@@ -1,8 +1,10 @@
 #!/usr/bin/env python3
 """Draws designs far larger than any drone's, and checks the rules from the SVG alone."""
 import collections
+import math
 import os
 import random
+import resource
 import subprocess
 import xml.etree.ElementTree as xml
 
@@ -77,5 +79,54 @@ def long_daisy_chain(size=5000):
     assert all(len(tables[f"C{n}"]) == 2 for n in range(size + 1))
 
 
+def bundled(things):
+    """The diameter of things together, in hundredths of a millimeter."""
+    if len(things) < 2:
+        return sum(things)
+    by_area = math.isqrt(25 * sum(thing**2 for thing in things)) // 4
+    while 16 * by_area**2 < 25 * sum(thing**2 for thing in things):
+        by_area += 1
+    return max(sum(sorted(things)[-2:]), by_area)
+
+
+def tight_ladders(parts, wires_each, rungs):
+    """In each part, unlike wires pass a row of junctions, with two tight channels between each."""
+    rng = random.Random(2)
+    lines, bores, diameters = [], {}, {}
+    for part in range(parts):
+        places = [f"A{part}", *(f"j{part}-{n}" for n in range(rungs)), f"B{part}"]
+        lines += [f"connector {name} pins a" for name in (places[0], places[-1])]
+        lines += [f"junction {name}" for name in places[1:-1]]
+        for a, b in [*zip(places, places[1:])] * 2:
+            name = f"c{len(bores)}"
+            bores[name] = int(125 * math.sqrt(wires_each * rng.uniform(1, 1.6)))
+            lines.append(f"channel {name} {a} {b} {rng.randint(10, 99)} bore {bores[name] / 100}")
+        for _ in range(wires_each):
+            name = f"w{len(diameters)}"
+            diameters[name] = rng.randint(100, 200)
+            lines.append(f"wire {name} A{part}.a B{part}.a {diameters[name] / 100}mm")
+
+    before = resource.getrusage(resource.RUSAGE_CHILDREN).ru_utime
+    tables = tables_for(lines, is_cut_short=True)
+    seconds = resource.getrusage(resource.RUSAGE_CHILDREN).ru_utime - before
+    assert seconds < 10, f"{len(diameters)} wires with tight bores took {seconds} s"
+
+    carried = collections.defaultdict(list)
+    for row in tables["Cutting list"]:
+        if row["CUT mm"] == "LOOSE":
+            assert row["ROUTE"].startswith("no room: ")
+            continue
+        for bundle in row["ROUTE"].split():
+            carried[bundle].append(diameters[row["WIRE"]])
+
+    for row in tables["Bundles"]:
+        diameter = bundled(carried[row["BUNDLE"]])
+        bore = min(bores[channel] for channel in row["CHANNELS"].split(", "))
+        assert (row["DIA mm"], row["BORE mm"]) == (f"{diameter / 100:.2f}", f"{bore / 100:.2f}")
+        assert diameter <= bore
+
+
 tangled_mesh()
 long_daisy_chain()
+tight_ladders(parts=25, wires_each=4, rungs=30)
+tight_ladders(parts=1, wires_each=2000, rungs=10)
