@@ -12,7 +12,7 @@ fn excess_through(text: Str, barriers: [List<ChannelId>]) -> Int {
     to: cable.wires[0].to.place,
     sides: [],
     wire_count: cable.wires.size,
-    diameter: cable.diameter(),
+    diameter: cable.diameter,
   })
 
   var finder = Pathfinder.new(design.airframe), trial = Plan.new(runs, design.airframe.channels)

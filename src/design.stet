@@ -1,5 +1,5 @@
 // What the drone maker describes: the airframe, and the wires that have to run through it.
-import ./sizes { Diameter, Packing }
+import ./sizes { Diameter, Packing, is_diameter_of }
 
 // Positions in an Airframe's lists.
 pub type PlaceId = Size
@@ -79,16 +79,28 @@ pub fn Wire.joins(self, a: PlaceId, b: PlaceId) -> Bool {
 
 // A single wire, or several that are twisted together. Routes belong to cables and not to wires,
 // so there's no way to give the wires of a twisted pair different ones.
-pub data Cable { wires: List<Wire> } where wires.size >= 1
+pub type Cable { pub readonly wires: List<Wire>, pub readonly diameter: Int? } where wires.size >= 1
+  // Its diameter is that of its wires together, and is unknown if one of them has none.
+  claim (@diameter is none) == any wire in @wires { wire.diameter is none }
+  claim if @diameter is some(diameter) { is_diameter_of(diameter, diameters_of(@wires)) }
+
+spec fn diameters_of(wires: [Wire]) -> [Int] { wires.map(wire => Int(wire.diameter else 0)) }
+
+pub fn Cable.new(wires: [Wire]) -> Cable {
+  claim result.wires == wires
+
+  var packing = Packing.new()
+  for at, wire in wires {
+    invariant packing.things == diameters_of(wires[..at])
+
+    diameter = wire.diameter else return Cable { wires, diameter: none }
+    packing = packing.plus(diameter)
+  }
+
+  Cable { wires, diameter: packing.diameter() }
+}
 
 pub fn Cable.is_twisted(self) -> Bool { @wires.size > 1 }
-
-// It's unknown if one of the wires has none.
-pub fn Cable.diameter(self) -> Int? {
-  var packing = Packing {}
-  for wire in @wires { packing = packing.plus(try wire.diameter) }
-  packing.diameter()
-}
 
 // What's added to the length of a route to get a cutting length.
 pub data Margins { allowance: Allowance = 10, slack: Percent = 3, twist_slack: Percent = 5 }

@@ -127,14 +127,14 @@ spec fn puts(one: Laid, channel: ChannelId, side: Side) -> Bool {
 pub fn Harness.new(airframe: Airframe) -> Harness {
   claim result.laid.is_empty() and result.airframe == airframe
 
-  Harness { airframe, packings: List.filled(airframe.channels.size, Packing {}) }
+  Harness { airframe, packings: List.filled(airframe.channels.size, Packing.new()) }
 }
 
 // The diameter of the wires in the channel. It's unknown if one of them has none.
 pub fn Harness.diameter_in(self, channel: ChannelId) -> Int? { @packings[channel]?.diameter() }
 
 fn Harness.packing_with(self, channel: ChannelId, cable: Cable) -> Packing? {
-  @packings[channel]?.plus(try cable.diameter())
+  @packings[channel]?.plus(try cable.diameter)
 }
 
 // Tells the user why the cable is loose.

@@ -53,7 +53,7 @@ test "a channel refuses a wire that would take it over its bore, or that has no 
     wire c A.1 B.1 1mm
     """)
   route = Route { places: [0, 1], channels: [0] }
-  bare = Cable { wires: [Wire { ..design.cables[2].wires[0], diameter: none }] }
+  bare = Cable.new([Wire { ..design.cables[2].wires[0], diameter: none }])
   var harness = Harness.new(design.airframe)
   expect not harness.lay(Laid { cable: bare, placement: :routed(route) })
   for cable in design.cables {

@@ -323,5 +323,5 @@ fn Reader.cables(self) -> List<Cable> {
     spec homes = homes + [group]
   }
 
-  groups.map(wires => Cable { wires })
+  groups.map(wires => Cable.new(wires))
 }

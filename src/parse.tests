@@ -102,13 +102,13 @@ test "a wire has its own diameter, or else its gauge's, wherever that's given" {
       diameter 28awg 0.8mm
       """
   )
-  expect design.cables.map(cable => cable.diameter()) == [170, 80, 113, none, none]
+  expect design.cables.map(cable => cable.diameter) == [170, 80, 113, none, none]
 }
 
 test "a twist has the diameter of its wires together, unless one has none" {
   pair = two_plugs + "wire a A.1 B.1 1.2mm\nwire b A.2 B.2 1mm\nwire c A.1 B.3\n"
-  expect parse(pair + "twist a b").cables[0].diameter() == 220
-  expect parse(pair + "twist a b c").cables[0].diameter() is none
+  expect parse(pair + "twist a b").cables[0].diameter == 220
+  expect parse(pair + "twist a b c").cables[0].diameter is none
 }
 
 test "mistakes in diameters" {

@@ -38,7 +38,7 @@ pub fn may_lack_room(airframe: Airframe, runs: [Run]) -> List<Bool> {
   blocks = blocks_of(airframe.places.size, lines + channels)
 
   // Only a jumper has no diameter, and its line is a block by itself.
-  var packings = List.filled(blocks.size, Packing {}), is_tight = List.filled(blocks.size, false)
+  var packings = List.filled(blocks.size, Packing.new()), is_tight = List.filled(blocks.size, false)
   for line, run in runs {
     if run.diameter is some(diameter) {
       packings[blocks[line]] = packings[blocks[line]].plus(diameter)

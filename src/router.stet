@@ -98,7 +98,7 @@ fn run_of(cable: Cable) -> Run {
     to: max(first.from.place, first.to.place),
     sides: Set.of(cable.wires.flat_map(wire => wire.sides)).keys(),
     wire_count: cable.wires.size,
-    diameter: cable.diameter(),
+    diameter: cable.diameter,
   }
 }
 

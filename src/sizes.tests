@@ -29,7 +29,7 @@ test "every size reads back from its text" (size: Diameter) {
 }
 
 fn diameter_of(things: [Int]) -> Int {
-  var packing = Packing {}
+  var packing = Packing.new()
   for thing in things { packing = packing.plus(thing) }
   packing.diameter()
 }
