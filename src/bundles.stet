@@ -1,7 +1,10 @@
 // Derives the bundles from the routes. A bundle is a chain of channels that the same wires run
 // through, and it ends at a connector or at a branch point, which is a junction where wires part.
 import ./design { Airframe, ChannelId, PlaceId }
-import ./harness { Harness, Laid, has_no_repeats, has_wire_on, is_path, noise_stays_apart }
+import ./harness {
+  Harness, Laid, has_no_repeats, has_wire_on, is_diameter_in, is_path, noise_stays_apart,
+  same_diameter,
+}
 
 part bundles_proofs
 
@@ -219,10 +222,35 @@ pub fn Bundle.length(self, harness: Harness) -> Int {
   @channels.sum(id => Int(harness.airframe.channels[id].length))
 }
 
-pub fn Bundle.diameter(self, harness: Harness) -> Int? { harness.diameter_in(@channels[0]) }
+pub fn Bundle.diameter(self, harness: Harness) -> Int? {
+  claim if is_whole(harness, self) {
+    every channel in @channels { is_diameter_in(result, harness.laid, channel) }
+  }
+
+  diameter = harness.diameter_in(@channels[0])
+  prove every channel in @channels {
+    if have_same_wires(harness, @channels[0], channel) {
+      is_diameter_in(diameter, harness.laid, channel)
+    }
+  } by {
+    if have_same_wires(harness, @channels[0], channel) {
+      same_diameter(harness.laid, @channels[0], channel)
+    }
+  }
+
+  diameter
+}
 
 // The narrowest bore along the bundle, if any of its channels has one.
 pub fn Bundle.bore(self, harness: Harness) -> Int? {
+  claim every id in @channels {
+    if harness.airframe.channels.get(id)?.bore is some(bore) {
+      result is some(least) and least <= bore
+    }
+  }
+
+  claim result is none or any id in @channels { harness.airframe.channels.get(id)?.bore == result }
+
   @channels.filter_map(id => harness.airframe.channels[id].bore).min()
 }
 

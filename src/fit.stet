@@ -1,6 +1,6 @@
 // The report that `--fit` gives in place of the drawing.
-import ./bundles { wire_counts }
-import ./harness { Harness }
+import ./bundles { wire_counts, wires_through }
+import ./harness { Harness, is_diameter_in }
 import ./sizes { size_text }
 
 pub fn report(harness: Harness) -> Text {
@@ -15,6 +15,15 @@ pub fn report(harness: Harness) -> Text {
 type Row { name: Text, wire_count: Int, diameter: Int?, bore: Int? }
 
 fn rows(harness: Harness) -> List<Row> {
+  // Each channel has a row, in order, with the count and the diameter of the wires routed there.
+  claim result.size == harness.airframe.channels.size
+  claim every id, row in result {
+    row.name == harness.airframe.channels[id].name
+      and row.wire_count == wires_through(harness.laid, id)
+      and is_diameter_in(row.diameter, harness.laid, id)
+      and row.bore == harness.airframe.channels[id].bore
+  }
+
   counts = wire_counts(harness)
   var found = List<Row>()
   for id, channel in harness.airframe.channels {

@@ -1,6 +1,6 @@
 // The routed harness. A router may propose any route, and only this module decides what's laid.
 import ./design { Airframe, Cable, ChannelId, Margins, PlaceId, Side, Wire }
-import ./sizes { Packing, size_text }
+import ./sizes { Packing, fit_by_diameter, fit_within, is_diameter_of, size_text }
 
 part harness_proofs
 
@@ -49,7 +49,39 @@ pub type Harness {
     if one.placement is :routed(route) { is_unbroken(@airframe, route, one.cable) }
   }
 
+  // The wires in a channel never exceed its bore.
+  claim every channel in 0..@airframe.channels.size { is_within_bore(@airframe, @laid, channel) }
+
   claim is_index_of(@occupied, @laid)
+  claim @packings.size == @airframe.channels.size
+  claim every channel, packing in @packings { is_packing_of(packing, @laid, channel) }
+
+// The diameters of the cables that run through the channel.
+spec fn things_in(laid: [Laid], channel: ChannelId) -> [Int] {
+  laid.filter(one => one.channels().has(channel)).map(one => one.cable.diameter else 0)
+}
+
+spec fn is_all_sized(laid: [Laid], channel: ChannelId) -> Bool {
+  every one in laid {
+    if one.channels().has(channel) { one.cable.diameter is not none }
+  }
+}
+
+spec fn is_within_bore(airframe: Airframe, laid: [Laid], channel: ChannelId) -> Bool {
+  bore = airframe.channels.get(channel)?.bore else return true
+  is_all_sized(laid, channel) and fit_within(things_in(laid, channel), bore)
+}
+
+// Whether this is the diameter of the wires that run through the channel, or none if it's unknown.
+pub spec fn is_diameter_in(diameter: Int?, laid: [Laid], channel: ChannelId) -> Bool {
+  known = diameter else return not is_all_sized(laid, channel)
+  is_all_sized(laid, channel) and is_diameter_of(known, things_in(laid, channel))
+}
+
+spec fn is_packing_of(packing: Packing?, laid: [Laid], channel: ChannelId) -> Bool {
+  known = packing else return not is_all_sized(laid, channel)
+  is_all_sized(laid, channel) and known.things == things_in(laid, channel)
+}
 
 spec fn is_index_of(occupied: Set<(ChannelId, Side)>, laid: [Laid]) -> Bool {
   every channel: ChannelId {
@@ -131,10 +163,22 @@ pub fn Harness.new(airframe: Airframe) -> Harness {
 }
 
 // The diameter of the wires in the channel. It's unknown if one of them has none.
-pub fn Harness.diameter_in(self, channel: ChannelId) -> Int? { @packings[channel]?.diameter() }
+pub fn Harness.diameter_in(self, channel: ChannelId) -> Int? {
+  claim is_diameter_in(result, @laid, channel)
 
-fn Harness.packing_with(self, channel: ChannelId, cable: Cable) -> Packing? {
-  @packings[channel]?.plus(try cable.diameter)
+  @packings[channel]?.diameter()
+}
+
+// Channels that have the same cables in them have the same diameter.
+pub proof fn same_diameter(laid: [Laid], a: ChannelId, b: ChannelId) {
+  require every one in laid { one.channels().has(a) == one.channels().has(b) }
+  claim things_in(laid, a) == things_in(laid, b) and is_all_sized(laid, a) == is_all_sized(laid, b)
+}
+
+fn with_cable(packing: Packing?, cable: Cable) -> Packing? {
+  claim is_with_cable(result, packing, cable)
+
+  packing?.plus(try cable.diameter)
 }
 
 // Tells the user why the cable is loose.
@@ -155,7 +199,11 @@ pub fn Harness.reason(self, cable: Cable, obstacle: Obstacle) -> Text {
 }
 
 fn Harness.bore_needed(self, channel: ChannelId, cable: Cable) -> Int {
-  packing = @packing_with(channel, cable) else panic("with bores, only a jumper has no diameter")
+  claim cable.diameter is some(added)
+    and is_diameter_of(result, things_in(@laid, channel) + [added])
+
+  packing =
+    with_cable(@packings[channel], cable) else panic("with bores, only a jumper has no diameter")
   packing.diameter()
 }
 
@@ -230,9 +278,30 @@ fn meets_opposite(new: Laid, others: Set<(ChannelId, Side)>) -> Bool {
   }))
 }
 
-fn Harness.has_room(self, channel: ChannelId, cable: Cable) -> Bool {
+fn Harness.has_room(self, channel: ChannelId, new: Laid) -> Bool {
+  claim if new.channels().has(channel) {
+    result == is_within_bore(@airframe, @laid + [new], channel)
+  }
+
   bore = @airframe.channels[channel].bore else return true
-  @packing_with(channel, cable) is some(packing) and packing.diameter() <= bore
+  proof one_more(@laid, new, channel)
+  packing = with_cable(@packings[channel], new.cable) else return false
+  diameter = packing.diameter()
+  proof fit_by_diameter(packing.things, diameter, bore)
+  diameter <= bore
+}
+
+fn pack(edit packings: [Packing?], new: Laid) {
+  proved require has_no_repeats(new.channels())
+  claim every channel, packing in packings {
+    if new.channels().has(channel) {
+      is_with_cable(packing, (old packings)[channel], new.cable)
+    } else {
+      identical(packing, (old packings)[channel])
+    }
+  }
+
+  for channel in new.channels() { packings[channel] = with_cable(packings[channel], new.cable) }
 }
 
 // Adds the cable to the harness. If that would break a rule, returns false and changes nothing.
@@ -245,15 +314,16 @@ pub fn Harness.lay(edit self, new: Laid) -> Bool {
     or clash(new, new)
     or (any one in old @laid { clash(new, one) })
     or (new.placement is :routed(route) and not is_unbroken(@airframe, route, new.cable))
+    or any channel in new.channels() { not is_within_bore(@airframe, old @laid + [new], channel) }
 
   if new.placement is :routed(route) and not serves(@airframe, route, new.cable) { return false }
-  if not new.channels().all(channel => @has_room(channel, new.cable)) { return false }
+  if not new.channels().all(channel => @has_room(channel, new)) { return false }
   own = footprint(new)
   prove clash(new, new) == meets_opposite(new, own) by { clash_by_sides(new, new) }
   proof clash_by_occupied(new, @laid, @occupied)
   if meets_opposite(new, own) or meets_opposite(new, @occupied) { return false }
 
-  for channel in new.channels() { @packings[channel] = @packing_with(channel, new.cable) }
+  pack(edit @packings, new)
   @occupied.add_all(own)
   @laid.push(new)
   true

@@ -1,4 +1,5 @@
-// Why looking up opposite sides in an index finds exactly the clashes between cables.
+// Why looking up opposite sides in an index finds exactly the clashes between cables, and why a
+// channel's packing stays true to the cables in it.
 part of harness
 
 // Whether `other` has a wire in some channel on the opposite side to one of `one`'s.
@@ -25,5 +26,21 @@ proof fn clash_by_occupied(new: Laid, laid: [Laid], occupied: Set<(ChannelId, Si
     clash(new, one) == opposes(new, one) and clash(one, new) == opposes(new, one)
   } by {
     clash_by_sides(new, one)
+  }
+}
+
+spec fn is_with_cable(after: Packing?, before: Packing?, cable: Cable) -> Bool {
+  if before is some(packing) and cable.diameter is some(added) {
+    after is some(sum) and sum.things == packing.things + [added]
+  } else {
+    after is none
+  }
+}
+
+proof fn one_more(laid: [Laid], new: Laid, channel: ChannelId) {
+  claim if new.channels().has(channel) {
+    things_in(laid + [new], channel) == things_in(laid, channel) + [new.cable.diameter else 0]
+      and is_all_sized(laid + [new], channel)
+        == (is_all_sized(laid, channel) and new.cable.diameter is not none)
   }
 }

@@ -225,6 +225,12 @@ pub fn Schedules.bundle_list(self) -> Grid {
     }
   }
 
+  // Its row has its own diameter and bore too.
+  claim every id, bundle in @bundles {
+    result.rows[id].cells.get(3) == size_cell(bundle.diameter(@harness))
+      and result.rows[id].cells.get(4) == size_cell(bundle.bore(@harness))
+  }
+
   airframe = @harness.airframe
   var rows = List<Row>()
   for id, bundle in @bundles {

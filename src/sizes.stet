@@ -36,6 +36,12 @@ pub spec fn is_diameter_of(diameter: Int, things: [Int]) -> Bool {
     and (diameter == 0 or not fit_within(things, diameter - 1))
 }
 
+// Things fit within a bore just when their diameter is at most that.
+pub proof fn fit_by_diameter(things: [Int], diameter: Int, bore: Diameter) {
+  require is_diameter_of(diameter, things)
+  claim fit_within(things, bore) == (diameter <= bore)
+}
+
 // All that the diameter of a group of things depends on.
 pub type Packing {
   pub readonly things: ProofOnly<List<Int>> = proof_only([]),
