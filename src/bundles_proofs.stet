@@ -230,13 +230,10 @@ proof fn taken_along(harness: Harness, taken: Set<ChannelId>, laid: Laid, at: In
   decreases at
 
   if laid.placement is :routed(route) {
-    prove is_path(harness.airframe, route)
     prove reaches(harness, route.channels[at], route.places[at])
     if at > 0 {
       taken_along(harness, taken, laid, at - 1)
       prove reaches(harness, route.channels[at - 1], route.places[at])
-    } else {
-      prove stops_at(harness, route.places[0], route.channels[0])
     }
   }
 }

@@ -284,7 +284,6 @@ fn Harness.has_room(self, channel: ChannelId, new: Laid) -> Bool {
   }
 
   bore = @airframe.channels[channel].bore else return true
-  proof one_more(@laid, new, channel)
   packing = with_cable(@packings[channel], new.cable) else return false
   diameter = packing.diameter()
   proof fit_by_diameter(packing.things, diameter, bore)

@@ -36,11 +36,3 @@ spec fn is_with_cable(after: Packing?, before: Packing?, cable: Cable) -> Bool {
     after is none
   }
 }
-
-proof fn one_more(laid: [Laid], new: Laid, channel: ChannelId) {
-  claim if new.channels().has(channel) {
-    things_in(laid + [new], channel) == things_in(laid, channel) + [new.cable.diameter else 0]
-      and is_all_sized(laid + [new], channel)
-        == (is_all_sized(laid, channel) and new.cable.diameter is not none)
-  }
-}
