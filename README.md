@@ -1,11 +1,19 @@
 # harness
 
-Routes a drone's wires through the channels of its airframe, keeps noisy wires away from sensitive ones, and draws the harness as an SVG. The drawing is a tree of bundles, thicker where they have more wires, with a pin table at every connector. Below it are a cutting list and a list of the bundles. A wire that can't be routed hangs loose under the tree, with a flag and no cutting length.
+Routes a drone's wires through the channels of its airframe, keeps noisy wires away from sensitive ones, sees that they fit, and draws the harness as an SVG. The drawing is a tree of bundles, thicker where they have more wires, with a pin table at every connector. Below it are a cutting list and a list of the bundles. A wire that can't be routed hangs loose under the tree, with a flag and no cutting length.
 
     stet build
     tmp/main examples/quad.harness -o tmp/quad.svg
+    tmp/main examples/quad.harness --fit
 
 With no file it reads standard input, and with no `-o` it prints the SVG. Each loose wire also gets a warning on standard error. It exits with 0 if it made a drawing, even one with loose wires, with 1 for a mistake in the design, with 2 for a wrong option or a file that it can't read, and with 3 if it can't write the drawing, or if that would replace a design.
+
+`--fit` gives text in place of the SVG, for the same routes, and all of the above holds for it too. It has a line for every channel in the order declared, with tabs between the fields. An unknown diameter or a missing bore is `-`.
+
+    CHANNEL	WIRES	DIAMETER	BORE
+    arm	3	3.90	4.50
+    nose	3	2.40	-
+    spare	0	0.00	4.00
 
 ## Writing a design
 
@@ -34,8 +42,9 @@ Here `tx` is sensitive, so it takes the clips, and `rx` goes with it.
 |-|-|
 | `connector NAME [LABEL] pins PIN...` | A place where wires end. No wire passes through it. |
 | `junction NAME...` | Places where channels meet. |
-| `channel NAME PLACE PLACE LENGTH` | Somewhere that wires may run, in either direction. |
-| `wire NAME CONNECTOR.PIN CONNECTOR.PIN [DETAIL...]` | The details are a color, a gauge such as `22awg`, and `noisy` or `sensitive`. A noisy wire never shares a channel with a sensitive one, so mark motor wires `noisy`. |
+| `channel NAME PLACE PLACE LENGTH [bore SIZE]` | Somewhere that wires may run, in either direction. With no bore, it holds anything. |
+| `wire NAME CONNECTOR.PIN CONNECTOR.PIN [DETAIL...]` | The details are a color, a gauge such as `22awg`, an outside diameter such as `1.13mm`, and `noisy` or `sensitive`. A noisy wire never shares a channel with a sensitive one, so mark motor wires `noisy`. |
+| `diameter GAUGE SIZE` | The outside diameter of every wire of that gauge that has none of its own. It may stand anywhere, once for each gauge. |
 | `twist WIRE WIRE...` | These wires are twisted together, and follow one route. |
 | `apart WIRE... from WIRE...` | No wire before `from` shares a channel with one after it. |
 | `title TEXT` | The drawing's heading. |
@@ -45,11 +54,23 @@ Here `tx` is sensitive, so it takes the clips, and `rx` goes with it.
 
 Lengths are whole millimeters. Declare a name before you use it, and begin a comment with `#`. Words are quoted as in a shell, so put quotes around one that has a space, an apostrophe or a backslash, or that begins with `#`. The colors are black, brown, red, orange, yellow, green, blue, violet, gray, white and pink.
 
+A wire between two pins of one connector is a jumper. Its length is just its two allowances, however far apart its pins are.
+
+## Making wires fit
+
+A size is millimeters, from 0.01 to 1000, with at most two decimals. The `mm` is optional, except in a wire's details. If any channel has a bore, every wire but a jumper needs a diameter.
+
+One wire alone has its own diameter. Several have the larger of the two thickest added together, and 1.25 times the square root of the sum of all their squared diameters, rounded up to a hundredth. So three 1.8 mm wires make 3.90. A twist is worked out that way first, and then counts as one thing. A channel's wires fit if their diameter is at most its bore.
+
+The drawing labels each bundle with its diameter, unless one of its wires has none. The list of bundles has that too, and the narrowest bore along it. A bundle's thickness still shows its count.
+
+A wire that's loose for lack of room gets a reason such as `no room: tube needs 3.97 mm, deck needs 3.97 mm`. Those are the channels to drill out, on its shortest way with no incompatible wire. Each figure is the channel's diameter with that one wire, or its twist, added.
+
 ## How routes are chosen
 
-The router leaves as few wires loose as it can, and then uses as little wire as it can. That's a hard search. Parts of the design that meet at only one place, or not at all, are searched one at a time. In each, the search stops after a fixed number of steps, a fraction of a second, and keeps the best routes so far. If it stops before it's sure that no other routes leave fewer wires loose, the drawing and a warning say so. That's usual for a part of a hundred wires if dozens of them have to be loose.
+Among routes that fit, the router leaves as few wires loose as it can, and then uses as little wire as it can. Untwisted wires between the same connectors may take different routes. That's a hard search. Parts of the design that meet at only one place, or not at all, are searched one at a time. In each, the search stops after a fixed number of steps, a fraction of a second, and keeps the best routes so far. If it stops before it's sure that no other routes leave fewer wires loose, the drawing and a warning say so. That's usual for a part of a hundred wires if dozens of them have to be loose. There's no warning if it's only unsure that it has used the least wire.
 
-A tangled design with 2,000 wires takes about a second, and one with 10,000 about six. One with a hundred hard parts takes half a minute.
+A tangled design with 2,000 wires takes about a second, and one with 10,000 about six. One with a hundred hard parts takes half a minute. A hundred wires with tight bores take from under a second to about three.
 
 ## What's proved, and what's tested
 
@@ -57,6 +78,7 @@ The proofs run from the design as it was read to the text in the tables' cells. 
 
 **Checked on every run,** by a check that's proved to let no breach through and to refuse nothing else:
 - Incompatible wires never share a channel.
+- The wires in a channel never exceed its bore, even if the search is cut short.
 - A routed wire runs through an unbroken chain of channels between its own two connectors. It passes through no connector, and never uses a channel or a junction twice.
 
 The search that proposes the routes isn't proved. A route that failed the check would stop the program before it drew anything. The check accepts any loose wire, so only tests say that a wire is routed when it can be.
@@ -66,6 +88,8 @@ The search that proposes the routes isn't proved. A route that failed the check 
 - Each channel that has wires is in exactly one bundle, and no empty channel is in any.
 - A bundle is a chain of channels with the same wires all along it. It ends at connectors, or at junctions that wires reach by three channels or more.
 - Each bundle's count equals the number of wires routed through each of its channels, and its row in the list of bundles has that number.
+- The diameter of a twist, a channel or a bundle is the least number of hundredths that the rule above allows for the wires that are in it. It's unknown just when one of them has none.
+- The list of bundles has each one's diameter and narrowest bore. `--fit` has a row for each channel, with its count, diameter and bore. The figure in a `no room` reason is the channel's diameter with the loose wire added. Writing those numbers as text, and labeling the drawing with them, are only tested.
 - A bundle counts as noisy, or as sensitive, just when it has such a wire. Coloring and listing it that way are only tested.
 - A cutting length is the route with its slack and both allowances, rounded up by less than a millimeter. A loose wire has none, and every other wire has one.
 - The cutting list has as many rows as there are wires. Each wire has a row with its name, and its cutting length or else a flag.
@@ -74,12 +98,13 @@ The search that proposes the routes isn't proved. A route that failed the check 
 - The drawing is saved only after a look at the file has found no design in it. Recognizing a design is only tested.
 
 **Only tested:**
-- The rest of reading a design: splitting it into lines and words, looking up names, reading `noisy` and `sensitive`, and that other kinds of line leave those marks alone.
-- That the routes have the fewest loose wires and the least wire, against a model that tries every path on small random designs. Those have twists of two to four wires, and `apart` lines with up to three on a side.
-- That no wire is loose while a way is open to it, however soon the search stops.
+- The rest of reading a design: splitting it into lines and words, looking up names, reading sizes, `noisy` and `sensitive`, and that other kinds of line leave those marks alone.
+- That the routes have the fewest loose wires and the least wire, against a model that tries every path on small random designs. Those have twists of two to four wires, and `apart` lines with up to three on a side, and are tried with and without bores.
+- That no wire is loose while it has a way with room and no incompatible wire, however soon the search stops.
+- Which reason a loose wire gets, and which channels it names.
 - That parts of a design that aren't joined are routed just as each would be alone.
 - The finished picture. Tests read the SVG of random designs back into shapes, and compare them with the design and its routes:
-  - each bundle joins the frames of its own two ends, with the right count, length, color and thickness;
+  - each bundle joins the frames of its own two ends, with the right count, length, diameter, color and thickness;
   - the tables' cells are right, and under the right headings;
   - each loose wire hangs between its own two rows, with its own flag;
   - everything is on the page, and nothing covers a table or any text. That assumes a monospaced font of the usual width, since no test renders the SVG. A name with many symbols that the font lacks, such as ① or Ⅷ, can run into the next cell.

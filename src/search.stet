@@ -8,7 +8,8 @@
 //
 // A channel that's overfull is a conflict too. There the search picks a kind of run and a number,
 // and tries both allowing fewer than that in the channel, and keeping room for that many. It only
-// counts like runs, and never tries them in each other's places.
+// counts like runs, and never tries them in each other's places. Unlike runs still have too many
+// mixes, so between attempts it reshuffles the best plan, and looks for bottlenecks.
 //
 // It takes one part of the design at a time. Outside that part, the trial is the same as the best.
 import random
