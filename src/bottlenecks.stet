@@ -63,7 +63,8 @@ pub fn Bottlenecks.consider(
   shut = Set.of(channels)
   var passers = List<Passer>(), diameters = List<Int>()
   for id in runs {
-    if can_avoid(trial, id, shut, edit finder) { continue }
+    // A loose twist may be thicker than any bore, and so have too great an area to multiply.
+    if trial.ways[id] is none or can_avoid(trial, id, shut, edit finder) { continue }
     run = trial.runs[id]
     diameter = run.diameter else panic("where room may run out, runs have diameters")
     diameters.push(diameter)

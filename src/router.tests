@@ -325,3 +325,14 @@ test "forty like wires from different connectors, and two channels, don't cut th
   expect routing.has_fewest_loose
   for n, laid in routing.harness.laid { expect (laid.placement is :routed(_)) == (n < 26) }
 }
+
+test "twists of thirty thousand of the thickest wires are just loose" {
+  var text = unlike_wires()
+  for prefix in ["x", "y"] {
+    names = List.filled_by(30_000, n => "{prefix}{n}").join(" ")
+    text.add(like_wires(prefix, 30_000, "1000mm") + "twist {names}\n")
+  }
+
+  routing = route(parse(text), step_limit: 1_000_000)
+  expect routing.harness.laid.count(laid => laid.placement is :routed(_)) == 22
+}
