@@ -1,7 +1,8 @@
 // Compares the router with a model that tries every path for every wire.
+import random
 import ./parse { parse }
 import ./router
-import ./sketch { Scale, Sketch, decimal, random_sketch }
+import ./sketch { Lead, Link, Scale, Sketch, bundled, decimal, random_sketch }
 import ./specimen { specimen_of }
 
 // A wire's links in ascending order, or none if it's loose.
@@ -144,6 +145,45 @@ const crowded = Scale { connectors: 3, junctions: 2, links: 7, leads: 6 }
 
 test "no routing that fits has fewer loose wires, or as few and less wire" (seed: Int) {
   expect_least_cost(random_sketch(seed, each(small, crowded)).with_bores(seed))
+}
+
+// Each pair of numbers, up to `counts`, of wires of the two diameters that fit in the link.
+fn mixes(link: Link, diameters: [Int], counts: [Int]) -> List<(Int, Int)> {
+  var found = List<(Int, Int)>()
+  for a in 0..=counts[0] {
+    for b in 0..=counts[1] {
+      things = List.filled(a, diameters[0]) + List.filled(b, diameters[1])
+      if link.bore is some(bore) and bundled(things) <= bore { found.push((a, b)) }
+    }
+  }
+
+  found
+}
+
+test "many wires of two diameters get the best mix in each of two channels" (seed: Int) {
+  var rng = random.new(seed)
+  diameters = [5 + rng.below(10), 5 + rng.below(10)]
+  counts = [1 + rng.below(12), 1 + rng.below(12)]
+  var sketch = Sketch { connector_count: 2, place_count: 2, allowance: 0, slack: 0, twist_slack: 0 }
+  for length in [2, 3] {
+    sketch.links.push(Link { from: 0, to: 1, length, bore: 15 + rng.below(30) })
+  }
+
+  for kind, diameter in diameters {
+    lead = Lead { from: 0, to: 1, from_pin: "a", to_pin: "a", noise: :plain, diameter }
+    sketch.leads.grow_by(counts[kind], lead)
+  }
+
+  var least = (counts.sum(), 0)
+  for (a, b) in mixes(sketch.links[0], diameters, counts) {
+    for (c, d) in mixes(sketch.links[1], diameters, [counts[0] - a, counts[1] - b]) {
+      cost = (counts.sum() - a - b - c - d, 2 * (a + b) + 3 * (c + d))
+      if cost < least { least = cost }
+    }
+  }
+
+  routing = router.route(parse(sketch.text()))
+  expect routing.has_fewest_loose and cost_of(sketch, checked_choices(sketch, routing)) == least
 }
 
 const medium = Scale { connectors: 5, junctions: 4, links: 13, leads: 12 }
