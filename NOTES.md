@@ -1,29 +1,35 @@
 # Notes
 
 ## Open questions about the spec
-None.
+The ticket on `route` doesn't say what happens when a route breaks rule 1, 2 or 9. Those rules win, and the wire is loose, with its reason, since it may take no other way. It's still a design, so the sheet is drawn and `-o` protects the file.
+1. Should that be a mistake instead?
+2. If two of my routes can't both be laid, because their wires are incompatible or don't fit together, the earlier `route` line keeps its way. Should it be whichever leaves fewer wires loose?
+3. Naming one wire of a twist routes the whole twist. Should I have to name them all?
 
 ## Rules that must always hold
 1. Wires that I declared incompatible never share a channel, and nor do a noisy wire and a sensitive one.
 2. The wires of a twisted pair follow the same route, or are loose together.
 3. The count on a bundle is the number of wires that run through it, and every channel that has wires is in exactly one bundle.
 4. A routed wire runs unbroken through my channels from one of its connectors to the other, never through a third or back on itself, and if I cut it to the listed length, it reaches.
-5. A wire that can't be routed is drawn loose and flagged, and has no cutting length. A wire is never loose while it has a way with room and with no incompatible wire.
+5. A wire that can't be routed is drawn loose and flagged, and has no cutting length. A wire is never loose while it has a way with room and with no incompatible wire. A wire that I routed by hand has only that one way.
 6. Nothing goes missing from the drawing: every connector has its pin table, every wire is in the cutting list, and no table covers another.
 7. The picture shows the harness that was routed: each bundle joins its own two ends, and each loose wire hangs from its own two pins.
 8. Saving a drawing or a `--fit` report with `-o` never replaces a design.
 9. The wires in a channel never exceed its bore, even if the search is cut short.
 10. Every diameter shown is that of the wires really routed there.
+11. A wire that I routed by hand never takes any other way, even if the search is cut short. Nor is it ever loose to make way for the router's wires.
 
 ## Other rules
 - Incompatible wires may meet at a junction, and end at the same connector. Only channels keep them apart.
 - No kind of wire outranks another. The router leaves as few loose as it can, whatever they carry.
 - A pin may have several wires, and has a row in its table for each. A pin with none still has a row.
 - A wire between two pins of one connector is a jumper. It uses no channel, needs no diameter, and its length is just the two allowances, even if those are 0.
-- Wires are twisted for their whole length. So a twist is loose, with its reason, if its wires join different connectors or are incompatible with each other. A wire can be in only one twist.
+- Wires are twisted for their whole length. So a twist is loose, with its reason, if its wires join different connectors, are incompatible with each other, or are routed different ways by hand. A wire can be in only one twist.
 - A channel is from 1 mm to 1 km long. It holds wires whose diameter together is at most its bore, or any wires if it has none.
 - A size is written in plain digits, so `1e2` and `1.130` are mistakes. A bundle or a twist may come to more than 1000 mm.
 - A loose wire's reason is `no room` whenever it has a way with no incompatible wire, even if it, or its twist, is too thick for that way alone. Each figure is for adding just that wire or twist to the channel as routed, and not the other loose ones too.
+- My routes are laid in the order of their `route` lines, and within a line in the order of the cutting list. A twist goes at its first such line. One that's loose takes up no room, and keeps no wire out.
+- The reason for a loose wire of mine names only the channels where it's stopped by the ones laid before it, or by a bore alone, since the router's wires would make way.
 - If any wire has a diameter or any channel has a bore, the list of bundles has both `DIA mm` and `BORE mm`, even if one is all blank. Otherwise it has neither.
 - A junction is drawn only if wires reach it by three channels or more, as they do at a plain crossing. Otherwise the bundle runs on through it. A channel with no wires isn't drawn.
 - A bundle that closes a loop gets a branch of its own, which bends over to its far end, and may cross others.
@@ -31,5 +37,5 @@ None.
 - Lines end in LF or CR LF. A CR in the middle of a line is a mistake, even in a comment.
 - Only the first mistake in a design is reported, and nothing is then written. A missing diameter is looked for last, since any line that can't be read might have given it.
 - To `-o`, a design is any file that would be read without a mistake and isn't blank, whether or not it's the one being drawn. It leaves those alone, and any file that it can't read, and replaces all others.
-- The warning that the search was cut short appears only if a wire is loose because of other wires, which are incompatible with it or leave it no room. No option makes the search longer.
+- The warning that the search was cut short appears only if one of the router's wires is loose because of other wires, which are incompatible with it or leave it no room. No option makes the search longer.
 - The same design always gives the same drawing, on any machine.
