@@ -23,6 +23,8 @@ pub fn Place.is_junction(self) -> Bool { @connector is none }
 // A channel has no direction. One with no bore holds anything.
 pub data Channel { name: Text, from: PlaceId, to: PlaceId, length: Length, bore: Diameter? = none }
 
+pub fn Channel.reaches(self, place: PlaceId) -> Bool { place == @from or place == @to }
+
 pub fn Channel.other_end(self, place: PlaceId) -> PlaceId {
   if place == @from { @to } else { @from }
 }
@@ -30,6 +32,14 @@ pub fn Channel.other_end(self, place: PlaceId) -> PlaceId {
 pub data Airframe { places: List<Place> = [], channels: List<Channel> = [] }
 
 pub fn Airframe.has_bores(self) -> Bool { @channels.any(channel => channel.bore is not none) }
+
+// `channels[i]` leads from `places[i]` to `places[i + 1]`. A jumper between two pins of one
+// connector has one place and no channels.
+pub data Route { places: List<PlaceId>, channels: List<ChannelId> }
+
+// What a `route` line gives a wire. The route begins at whichever of the wire's connectors was
+// declared first, so two lines that give the same way give equal routes.
+pub data HandRoute { route: Route, line: Int }
 
 // One side of a rule that keeps wires apart. Each `apart` line is a rule, known by its line number.
 pub type Side = noisy | sensitive | before_from(Int) | after_from(Int)
@@ -71,6 +81,7 @@ pub data Wire {
   gauge: Gauge? = none,
   diameter: Diameter? = none,
   sides: List<Side> = [],
+  by_hand: HandRoute? = none,
 }
 
 pub fn Wire.joins(self, a: PlaceId, b: PlaceId) -> Bool {

@@ -1,12 +1,8 @@
 // The routed harness. A router may propose any route, and only this module decides what's laid.
-import ./design { Airframe, Cable, ChannelId, Margins, PlaceId, Side, Wire }
+import ./design { Airframe, Cable, ChannelId, Margins, PlaceId, Route, Side, Wire }
 import ./sizes { Packing, fit_by_diameter, fit_within, is_diameter_of, size_text }
 
 part harness_proofs
-
-// `channels[i]` leads from `places[i]` to `places[i + 1]`. A jumper between two pins of one
-// connector has one place and no channels.
-pub data Route { places: List<PlaceId>, channels: List<ChannelId> }
 
 // Why a cable has no route.
 pub type Obstacle =

@@ -1,8 +1,8 @@
 // Reads a design from its text, which has one statement on each line. README.md has the format.
 import shlex
 import ./design {
-  Airframe, Allowance, Cable, Channel, Color, Connector, Design, Gauge, Length, Margins, Percent,
-  Place, PlaceId, Side, Terminal, Wire, max_length,
+  Airframe, Allowance, Cable, Channel, ChannelId, Color, Connector, Design, Gauge, HandRoute,
+  Length, Margins, Percent, Place, PlaceId, Route, Side, Terminal, Wire, max_length,
 }
 import ./sizes { Diameter, read_size }
 
@@ -17,7 +17,7 @@ type Reader {
   airframe: Airframe = Airframe {},
   place_ids: Map<Text, PlaceId> = Map(),
   pin_numbers: Map<(PlaceId, Text), Size> = Map(),
-  channel_names: Set<Text> = Set(),
+  channel_ids: Map<Text, ChannelId> = Map(),
   gauge_diameters: Map<Gauge, Diameter> = Map(),
   wires: List<Wire> = [],
   wire_numbers: Map<Text, Size> = Map(),
@@ -67,6 +67,7 @@ fn Reader.read_line(edit self, line: Str) {
     "wire" => @read_wire(rest)
     "twist" => @read_twist(rest)
     "apart" => @read_apart(rest)
+    "route" => @read_route(rest)
     else => fail @mistake("`{keyword}` isn't a statement")
   }
 }
@@ -153,10 +154,10 @@ fn Reader.read_channel(edit self, words: [Text]) {
     else => fail @mistake(usage)
   }
 
-  if @channel_names.has(name) { fail @mistake("`{name}` is already a channel") }
+  if @channel_ids.has(name) { fail @mistake("`{name}` is already a channel") }
   channel = Channel { name, from: @place(from), to: @place(to), length: @length(length), bore }
   if channel.from == channel.to { fail @mistake("a channel has to join two different places") }
-  @channel_names.add(name)
+  @channel_ids[name] = @airframe.channels.size
   @airframe.channels.push(channel)
 }
 
@@ -272,6 +273,73 @@ spec fn Reader.is_on(self, name: Text, side: Side) -> Bool {
   @wire_numbers.get(name) is some(number)
     and @wires.get(number) is some(wire)
     and wire.sides.has(side)
+}
+
+fn Reader.channel(self, name: Str) -> ChannelId {
+  @channel_ids.get(name) else fail @mistake("no channel above is named `{name}`")
+}
+
+fn Reader.read_route(edit self, words: [Text]) {
+  usage = "expected: route WIRE... via CHANNEL..."
+  if words.is_empty() { fail @mistake(usage) }
+
+  // The first word is a wire's name, even if it's `via`.
+  split = 1 + (words[1..].find_where(word => word == "via") else fail @mistake(usage))
+  if split == words.size - 1 { fail @mistake(usage) }
+  channels = words[split + 1..].map(name => @channel(name))
+  for name in words[..split] {
+    number = @wire_number(name)
+    if @wires[number].by_hand is not none { fail @mistake("`{name}` already has a route") }
+    @wires[number].by_hand = HandRoute { route: @follow(@wires[number], channels), line: @line }
+  }
+}
+
+// Follows the channels from whichever of the wire's connectors the first one reaches.
+fn Reader.follow(self, wire: Wire, channels: [ChannelId]) -> Route {
+  var start = wire.from.place, goal = wire.to.place
+  if start == goal { fail @bad_route(wire, "it's a jumper, and uses no channel") }
+  first = @airframe.channels[channels[0]]
+  if not first.reaches(start) { swap(edit start, edit goal) }
+  if not first.reaches(start) {
+    fail @bad_route(wire, "`{first.name}` reaches neither of its connectors")
+  }
+
+  var places: List<PlaceId> = [start], seen = Set.of([start]), here = start
+  for id in channels {
+    channel = @airframe.channels[id]
+    place = @airframe.places[here]
+    if not channel.reaches(here) {
+      fail @bad_route(wire, "`{channel.name}` doesn't go on from `{place.name}`")
+    }
+
+    if here != start and not place.is_junction() {
+      fail @bad_route(wire, "it passes through the connector `{place.name}`")
+    }
+
+    here = channel.other_end(here)
+    if seen.has(here) {
+      fail @bad_route(wire, "it reaches `{@place_name(here)}` twice")
+    }
+
+    seen.add(here)
+    places.push(here)
+  }
+
+  if here != goal {
+    fail @bad_route(wire, "it ends at `{@place_name(here)}`, and not at `{@place_name(goal)}`")
+  }
+
+  if start < goal {
+    Route { places, channels }
+  } else {
+    Route { places: places.reversed(), channels: channels.reversed() }
+  }
+}
+
+fn Reader.place_name(self, place: PlaceId) -> Str { @airframe.places[place].name }
+
+fn Reader.bad_route(self, wire: Wire, why: Str) -> Mistake {
+  @mistake("`{wire.name}` can't take this route: {why}")
 }
 
 // This comes after the last line, since a `diameter` line or a bore may stand anywhere.

@@ -152,6 +152,68 @@ test "with a bore anywhere, the first wire that has no diameter is a mistake, un
   expect parse(text + "diamter 28awg 1") fails Mistake { line: 11, .. }
 }
 
+// These are lines 6 to 14, after the wires a and b.
+const channels = """
+  connector C pins 1
+  junction side
+  channel left A hub 10
+  channel right B hub 10
+  channel direct A B 10
+  channel out hub side 10
+  channel back side hub 10
+  channel ac A C 10
+  channel cb C B 10
+
+  """
+
+test "a route is the same from either end, whichever way its wire is written" {
+  design = parse(
+    two_plugs + channels + """
+      wire a {each("A.1 B.1", "B.1 A.1")}
+      wire b A.2 B.2
+      route a via {each("left right", "right left")}
+      """
+  )
+  expect design.cables.map(cable => cable.wires[0].by_hand)
+    == [HandRoute { route: Route { places: [0, 2, 1], channels: [0, 1] }, line: 15 }, none]
+}
+
+test "a wire or a channel can be called `via`" {
+  text = two_plugs + "channel via A B 10\nwire via A.1 B.1\nwire p A.2 B.2\nwire q A.1 B.2\n"
+  design = parse(text + each("route via p via via", "route p via via\nroute via via via"))
+  expect design.cables.map(cable => cable.wires[0].by_hand is not none) == [true, true, false]
+  expect parse(text + "route p via via via") fails Mistake { line: 8, .. }
+}
+
+test "mistakes in a `route` line" {
+  expect complaint(channels + "route {each("", "a", "a direct", "via direct", "a via", "via")}")
+    == "15: expected: route WIRE... via CHANNEL..."
+  expect complaint(channels + "route a c via direct\nwire c A.1 B.1")
+    == "15: no wire above is named `c`"
+  expect complaint(channels + "route a via late\nchannel late A B 5")
+    == "15: no channel above is named `late`"
+  expect complaint(channels + "route a b a via direct") == "15: `a` already has a route"
+  expect complaint(channels + "route a b via direct\nroute b via {each("direct", "left right")}")
+    == "16: `b` already has a route"
+}
+
+test "channels that aren't a wire's whole way are a mistake, which names the wire" {
+  (line, wire, why) = each(
+    ("a via out left", "a", "`out` reaches neither of its connectors"),
+    ("a via left cb", "a", "`cb` doesn't go on from `hub`"),
+    ("a via left", "a", "it ends at `hub`, and not at `B`"),
+    ("a via cb", "a", "it ends at `C`, and not at `A`"),
+    ("a via ac cb", "a", "it passes through the connector `C`"),
+    ("a via direct right", "a", "it passes through the connector `B`"),
+    ("a via left left direct", "a", "it reaches `A` twice"),
+    ("a via left out back right", "a", "it reaches `hub` twice"),
+    ("a c b via left right", "c", "it ends at `B`, and not at `C`"),
+    ("jumper via left left", "jumper", "it's a jumper, and uses no channel"),
+  )
+  expect complaint(channels + "wire c A.1 C.1\nwire jumper A.1 A.2\nroute {line}")
+    == "17: `{wire}` can't take this route: {why}"
+}
+
 test "a carriage return doesn't hide the next statement in a comment" {
   expect complaint("# keep the gyro clean\rapart a from b")
     == "6: there's a carriage return in the middle of the line"

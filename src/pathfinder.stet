@@ -1,7 +1,6 @@
 // Finds the shortest way between two connectors.
 import graph
-import ./design { Airframe, ChannelId, PlaceId }
-import ./harness { Route }
+import ./design { Airframe, ChannelId, PlaceId, Route }
 
 pub data Way { route: Route, length: Int }
 

@@ -1,8 +1,8 @@
 // What the sheet's tables say.
 import ./bundles { Bundle, BundleId, bundles_of, holders, is_in_use, is_whole, wires_through }
-import ./design { ChannelId, Margins, PlaceId, Terminal, Wire }
+import ./design { ChannelId, Margins, PlaceId, Route, Terminal, Wire }
 import ./grid { Cell, Column, Grid, Row }
-import ./harness { Harness, Laid, Route, cutting_length }
+import ./harness { Harness, Laid, cutting_length }
 import ./sizes { size_text }
 
 // A harness, with the names that the sheet gives to its bundles and twists.

@@ -3,8 +3,7 @@
 // Taking the shortest way for each in turn isn't enough, since the first may fill a channel that
 // the others can't do without. It's a flow of least cost.
 import graph
-import ./design { Airframe, ChannelId, PlaceId }
-import ./harness { Route }
+import ./design { Airframe, ChannelId, PlaceId, Route }
 import ./pathfinder { Way }
 
 // One direction of a channel.
