@@ -2,6 +2,7 @@ import ./parse { parse }
 import ./plan { Run }
 import ./router
 import ./sketch { Scale, random_sketch }
+import ./taken { Taken }
 
 // The excess of a trial that has every cable on its shortest way, with these sets of channels as
 // its bottlenecks.
@@ -15,7 +16,8 @@ fn excess_through(text: Str, barriers: [List<ChannelId>]) -> Int {
     diameter: cable.diameter,
   })
 
-  var finder = Pathfinder.new(design.airframe), trial = Plan.new(runs, design.airframe.channels)
+  var finder = Pathfinder.new(design.airframe)
+  var trial = Plan.new(runs, design.airframe.channels, design.airframe.channels.map(_ => Taken {}))
   for id, run in runs { trial.move(id, finder.shortest(run.from, run.to, _ => true)) }
   var bottlenecks = Bottlenecks.new([])
   for channels in barriers {

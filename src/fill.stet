@@ -3,12 +3,16 @@ import ./sizes { Diameter }
 
 pub type Fill {
   bore: Diameter,
-  // In ascending order.
+  // What was there before the router began, and stays.
+  fixed: List<Int>,
+  // In ascending order, with the fixed ones among them.
   diameters: List<Int> = [],
   squares: Int = 0,
 }
 
-pub fn Fill.new(bore: Diameter) -> Fill { Fill { bore } }
+pub fn Fill.new(bore: Diameter, fixed: [Int]) -> Fill {
+  Fill { bore, fixed, diameters: fixed.sorted(), squares: fixed.sum(each => each * each) }
+}
 
 // Puts in `count` things of this diameter, or takes them out if it's negative.
 pub fn Fill.add(edit self, diameter: Int, count: Int) {
@@ -37,11 +41,12 @@ pub fn Fill.room_for(self, diameter: Int) -> Int {
   if @diameters.is_empty() { 1 } else { min(by_squares, 1) }
 }
 
-// If the channel were empty, the most that the squared diameters of any of these things that fit in
-// it together could add up to. It may be too high, but not if they're all alike.
+// If the channel had only its fixed things, the most that the squared diameters of any of these
+// that fit in with them could add up to. It may be too high, but not if they're all alike.
 pub fn Fill.most_area(self, diameters: [Int]) -> Int {
-  fitting = diameters.filter(diameter => diameter <= @bore).sorted()
+  bare = Fill.new(@bore, @fixed)
+  fitting = diameters.filter(diameter => bare.room_for(diameter) > 0).sorted()
   thinnest = fitting.first() else return 0
   largest = fitting[fitting.size - 1].pow(2)
-  min(max(@most_squares(), largest), Fill.new(@bore).room_for(thinnest) * largest)
+  min(max(@most_squares() - bare.squares, largest), bare.room_for(thinnest) * largest)
 }

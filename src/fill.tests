@@ -9,9 +9,11 @@ test "a channel has room for just as many things as keep it within its bore" (
   removed: Thin,
   added: Thin,
 ) {
-  var fill = Fill.new(bore), things = kept.map(thing => Int(thing))
+  var things = kept.map(thing => Int(thing))
+  fixed = things.first_items(each(0..3))
+  var fill = Fill.new(bore, fixed)
   fill.add(removed, 3)
-  for thing in things { fill.add(thing, 1) }
+  for thing in things[fixed.size..] { fill.add(thing, 1) }
   fill.add(removed, -3)
   expect fill.is_overfull() == (bundled(things) > bore)
 
@@ -27,6 +29,14 @@ test "no things that fit have more area than the most" (
   outside: List<Thin>,
 ) {
   things = inside.map(thing => Int(thing))
-  most = Fill.new(bore).most_area(things + outside.map(thing => Int(thing)))
-  expect bundled(things) > bore or things.sum(thing => thing * thing) <= most
+  fixed = things.first_items(each(0..3))
+  added = things[fixed.size..]
+  most = Fill.new(bore, fixed).most_area(added + outside.map(thing => Int(thing)))
+  expect bundled(things) > bore or added.sum(thing => thing * thing) <= most
+}
+
+test "fixed things lower the most area, and the router's own don't" {
+  var fill = Fill.new(500, [200])
+  fill.add(100, 5)
+  expect fill.most_area([100, 140, 350]) == 160_000 - 200 * 200
 }

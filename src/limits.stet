@@ -4,6 +4,7 @@
 import ./design { Channel, ChannelId, Side }
 import ./fill { Fill }
 import ./plan { Run, RunId }
+import ./taken { Taken, fills_of }
 
 // How many runs of one kind a channel may have. Room is kept for `least` of them, though they
 // needn't use it.
@@ -20,11 +21,12 @@ pub type Limits {
   history: List<(ChannelId, Limit)> = [],
 }
 
-pub fn Limits.new(channels: [Channel]) -> Limits {
+// At first, the only limits come from what's taken.
+pub fn Limits.new(channels: [Channel], taken: [Taken]) -> Limits {
   Limits {
-    closed: List.filled(channels.size, []),
+    closed: taken.map(each => each.sides.map(side => side.opposite())),
     quotas: List.filled(channels.size, Map()),
-    kept: channels.map(channel => channel.bore.map(bore => Fill.new(bore))),
+    kept: fills_of(channels, taken),
   }
 }
 

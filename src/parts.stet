@@ -7,6 +7,7 @@ import graph
 import ./design { Airframe, ChannelId, PlaceId }
 import ./plan { Run, RunId }
 import ./sizes { Packing }
+import ./taken { Taken }
 
 // Some runs, and all the channels that they could take.
 pub data Part { runs: List<RunId> = [], channels: List<ChannelId> = [] }
@@ -30,8 +31,9 @@ pub fn split(airframe: Airframe, runs: [Run]) -> List<Part> {
   parts.values()
 }
 
-// For each run, whether its block has a bore that wouldn't hold all of the block's runs at once.
-pub fn may_lack_room(airframe: Airframe, runs: [Run]) -> List<Bool> {
+// For each run, whether its block has a bore that wouldn't hold all of the block's runs at once,
+// along with what's taken there.
+pub fn may_lack_room(airframe: Airframe, taken: [Taken], runs: [Run]) -> List<Bool> {
   if not airframe.has_bores() { return List.filled(runs.size, false) }
   lines = runs.map(run => (run.from, run.to))
   channels = airframe.channels.map(channel => (channel.from, channel.to))
@@ -46,8 +48,11 @@ pub fn may_lack_room(airframe: Airframe, runs: [Run]) -> List<Bool> {
   }
 
   for id, channel in airframe.channels {
+    bore = channel.bore else continue
     block = blocks[lines.size + id]
-    if channel.bore is some(bore) and packings[block].diameter() > bore { is_tight[block] = true }
+    var packing = packings[block]
+    for diameter in taken[id].diameters { packing = packing.plus(diameter) }
+    if packing.diameter() > bore { is_tight[block] = true }
   }
 
   blocks[..lines.size].map(block => is_tight[block])

@@ -2,6 +2,7 @@
 import ./design { Channel, ChannelId, PlaceId, Side }
 import ./fill { Fill }
 import ./pathfinder { Pathfinder, Way }
+import ./taken { Taken, fills_of }
 
 // Cables with the same ends and the same sides, which have no reason to part and so move as one.
 // Where room may run out they do have one, so there each cable is a run, and has its diameter.
@@ -35,20 +36,20 @@ pub type Plan {
   pub readonly runs: List<Run>,
   pub readonly ways: List<Way?>,
   pub readonly cost: Cost,
-  // For each channel, how many runs of each side are in it.
+  // For each channel, how many runs of each side are in it. What's taken counts as one more.
   users: List<Map<Side, Int>>,
   // For each channel with a bore.
   pub readonly fills: List<Fill?>,
 }
 
 // A plan in which every run is loose.
-pub fn Plan.new(runs: [Run], channels: [Channel]) -> Plan {
+pub fn Plan.new(runs: [Run], channels: [Channel], taken: [Taken]) -> Plan {
   Plan {
     runs,
     ways: List.filled(runs.size, none),
     cost: Cost { loose_wires: runs.sum(run => run.wire_count) },
-    users: List.filled(channels.size, Map()),
-    fills: channels.map(channel => channel.bore.map(bore => Fill.new(bore))),
+    users: taken.map(each => Map.of(each.sides.keys(), side => (side, 1))),
+    fills: fills_of(channels, taken),
   }
 }
 

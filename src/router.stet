@@ -5,6 +5,7 @@ import ./parts
 import ./pathfinder { Pathfinder }
 import ./plan { Plan, Run, RunId }
 import ./search
+import ./taken { Taken }
 
 // A cable either joins a run, or can't be routed whatever the others do.
 type Role = in_run(RunId) | hopeless(Obstacle)
@@ -19,8 +20,9 @@ pub fn route(design: Design, step_limit: Int = search.usual_step_limit) -> Routi
   claim result.harness.airframe == design.airframe
 
   var finder = Pathfinder.new(design.airframe)
-  (runs, roles) = gather_runs(design, edit finder)
-  outcome = search.find_best(design.airframe, runs, finder, step_limit)
+  taken = List.filled(design.airframe.channels.size, Taken {})
+  (runs, roles) = gather_runs(design, taken, edit finder)
+  outcome = search.find_best(design.airframe, taken, runs, finder, step_limit)
 
   var harness = Harness.new(design.airframe)
   for at, cable in design.cables {
@@ -51,7 +53,7 @@ fn obstacle_in(plan: Plan, id: RunId, edit finder: Pathfinder) -> Obstacle {
   :no_room(full.sorted())
 }
 
-fn gather_runs(design: Design, edit finder: Pathfinder) -> (List<Run>, List<Role>) {
+fn gather_runs(design: Design, taken: [Taken], edit finder: Pathfinder) -> (List<Run>, List<Role>) {
   var singles = List<Run>(), roles = List<Role>()
   for cable in design.cables {
     run = run_of(cable)
@@ -63,7 +65,7 @@ fn gather_runs(design: Design, edit finder: Pathfinder) -> (List<Run>, List<Role
     }
   }
 
-  (runs, ids) = merge(singles, parts.may_lack_room(design.airframe, singles))
+  (runs, ids) = merge(singles, parts.may_lack_room(design.airframe, taken, singles))
   (runs, roles.map(role => if role is :in_run(single) { :in_run(ids[single]) } else { role }))
 }
 

@@ -21,6 +21,7 @@ import ./pathfinder { Pathfinder, Way }
 import ./plan { Cost, Goal, Plan, Run, RunId }
 import ./reshuffle { reshuffle }
 import ./spreader { Spreader }
+import ./taken { Taken }
 
 // The problem is NP-hard, so in each part each of the two goals gets this many steps, a fraction of
 // a second.
@@ -64,18 +65,19 @@ type Search {
 
 pub fn find_best(
   airframe: Airframe,
+  taken: [Taken],
   runs: [Run],
   take finder: Pathfinder,
   step_limit: Int,
 ) -> Outcome {
-  var best = Plan.new(runs, airframe.channels)
+  var best = Plan.new(runs, airframe.channels, taken)
   best.settle(edit finder)
 
   var search = Search {
     finder,
     trial: best,
     best,
-    limits: Limits.new(airframe.channels),
+    limits: Limits.new(airframe.channels, taken),
     kinds: kinds_of(runs),
     trouble: List.filled(runs.size, 0),
   }

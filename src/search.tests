@@ -1,5 +1,6 @@
 // Compares the router with a model that tries every path for every wire.
 import random
+import ./design { Side }
 import ./parse { parse }
 import ./router
 import ./sketch { Lead, Link, Scale, Sketch, bundled, decimal, random_sketch }
@@ -236,6 +237,19 @@ test "a search is sure only when it's right, and unsure only when a wire is loos
 
 test "that holds for lack of room too" (seed: Int) {
   expect_sure_only_if_right(random_sketch(seed, crowded).with_bores(seed), stride: 2000)
+}
+
+test "the search keeps clear of what's taken, and knows how many wires that leaves loose" {
+  airframe = parse("""
+    connector A pins 1
+    connector B pins 1
+    channel noisy A B 10
+    channel half A B 20 bore 3
+    """).airframe
+  taken = [Taken { sides: Set.of([Side.noisy]) }, Taken { diameters: [200] }]
+  runs = List.filled(3, Run { from: 0, to: 1, sides: [:sensitive], wire_count: 1, diameter: 100 })
+  outcome = find_best(airframe, taken, runs, Pathfinder.new(airframe), each(0, usual_step_limit))
+  expect outcome.has_fewest_loose and outcome.plan.cost == Cost { loose_wires: 2, wire_length: 20 }
 }
 
 // The reasons that a loose wire may be given. There are several if ways tie.
