@@ -113,6 +113,16 @@ pub fn Cable.new(wires: [Wire]) -> Cable {
 
 pub fn Cable.is_twisted(self) -> Bool { @wires.size > 1 }
 
+// Whether none of its wires was given another route by hand.
+pub fn Cable.may_take(self, route: Route) -> Bool {
+  not @wires.any(wire => wire.by_hand is some(given) and given.route != route)
+}
+
+// The first route that one of its wires was given by hand. The others have to go along.
+pub fn Cable.hand_route(self) -> HandRoute? {
+  @wires.filter_map(wire => wire.by_hand).min_by(given => given.line)
+}
+
 // What's added to the length of a route to get a cutting length.
 pub data Margins { allowance: Allowance = 10, slack: Percent = 3, twist_slack: Percent = 5 }
 

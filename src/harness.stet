@@ -8,10 +8,13 @@ part harness_proofs
 pub type Obstacle =
   | no_channels
   | blocked
-  // those that it doesn't fit in, on the shortest way that isn't blocked
+  // those that it doesn't fit in, on its route by hand or else the shortest way that isn't blocked
   | no_room(List<ChannelId>)
   | twisted_elsewhere
   | twisted_with_incompatible
+  | twisted_with_other_route
+  // those on the route that it was given by hand that have an incompatible wire
+  | route_blocked(List<ChannelId>)
 
 pub type Placement = routed(Route) | loose(Obstacle)
 
@@ -44,6 +47,9 @@ pub type Harness {
   claim every one in @laid {
     if one.placement is :routed(route) { is_unbroken(@airframe, route, one.cable) }
   }
+
+  // A wire that was routed by hand takes no other way.
+  claim every one in @laid { is_as_given(one) }
 
   // The wires in a channel never exceed its bore.
   claim every channel in 0..@airframe.channels.size { is_within_bore(@airframe, @laid, channel) }
@@ -115,6 +121,14 @@ spec fn is_unbroken(airframe: Airframe, route: Route, cable: Cable) -> Bool {
       (wire.from.place, wire.to.place),
       (route.places[0], route.places[route.channels.size]),
     )
+  }
+}
+
+// Whether the cable is loose, or else on the very route that any of its wires was given by hand.
+spec fn is_as_given(one: Laid) -> Bool {
+  :routed(route) = one.placement else return true
+  every wire in one.cable.wires {
+    if wire.by_hand is some(given) { route == given.route }
   }
 }
 
@@ -191,6 +205,11 @@ pub fn Harness.reason(self, cable: Cable, obstacle: Obstacle) -> Text {
     }
     :twisted_elsewhere => "twisted with a wire that joins other connectors"
     :twisted_with_incompatible => "its twist holds incompatible wires"
+    :twisted_with_other_route => "twisted with a wire that has another route"
+    :route_blocked(channels) => {
+      names = channels.map(id => @airframe.channels[id].name)
+      "its route has an incompatible wire in {names.join(", ")}"
+    }
   }
 }
 
@@ -274,7 +293,7 @@ fn meets_opposite(new: Laid, others: Set<(ChannelId, Side)>) -> Bool {
   }))
 }
 
-fn Harness.has_room(self, channel: ChannelId, new: Laid) -> Bool {
+pub fn Harness.has_room(self, channel: ChannelId, new: Laid) -> Bool {
   claim if new.channels().has(channel) {
     result == is_within_bore(@airframe, @laid + [new], channel)
   }
@@ -309,9 +328,11 @@ pub fn Harness.lay(edit self, new: Laid) -> Bool {
     or clash(new, new)
     or (any one in old @laid { clash(new, one) })
     or (new.placement is :routed(route) and not is_unbroken(@airframe, route, new.cable))
+    or not is_as_given(new)
     or any channel in new.channels() { not is_within_bore(@airframe, old @laid + [new], channel) }
 
   if new.placement is :routed(route) and not serves(@airframe, route, new.cable) { return false }
+  if new.placement is :routed(route) and not new.cable.may_take(route) { return false }
   if not new.channels().all(channel => @has_room(channel, new)) { return false }
   own = footprint(new)
   prove clash(new, new) == meets_opposite(new, own) by { clash_by_sides(new, new) }

@@ -20,6 +20,12 @@ fn sample() -> Design {
     twist tx rx
     twist hum hiss
     apart video from rx
+    wire mine A.1 B.1
+    route mine via direct
+    wire along A.1 B.1
+    wire ours A.2 B.2
+    twist along ours
+    route ours via direct
     """)
 }
 
@@ -61,6 +67,13 @@ test "a channel refuses a wire that would take it over its bore, or that has no 
   }
 
   expect harness.diameter_in(0) == 300
+}
+
+test "a wire that was routed by hand is refused on any other way, and so is its twist" {
+  var harness = Harness.new(sample().airframe)
+  name = each("mine", "along")
+  expect not harness.lay(along(by_hub, name))
+  expect harness.lay(along(direct, name))
 }
 
 test "a route has to be unbroken, and end at the wire's connectors" {

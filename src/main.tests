@@ -137,3 +137,109 @@ test "a wire with no room is told which channels to drill out" with scenarios {
     expect result.stderr == "harness: video is loose: no room: thin needs 1.80 mm\n"
   })
 }
+
+const receiver = """
+  connector FC pins 5V GND TX RX LED
+  connector RX pins 5V GND TX RX
+  connector LED pins DIN
+  junction rear tail
+  channel deck FC rear 25
+  channel bay rear tail 45
+  channel top FC tail 110
+  channel rx tail RX 25
+  channel strip tail LED 30
+  wire rx+ FC.5V RX.5V 0.8mm
+  wire rx- FC.GND RX.GND 0.8mm
+  wire rx-tx RX.TX FC.RX 0.8mm
+  wire rx-rx FC.TX RX.RX 0.8mm
+  wire led FC.LED LED.DIN 0.8mm
+
+  """
+
+// What `--fit` gives for these rows, which have spaces for tabs.
+fn fit_result(rows: [Str], stderr: Str = "") -> CommandResult {
+  stdout = "CHANNEL WIRES DIAMETER BORE\n{rows.join("\n")}\n".replace(" ", "\t")
+  CommandResult { stdout, stderr }
+}
+
+test "wires go where a `route` line sends them" with scenarios {
+  with_tool(() => {
+    expect run_command("--fit", input: receiver + "route rx+ rx- rx-tx rx-rx via top rx\n")
+      == fit_result([
+        "deck 1 0.80 -", "bay 1 0.80 -", "top 4 2.00 -", "rx 4 2.00 -", "strip 1 0.80 -",
+      ])
+
+    expect run_command("--fit", input: """
+      connector A pins 1 2 3
+      connector B pins 1 2 3
+      channel short A B 50
+      channel via A B 80
+      wire via A.1 B.1
+      wire p A.2 B.2
+      wire q A.3 B.3
+      route via p via via
+      """)
+      == fit_result(["short 1 - -", "via 2 - -"])
+  })
+}
+
+test "the other wires get the room that a wire routed by hand leaves" with scenarios {
+  with_tool(() => {
+    expect run_command("--fit", input: """
+      connector FC pins 1 2 3 4 5
+      connector ESC pins 1 2 3 4 5
+      channel slot FC ESC 30 bore 3
+      channel round FC ESC 100
+      wire power FC.1 ESC.1 2mm
+      route power via slot
+      wire s1 FC.2 ESC.2 1mm
+      wire s2 FC.3 ESC.3 1mm
+      wire s3 FC.4 ESC.4 1mm
+      wire s4 FC.5 ESC.5 1mm
+      """)
+      == fit_result(["slot 2 3.00 3.00", "round 3 2.17 -"])
+
+    warnings = ["tx", "rx"].map(wire => "harness: {wire} is loose: no room: tube needs 3.00 mm\n")
+    expect run_command("--fit", input: """
+      connector FC pins 9V TX RX
+      connector GPS pins 9V TX RX
+      junction foot
+      channel deck FC foot 40
+      channel tube foot GPS 140 bore 2.5
+      wire tx FC.TX GPS.RX 1mm
+      wire rx GPS.TX FC.RX 1mm
+      wire power FC.9V GPS.9V 2mm
+      route power via tube deck
+      """)
+      == fit_result(["deck 1 2.00 -", "tube 1 2.00 2.50"], warnings.join(""))
+  })
+}
+
+test "a wrong route is a mistake at its line, and nothing is printed" with scenarios {
+  through_esc = """
+    connector FC pins S
+    connector ESC pins S
+    connector LED pins DIN
+    channel stack FC ESC 25
+    channel arm ESC LED 120
+    channel clips FC LED 200
+    wire lamp FC.S LED.DIN
+    route lamp via stack arm
+    """
+  (input, message) = each(
+    (
+      receiver + "route rx+ via bay deck rx",
+      "15: `rx+` can't take this route: `bay` reaches neither of its connectors",
+    ),
+    (
+      receiver + "route rx+ led via top rx",
+      "15: `led` can't take this route: it ends at `RX`, and not at `LED`",
+    ),
+    (receiver + "route rx+ rx- via top rx\nroute rx- via top rx", "16: `rx-` already has a route"),
+    (through_esc, "8: `lamp` can't take this route: it passes through the connector `ESC`"),
+  )
+  with_tool(() => {
+    expect run_command("--fit", input)
+      == CommandResult { exit_code: 1, stderr: "harness: line {message}\n" }
+  })
+}

@@ -1,14 +1,14 @@
 // Turns a design into a harness.
-import ./design { Cable, Design, PlaceId, Side }
+import ./design { Cable, Design, HandRoute, PlaceId, Route, Side }
 import ./harness { Harness, Laid, Obstacle, Placement }
 import ./parts
 import ./pathfinder { Pathfinder }
 import ./plan { Plan, Run, RunId }
 import ./search
-import ./taken { Taken }
+import ./taken { Taken, taken_by }
 
-// A cable either joins a run, or can't be routed whatever the others do.
-type Role = in_run(RunId) | hopeless(Obstacle)
+// A cable joins a run, or was placed by hand, or can't be routed whatever the others do.
+type Role = in_run(RunId) | by_hand(Placement) | hopeless(Obstacle)
 
 // `has_fewest_loose` is false if the search ran out of steps before it could be sure of that.
 pub data Routing { harness: Harness, has_fewest_loose: Bool }
@@ -20,8 +20,8 @@ pub fn route(design: Design, step_limit: Int = search.usual_step_limit) -> Routi
   claim result.harness.airframe == design.airframe
 
   var finder = Pathfinder.new(design.airframe)
-  taken = List.filled(design.airframe.channels.size, Taken {})
-  (runs, roles) = gather_runs(design, taken, edit finder)
+  (by_hand, taken) = place_by_hand(design)
+  (runs, roles) = gather_runs(design, by_hand, taken, edit finder)
   outcome = search.find_best(design.airframe, taken, runs, finder, step_limit)
 
   var harness = Harness.new(design.airframe)
@@ -35,8 +35,41 @@ pub fn route(design: Design, step_limit: Int = search.usual_step_limit) -> Routi
   Routing { harness, has_fewest_loose: outcome.has_fewest_loose }
 }
 
+// Places the cables that have a route by hand, in the order of their `route` lines and before any
+// others. Returns their placements by their positions in the design, and what they take up.
+fn place_by_hand(design: Design) -> (Map<Size, Placement>, List<Taken>) {
+  var queue = List<(Size, HandRoute)>()
+  for at, cable in design.cables {
+    if cable.hand_route() is some(given) { queue.push((at, given)) }
+  }
+
+  queue.sort_by_int(each => each.1.line)
+  var harness = Harness.new(design.airframe), placements = Map<Size, Placement>()
+  for (at, given) in queue {
+    placements[at] = lay_along(edit harness, design.cables[at], given.route)
+  }
+
+  (placements, taken_by(harness))
+}
+
+// Lays the cable on its route. If that would break a rule it's loose, since it may take no other.
+fn lay_along(edit harness: Harness, cable: Cable, way: Route) -> Placement {
+  run = run_of(cable)
+  if obstacle_in_twist(cable, run) is some(obstacle) { return :loose(obstacle) }
+  if not cable.may_take(way) { return :loose(:twisted_with_other_route) }
+  laid = Laid { cable, placement: :routed(way) }
+  if harness.lay(laid) { return laid.placement }
+
+  blocked = way.channels.filter(id => run.sides.any(side => harness.carries(id, side.opposite())))
+  if not blocked.is_empty() { return :loose(:route_blocked(blocked.sorted())) }
+  full = way.channels.filter(id => not harness.has_room(id, laid))
+  if full.is_empty() { panic("a route by hand leads between its wire's connectors") }
+  :loose(:no_room(full.sorted()))
+}
+
 fn placement_of(role: Role, plan: Plan, edit finder: Pathfinder) -> Placement {
   match role {
+    :by_hand(placement) => placement
     :hopeless(obstacle) => :loose(obstacle)
     :in_run(run) if plan.ways[run] is some(way) => :routed(way.route)
     :in_run(run) => :loose(obstacle_in(plan, run, edit finder))
@@ -53,11 +86,18 @@ fn obstacle_in(plan: Plan, id: RunId, edit finder: Pathfinder) -> Obstacle {
   :no_room(full.sorted())
 }
 
-fn gather_runs(design: Design, taken: [Taken], edit finder: Pathfinder) -> (List<Run>, List<Role>) {
+fn gather_runs(
+  design: Design,
+  by_hand: Map<Size, Placement>,
+  taken: [Taken],
+  edit finder: Pathfinder,
+) -> (List<Run>, List<Role>) {
   var singles = List<Run>(), roles = List<Role>()
-  for cable in design.cables {
+  for at, cable in design.cables {
     run = run_of(cable)
-    if obstacle_to(cable, run, edit finder) is some(obstacle) {
+    if by_hand.get(at) is some(placement) {
+      roles.push(:by_hand(placement))
+    } else if obstacle_to(cable, run, edit finder) is some(obstacle) {
       roles.push(:hopeless(obstacle))
     } else {
       roles.push(:in_run(singles.size))
@@ -106,8 +146,13 @@ fn run_of(cable: Cable) -> Run {
 
 // What stops the cable even in an empty airframe.
 fn obstacle_to(cable: Cable, run: Run, edit finder: Pathfinder) -> Obstacle? {
+  if obstacle_in_twist(cable, run) is some(obstacle) { return obstacle }
+  if finder.shortest(run.from, run.to, _ => true) is none { return :no_channels }
+  none
+}
+
+fn obstacle_in_twist(cable: Cable, run: Run) -> Obstacle? {
   if not cable.wires.all(wire => wire.joins(run.from, run.to)) { return :twisted_elsewhere }
   if run.sides.any(side => run.sides.has(side.opposite())) { return :twisted_with_incompatible }
-  if finder.shortest(run.from, run.to, _ => true) is none { return :no_channels }
   none
 }
