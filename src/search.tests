@@ -3,28 +3,15 @@ import random
 import ./design { Side }
 import ./parse { parse }
 import ./router
+import ./sheet
 import ./sketch { Lead, Link, Scale, Sketch, bundled, decimal, random_sketch }
 import ./specimen { specimen_of }
 
 // A wire's links in ascending order, or none if it's loose.
 type Choice = List<Int>?
 
-fn all_paths(sketch: Sketch, at: Int, goal: Int, visited: [Int]) -> List<List<Int>> {
-  if at == goal { return [[]] }
-  var paths = List<List<Int>>()
-  if not visited.is_empty() and at < sketch.connector_count { return paths }
-  for id, link in sketch.links {
-    if link.from != at and link.to != at { continue }
-    next = link.from + link.to - at
-    if visited.has(next) { continue }
-    for rest in all_paths(sketch, next, goal, visited + [at]) { paths.push((rest + [id]).sorted()) }
-  }
-
-  paths
-}
-
 fn paths_for(sketch: Sketch, wire: Int) -> List<List<Int>> {
-  all_paths(sketch, sketch.leads[wire].from, sketch.leads[wire].to, [])
+  sketch.ways(sketch.leads[wire].from, sketch.leads[wire].to).map(way => way.sorted())
 }
 
 fn ends_of(sketch: Sketch, wire: Int) -> List<Int> {
@@ -79,16 +66,62 @@ fn cost_of(sketch: Sketch, choices: [Choice]) -> (Int, Int) {
   (choices.count(choice => choice is none), length)
 }
 
-fn least_cost(sketch: Sketch, edit choices: List<Choice>) -> (Int, Int) {
+fn with_twist_on(
+  sketch: Sketch,
+  take choices: List<Choice>,
+  wire: Int,
+  path: List<Int>,
+) -> List<Choice> {
+  for each in sketch.twist_of(wire) { choices[each] = path }
+  choices
+}
+
+// The different paths that `route` lines give to the wire, or to those that it's twisted with.
+fn given_paths(sketch: Sketch, wire: Int) -> List<List<Int>> {
+  lines = sketch.routes.filter(line => sketch.twist_of(wire).has(line.0))
+  Set.of(lines.map(line => line.1.sorted())).keys()
+}
+
+// The choices if only the first `count` of the `route` lines are followed, and the rest is loose.
+fn hand_choices(sketch: Sketch, count: Size) -> List<Choice> {
+  var choices: List<Choice> = List.filled(sketch.leads.size, none)
+  for (wire, _) in sketch.routes[..count] {
+    [path] = given_paths(sketch, wire) else continue
+    changed = with_twist_on(sketch, choices, wire, path)
+    if is_allowed(sketch, changed) { choices = changed }
+  }
+
+  choices
+}
+
+// Everything that may become of each wire. One that was routed by hand has no say.
+fn options_of(sketch: Sketch) -> List<List<Choice>> {
+  by_hand = hand_choices(sketch, sketch.routes.size)
+  List.filled_by(sketch.leads.size, wire => {
+    if not given_paths(sketch, wire).is_empty() { return [by_hand[wire]] }
+    var options: List<Choice> = [none]
+    for path in paths_for(sketch, wire) { options.push(path) }
+    options
+  })
+}
+
+fn least_cost(sketch: Sketch) -> (Int, Int) {
+  var choices = List<Choice>()
+  least_cost_after(sketch, options_of(sketch), edit choices)
+}
+
+fn least_cost_after(
+  sketch: Sketch,
+  options: [List<Choice>],
+  edit choices: List<Choice>,
+) -> (Int, Int) {
   var least = (Int.max_value(), 0)
   if not is_allowed(sketch, choices) { return least }
   if choices.size == sketch.leads.size { return cost_of(sketch, choices) }
 
-  var options: List<Choice> = [none]
-  for path in paths_for(sketch, choices.size) { options.push(path) }
-  for option in options {
+  for option in options[choices.size] {
     choices.push(option)
-    cost = least_cost(sketch, edit choices)
+    cost = least_cost_after(sketch, options, edit choices)
     if cost < least { least = cost }
     _ = choices.pop()
   }
@@ -110,6 +143,7 @@ fn checked_choices(sketch: Sketch, routing: router.Routing) -> List<Choice> {
   }
 
   expect is_allowed(sketch, choices)
+  for wire, options in options_of(sketch) { expect options.has(choices[wire]) }
   choices
 }
 
@@ -132,9 +166,8 @@ test "the sketches have routed twists of three, and groups that are routed apart
 
 fn expect_least_cost(sketch: Sketch) {
   routing = router.route(parse(sketch.text()))
-  var choices = List<Choice>()
   expect routing.has_fewest_loose
-  expect cost_of(sketch, checked_choices(sketch, routing)) == least_cost(sketch, edit choices)
+  expect cost_of(sketch, checked_choices(sketch, routing)) == least_cost(sketch)
 }
 
 test "no allowed routing has fewer loose wires, or as few and less wire" (seed: Int) {
@@ -146,6 +179,11 @@ const crowded = Scale { connectors: 3, junctions: 2, links: 7, leads: 6 }
 
 test "no routing that fits has fewer loose wires, or as few and less wire" (seed: Int) {
   expect_least_cost(random_sketch(seed, each(small, crowded)).with_bores(seed))
+}
+
+test "no routing around the wires that were routed by hand does better" (seed: Int) {
+  expect_least_cost(random_sketch(seed, small).with_routes(seed))
+  expect_least_cost(random_sketch(seed, each(small, crowded)).with_bores(seed).with_routes(seed))
 }
 
 // Each pair of numbers, up to `counts`, of wires of the two diameters that fit in the link.
@@ -192,11 +230,9 @@ const medium = Scale { connectors: 5, junctions: 4, links: 13, leads: 12 }
 fn expect_no_open_way(sketch: Sketch, step_limit: Int) {
   choices = checked_choices(sketch, router.route(parse(sketch.text()), step_limit))
   for wire, choice in choices {
-    if choice is not none { continue }
+    if choice is not none or not given_paths(sketch, wire).is_empty() { continue }
     for path in paths_for(sketch, wire) {
-      var changed = copy choices
-      for each in sketch.twist_of(wire) { changed[each] = path }
-      expect not is_allowed(sketch, changed)
+      expect not is_allowed(sketch, with_twist_on(sketch, choices, wire, path))
     }
   }
 }
@@ -212,6 +248,15 @@ test "however soon the search stops, the wires fit, and none is loose that would
   expect_no_open_way(random_sketch(seed, medium).with_bores(seed), 400 * Int(steps))
 }
 
+test "however soon the search stops, wires routed by hand stay, and the others go around" (
+  seed: Int,
+  steps: u8,
+) {
+  sketch = random_sketch(seed, medium)
+  expect_no_open_way(sketch.with_routes(seed), 8 * Int(steps))
+  expect_no_open_way(sketch.with_bores(seed).with_routes(seed), 400 * Int(steps))
+}
+
 // Few sketches do this. To find another, take the last `settle` out of `find_best`, and run the
 // test above with `--for`.
 test "a wire that the search shut out of a channel gets it back if it ends up free" {
@@ -222,8 +267,7 @@ test "a wire that the search shut out of a channel gets it back if it ends up fr
 
 fn expect_sure_only_if_right(sketch: Sketch, stride: Int) {
   design = parse(sketch.text())
-  var choices = List<Choice>()
-  fewest = least_cost(sketch, edit choices).0
+  fewest = least_cost(sketch).0
   for strides in 0..40 {
     routing = router.route(design, step_limit: strides * stride)
     loose = checked_choices(sketch, routing).count(choice => choice is none)
@@ -237,6 +281,14 @@ test "a search is sure only when it's right, and unsure only when a wire is loos
 
 test "that holds for lack of room too" (seed: Int) {
   expect_sure_only_if_right(random_sketch(seed, crowded).with_bores(seed), stride: 2000)
+}
+
+test "and around wires that were routed by hand" (seed: Int) {
+  expect_sure_only_if_right(random_sketch(seed, small).with_routes(seed), stride: 5)
+  expect_sure_only_if_right(
+    random_sketch(seed, crowded).with_bores(seed).with_routes(seed),
+    stride: 2000,
+  )
 }
 
 test "the search keeps clear of what's taken, and knows how many wires that leaves loose" {
@@ -263,11 +315,14 @@ fn reasons_for(sketch: Sketch, choices: [Choice], wire: Int) -> List<Text> {
     return ["its twist holds incompatible wires"]
   }
 
+  if sketch.routes.find_where(line => twist.has(line.0)) is some(line) {
+    return [reason_by_hand(sketch, choices, line)]
+  }
+
   if paths_for(sketch, wire).is_empty() { return ["no channels join its connectors"] }
   var found = List<(Int, Text)>()
   for path in paths_for(sketch, wire) {
-    var changed = copy choices
-    for each in twist { changed[each] = path }
+    changed = with_twist_on(sketch, choices, wire, path)
     if not go_together_in_pairs(sketch, changed) { continue }
     needs = path.filter_map(link => {
       diameter = diameter_in(sketch, changed, link)
@@ -286,8 +341,33 @@ fn reasons_for(sketch: Sketch, choices: [Choice], wire: Int) -> List<Text> {
   found.filter(each => each.0 == shortest).map(each => each.1)
 }
 
-test "the sheet says what to drill out, on the shortest way with no incompatible wire" (seed: Int) {
-  specimen = specimen_of(random_sketch(seed, medium).with_bores(seed))
+// Why the wire of this `route` line is loose. Only earlier lines can be in its way.
+fn reason_by_hand(sketch: Sketch, choices: [Choice], line: Size) -> Text {
+  wire = sketch.routes[line].0
+  [path] = given_paths(sketch, wire) else return "twisted with a wire that has another route"
+  blocked = path.filter(link => {
+    not go_together_in_pairs(sketch, with_twist_on(sketch, hand_choices(sketch, line), wire, [
+      link,
+    ]))
+  })
+
+  if not blocked.is_empty() {
+    return "its route has an incompatible wire in {blocked.map(link => "c{link}").join(", ")}"
+  }
+
+  at_its_turn = with_twist_on(sketch, hand_choices(sketch, line), wire, path)
+  in_the_end = with_twist_on(sketch, choices, wire, path)
+  needs = path
+    .filter(
+      link => sketch.links[link].bore is some(bore)
+        and diameter_in(sketch, at_its_turn, link) > bore
+    )
+    .map(link => "c{link} needs {decimal(diameter_in(sketch, in_the_end, link))} mm")
+  "no room: {needs.join(", ")}"
+}
+
+fn expect_true_reasons(sketch: Sketch) {
+  specimen = specimen_of(sketch)
   choices = checked_choices(specimen.sketch, router.Routing {
     harness: specimen.harness,
     has_fewest_loose: true,
@@ -299,6 +379,49 @@ test "the sheet says what to drill out, on the shortest way with no incompatible
     row = rows.first_where(each => each.under("WIRE") == "w{wire}") else panic("it's listed")
     expect reasons_for(specimen.sketch, choices, wire).has(row.under("ROUTE"))
   }
+}
+
+test "the sheet says what to drill out, on the shortest way with no incompatible wire" (seed: Int) {
+  expect_true_reasons(random_sketch(seed, medium).with_bores(seed))
+}
+
+test "the sheet says what stops a wire that was routed by hand, and the others" (seed: Int) {
+  expect_true_reasons(random_sketch(seed, medium).with_bores(seed).with_routes(seed))
+}
+
+test "the sketches have wires that were routed by hand, laid and loose for each reason" {
+  var counts = Map<Text, Int>()
+  for seed in 0..300 {
+    design = parse(random_sketch(seed, medium).with_bores(seed).with_routes(seed).text())
+    for laid in router.route(design, step_limit: 0).harness.laid {
+      if laid.cable.hand_route() is none { continue }
+      counts.increment(if laid.placement is :loose(why) { "{why}".cut('(').0 } else { "laid" })
+    }
+  }
+
+  expect counts.size == 6 and counts.all((_, count) => count >= 5)
+}
+
+// This leaves out the warning that the search was cut short, since routes by hand leave it less to
+// do.
+fn sheet_for(sketch: Sketch) -> Text {
+  design = parse(sketch.text())
+  sheet.draw(design, router.Routing {
+    ..router.route(design, step_limit: 20_000),
+    has_fewest_loose: true,
+  })
+}
+
+test "routing wires by hand as the router did changes nothing on the sheet" (seed: Int) {
+  plain = random_sketch(seed, medium).with_bores(seed)
+  var by_hand = copy plain
+  for laid in router.route(parse(plain.text()), step_limit: 20_000).harness.laid {
+    if laid.channels().is_empty() { continue }
+    wire = laid.cable.wires[0].name[1..].to_int() else panic("a sketch numbers its wires")
+    by_hand.routes.push((wire, laid.channels().map(id => Int(id))))
+  }
+
+  expect sheet_for(by_hand) == sheet_for(plain)
 }
 
 // The sketch's airframe and wires under other names, without its settings.

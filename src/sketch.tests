@@ -25,6 +25,8 @@ pub data Sketch {
   leads: List<Lead> = [],
   twists: List<List<Int>> = [],
   aparts: List<(List<Int>, List<Int>)> = [],
+  // Each `route` line's wire and links.
+  routes: List<(Int, List<Int>)> = [],
   allowance: Int,
   slack: Int,
   twist_slack: Int,
@@ -142,6 +144,35 @@ pub fn Sketch.with_bores(take self, seed: Int) -> Sketch {
   sketch
 }
 
+// Every way from one place to another, as its links in order.
+pub fn Sketch.ways(self, at: Int, goal: Int, visited: [Int] = []) -> List<List<Int>> {
+  if at == goal { return [[]] }
+  var found = List<List<Int>>()
+  if not visited.is_empty() and at < @connector_count { return found }
+  for id, link in @links {
+    if link.from != at and link.to != at { continue }
+    next = link.from + link.to - at
+    if visited.has(next) { continue }
+    for rest in @ways(next, goal, visited + [at]) { found.push([Int(id)] + rest) }
+  }
+
+  found
+}
+
+// Routes some of the wires by hand, in any order, from either end, and with no care for the rules.
+pub fn Sketch.with_routes(take self, seed: Int) -> Sketch {
+  var rng = random.stream(seed, 2), sketch = self
+  for wire in shuffled(edit rng, sketch.leads.size) {
+    ways = sketch.ways(sketch.leads[wire].from, sketch.leads[wire].to)
+    var links = rng.choice(ways) else continue
+    if links.is_empty() or rng.chance(0.65) { continue }
+    if rng.chance(0.5) { links.reverse() }
+    sketch.routes.push((wire, links))
+  }
+
+  sketch
+}
+
 // The wires that are twisted with this one, and itself.
 pub fn Sketch.twist_of(self, wire: Int) -> List<Int> {
   @twists.first_where(twist => twist.has(wire)) else [wire]
@@ -183,6 +214,10 @@ pub fn Sketch.text(self) -> Text {
 
   for twist in @twists { text.add("twist {names(twist)}\n") }
   for (one, other) in @aparts { text.add("apart {names(one)} from {names(other)}\n") }
+  for (wire, links) in @routes {
+    text.add("route w{wire} via {links.map(link => "c{link}").join(" ")}\n")
+  }
+
   text
 }
 
