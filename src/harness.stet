@@ -335,7 +335,7 @@ pub fn Harness.lay(edit self, new: Laid) -> Bool {
   if new.placement is :routed(route) and not new.cable.may_take(route) { return false }
   if not new.channels().all(channel => @has_room(channel, new)) { return false }
   own = footprint(new)
-  prove clash(new, new) == meets_opposite(new, own) by { clash_by_sides(new, new) }
+  proof clash_by_footprint(new, own)
   proof clash_by_occupied(new, @laid, @occupied)
   if meets_opposite(new, own) or meets_opposite(new, @occupied) { return false }
 

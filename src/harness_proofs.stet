@@ -16,6 +16,16 @@ proof fn clash_by_sides(one: Laid, other: Laid) {
   claim clash(one, other) == clash(other, one)
 }
 
+proof fn clash_by_footprint(new: Laid, own: Set<(ChannelId, Side)>) {
+  require every channel: ChannelId {
+    every side: Side { own.has((channel, side)) == puts(new, channel, side) }
+  }
+
+  claim clash(new, new) == meets_opposite(new, own)
+
+  clash_by_sides(new, new)
+}
+
 proof fn clash_by_occupied(new: Laid, laid: [Laid], occupied: Set<(ChannelId, Side)>) {
   require is_index_of(occupied, laid)
   claim meets_opposite(new, occupied) == any one in laid { clash(new, one) }

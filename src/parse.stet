@@ -276,10 +276,24 @@ spec fn Reader.is_on(self, name: Text, side: Side) -> Bool {
 }
 
 fn Reader.channel(self, name: Str) -> ChannelId {
+  claim if succeeds { @channel_ids.get(name) == result }
+
   @channel_ids.get(name) else fail @mistake("no channel above is named `{name}`")
 }
 
 fn Reader.read_route(edit self, words: [Text]) {
+  // Every wire that the line names is given just the channels that it names.
+  claim if succeeds {
+    words[1..].find_where(word => word == "via") is some(last_wire)
+      and every name in words[..last_wire + 1] { @is_sent(name, @ids_of(words[last_wire + 2..])) }
+  }
+
+  // No wire loses a route that it had, or has it changed.
+  claim @wires.size == (old @wires).size
+  claim every at, wire in old @wires {
+    if wire.by_hand is not none { @wires[at].by_hand == wire.by_hand }
+  }
+
   usage = "expected: route WIRE... via CHANNEL..."
   if words.is_empty() { fail @mistake(usage) }
 
@@ -287,15 +301,32 @@ fn Reader.read_route(edit self, words: [Text]) {
   split = 1 + (words[1..].find_where(word => word == "via") else fail @mistake(usage))
   if split == words.size - 1 { fail @mistake(usage) }
   channels = words[split + 1..].map(name => @channel(name))
-  for name in words[..split] {
+  prove channels == @ids_of(words[split + 1..])
+  for done, name in words[..split] {
+    invariant every each in words[..done] { @is_sent(each, channels) }
+
     number = @wire_number(name)
     if @wires[number].by_hand is not none { fail @mistake("`{name}` already has a route") }
     @wires[number].by_hand = HandRoute { route: @follow(@wires[number], channels), line: @line }
   }
 }
 
+spec fn Reader.ids_of(self, channel_names: [Text]) -> [ChannelId] {
+  channel_names.map(name => @channel_ids.get(name) else 0)
+}
+
+spec fn Reader.is_sent(self, name: Text, ids: [ChannelId]) -> Bool {
+  @wire_numbers.get(name) is some(number)
+    and @wires.get(number)?.by_hand is some(given)
+    and (given.route.channels == ids or given.route.channels == ids.reversed())
+}
+
 // Follows the channels from whichever of the wire's connectors the first one reaches.
 fn Reader.follow(self, wire: Wire, channels: [ChannelId]) -> Route {
+  claim if succeeds {
+    result.channels == channels or result.channels == channels.reversed()
+  }
+
   var start = wire.from.place, goal = wire.to.place
   if start == goal { fail @bad_route(wire, "it's a jumper, and uses no channel") }
   first = @airframe.channels[channels[0]]
