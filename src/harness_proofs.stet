@@ -35,6 +35,7 @@ proof fn clash_by_occupied(new: Laid, laid: [Laid], occupied: Set<(ChannelId, Si
   prove every one in laid {
     clash(new, one) == opposes(new, one) and clash(one, new) == opposes(new, one)
   } by {
+    // That's the lemma above, for each cable that's laid.
     clash_by_sides(new, one)
   }
 }
