@@ -34,7 +34,20 @@ def tables_for(lines, is_cut_short=False):
     return tables
 
 
-def tangled_mesh(size=200, wire_count=2000):
+def way_through_tree(ends, size, a, b):
+    """The channels between two connectors of the mesh, by its first tree of junctions."""
+    ways = []
+    for connector in (a, b):
+        channel = 2 * size - 1 + 2 * connector
+        ways.append([channel])
+        while (junction := int(ends[channel][1][1:])) != 0:
+            channel = junction - 1
+            ways[-1].append(channel)
+
+    return [f"c{n}" for n in ways[0] + ways[1][::-1] if (n in ways[0]) != (n in ways[1])]
+
+
+def tangled_mesh(size=200, wire_count=2000, by_hand=0):
     """Has so many conflicts that the search is cut short."""
     rng = random.Random(1)
     lines = [f"connector C{n} pins a b" for n in range(size)]
@@ -45,9 +58,13 @@ def tangled_mesh(size=200, wire_count=2000):
     lengths = {f"c{n}": rng.randint(20, 200) for n in range(len(ends))}
     lines += [f"channel {name} {a} {b} {lengths[name]}" for name, (a, b) in zip(lengths, ends)]
     noise = {f"w{n}": rng.choice(["", "noisy", "sensitive"]) for n in range(wire_count)}
+    given = {}
     for name in noise:
         a, b = rng.sample(range(size), 2)
         lines.append(f"wire {name} C{a}.a C{b}.b {noise[name]}")
+        if len(given) < by_hand and noise[name] != "sensitive":
+            given[name] = way_through_tree(ends, size, a, b)
+            lines.append(f"route {name} via {' '.join(given[name])}")
 
     tables = tables_for(lines, is_cut_short=True)
     channels = {row["BUNDLE"]: row["CHANNELS"].split(", ") for row in tables["Bundles"]}
@@ -56,8 +73,10 @@ def tangled_mesh(size=200, wire_count=2000):
     for row in tables["Cutting list"]:
         if row["CUT mm"] == "LOOSE":
             assert noise[row["WIRE"]], "nothing can block a plain wire"
+            assert row["WIRE"] not in given, "a wire that was routed by hand doesn't make way"
             continue
         route = [channel for bundle in row["ROUTE"].split() for channel in channels[bundle]]
+        assert sorted(route) == sorted(given.get(row["WIRE"], route))
         assert int(row["CUT mm"]) == (sum(lengths[c] for c in route) * 103 + 99) // 100 + 20
         for channel in route:
             carried[channel].append(noise[row["WIRE"]])
@@ -127,6 +146,7 @@ def tight_ladders(parts, wires_each, rungs):
 
 
 tangled_mesh()
+tangled_mesh(by_hand=200)
 long_daisy_chain()
 tight_ladders(parts=25, wires_each=4, rungs=30)
 tight_ladders(parts=1, wires_each=2000, rungs=10)
