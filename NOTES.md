@@ -29,7 +29,7 @@ The ticket on `route` doesn't say what happens when a route breaks rule 1, 2 or 
 - A size is written in plain digits, so `1e2` and `1.130` are mistakes. A bundle or a twist may come to more than 1000 mm.
 - A loose wire's reason is `no room` whenever it has a way with no incompatible wire, even if it, or its twist, is too thick for that way alone. Each figure is for adding just that wire or twist to the channel as routed, and not the other loose ones too.
 - My routes are laid in the order of their `route` lines, and within a line in the order of the cutting list. A twist goes at its first such line. One that's loose takes up no room, and keeps no wire out.
-- The reason for a loose wire of mine names only the channels where it's stopped by the ones laid before it, or by a bore alone, since the router's wires would make way.
+- The reason for a loose wire of mine names only the channels where it's stopped by the ones laid before it, or by a bore alone, since the router's wires would make way. Its figures still count every wire that's there.
 - If any wire has a diameter or any channel has a bore, the list of bundles has both `DIA mm` and `BORE mm`, even if one is all blank. Otherwise it has neither.
 - A junction is drawn only if wires reach it by three channels or more, as they do at a plain crossing. Otherwise the bundle runs on through it. A channel with no wires isn't drawn.
 - A bundle that closes a loop gets a branch of its own, which bends over to its far end, and may cross others.

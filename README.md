@@ -47,6 +47,7 @@ Here `tx` is sensitive, so it takes the clips, and `rx` goes with it.
 | `diameter GAUGE SIZE` | The outside diameter of every wire of that gauge that has none of its own. It may stand anywhere, once for each gauge. |
 | `twist WIRE WIRE...` | These wires are twisted together, and follow one route. |
 | `apart WIRE... from WIRE...` | No wire before `from` shares a channel with one after it. |
+| `route WIRE... via CHANNEL...` | Each of these wires runs through exactly these channels, even if there's a shorter way. |
 | `title TEXT` | The drawing's heading. |
 | `allowance LENGTH` | Added at each end of a wire. It's 10 unless given. |
 | `slack PERCENT` | Added to the length of each route. It's 3 unless given. |
@@ -66,9 +67,23 @@ The drawing labels each bundle with its diameter, unless one of its wires has no
 
 A wire that's loose for lack of room gets a reason such as `no room: tube needs 3.97 mm, deck needs 3.97 mm`. Those are the channels to drill out, on its shortest way with no incompatible wire. Each figure is the channel's diameter with that one wire, or its twist, added.
 
+## Routing a wire by hand
+
+    route plus minus via slot inside
+
+The channels are the whole way, in order, from either end. They have to lead from one of the wire's connectors to the other, with only junctions between, and reach no place twice. Anything else is a mistake, and so is naming a jumper, or naming a wire twice. The first `via` after the first wire's name ends the wires, so a wire called `via` has to come first in its line. If a wire is twisted, its whole twist goes with it.
+
+The router works around these wires, and never moves one to make way. On the sheet and in `--fit` they're like any others.
+
+A route can't put incompatible wires together, overfill a bore or part a twist. If it would, the wire is loose, and takes no other way. Where two routes clash, the earlier line keeps its way. The reason is one of these:
+
+    its route has an incompatible wire in slot, inside
+    no room: slot needs 4.00 mm
+    twisted with a wire that has another route
+
 ## How routes are chosen
 
-Among routes that fit, the router leaves as few wires loose as it can, and then uses as little wire as it can. Untwisted wires between the same connectors may take different routes. That's a hard search. Parts of the design that meet at only one place, or not at all, are searched one at a time. In each, the search stops after a fixed number of steps, a fraction of a second, and keeps the best routes so far. If it stops before it's sure that no other routes leave fewer wires loose, the drawing and a warning say so. That's usual for a part of a hundred wires if dozens of them have to be loose. There's no warning if it's only unsure that it has used the least wire.
+The wires that were routed by hand are laid first. For the rest, among routes that fit, the router leaves as few wires loose as it can, and then uses as little wire as it can. Untwisted wires between the same connectors may take different routes. That's a hard search. Parts of the design that meet at only one place, or not at all, are searched one at a time. In each, the search stops after a fixed number of steps, a fraction of a second, and keeps the best routes so far. If it stops before it's sure that no other routes leave fewer wires loose, the drawing and a warning say so. That's usual for a part of a hundred wires if dozens of them have to be loose. There's no warning if it's only unsure that it has used the least wire.
 
 A tangled design with 2,000 wires takes about a second, and one with 10,000 about six. One with a hundred hard parts takes half a minute. A hundred wires with tight bores take from under a second to about three.
 
@@ -80,6 +95,7 @@ The proofs run from the design as it was read to the text in the tables' cells. 
 - Incompatible wires never share a channel.
 - The wires in a channel never exceed its bore, even if the search is cut short.
 - A routed wire runs through an unbroken chain of channels between its own two connectors. It passes through no connector, and never uses a channel or a junction twice.
+- A wire that was routed by hand is on that route or else loose, even if the search is cut short.
 
 The search that proposes the routes isn't proved. A route that failed the check would stop the program before it drew anything. The check accepts any loose wire, so only tests say that a wire is routed when it can be.
 
@@ -95,12 +111,14 @@ The search that proposes the routes isn't proved. A route that failed the check 
 - The cutting list has as many rows as there are wires. Each wire has a row with its name, and its cutting length or else a flag.
 - A pin table is made for every connector, with its name as the title. Its rows are only tested.
 - A `twist` or `apart` line marks every wire that it names. Grouping the wires into cables drops none, and puts those that are marked as one twist in one cable. The program holds only one route for a cable, so they can't part. That no other wire is marked or grouped with them is only tested.
+- A `route` line gives every wire that it names just the channels that it names, in that order or the reverse, and changes no wire's earlier route.
 - The drawing is saved only after a look at the file has found no design in it. Recognizing a design is only tested.
 
 **Only tested:**
-- The rest of reading a design: splitting it into lines and words, looking up names, reading sizes, `noisy` and `sensitive`, and that other kinds of line leave those marks alone.
-- That the routes have the fewest loose wires and the least wire, against a model that tries every path on small random designs. Those have twists of two to four wires, and `apart` lines with up to three on a side, and are tried with and without bores.
-- That no wire is loose while it has a way with room and no incompatible wire, however soon the search stops.
+- The rest of reading a design: splitting it into lines and words, looking up names, reading sizes, `noisy` and `sensitive`, and that other kinds of line leave those marks and routes alone. Also which `route` lines are mistakes.
+- That the routes have the fewest loose wires and the least wire, against a model that tries every path on small random designs. Those have twists of two to four wires, and `apart` lines with up to three on a side, and are tried with and without bores and routes by hand.
+- That a wire that was routed by hand is loose only if its twist, a bore or an earlier `route` line stops it, and never for the router's wires.
+- That no other wire is loose while it has a way with room and no incompatible wire, however soon the search stops.
 - Which reason a loose wire gets, and which channels it names.
 - That parts of a design that aren't joined are routed just as each would be alone.
 - The finished picture. Tests read the SVG of random designs back into shapes, and compare them with the design and its routes:
