@@ -89,7 +89,7 @@ A tangled design with 2,000 wires takes about a second, and one with 10,000 abou
 
 ## What's proved, and what's tested
 
-The proofs run from the design as it was read to the text in the tables' cells. They don't cover the SVG itself, and they say nothing about a run that stops with a panic.
+The proofs are mainly about the routes, and the counts, diameters and cutting lengths that come from them. Most of reading a design is only tested. So is most of what's shown: the picture, the pin tables' rows, the text of diameters and reasons, and any column of the two lists that isn't named under "Proved". The proofs say nothing about a run that crashes.
 
 **Checked on every run,** by a check that's proved to let no breach through and to refuse nothing else:
 - Incompatible wires never share a channel.
@@ -97,28 +97,31 @@ The proofs run from the design as it was read to the text in the tables' cells. 
 - A routed wire runs through an unbroken chain of channels between its own two connectors. It passes through no connector, and never uses a channel or a junction twice.
 - A wire that was routed by hand is on that route or else loose, even if the search is cut short.
 
-The search that proposes the routes isn't proved. A route that failed the check would stop the program before it drew anything. The check accepts any loose wire, so only tests say that a wire is routed when it can be.
+The search that proposes the routes isn't proved. If one of its routes failed the check, the program would stop before it drew anything. The check accepts any loose wire, so only tests say that a wire is routed when it can be.
 
 **Proved:**
 - Every wire is in the harness, routed or loose.
 - Each channel that has wires is in exactly one bundle, and no empty channel is in any.
 - A bundle is a chain of channels with the same wires all along it. It ends at connectors, or at junctions that wires reach by three channels or more.
 - Each bundle's count equals the number of wires routed through each of its channels, and its row in the list of bundles has that number.
-- The diameter of a twist, a channel or a bundle is the least number of hundredths that the rule above allows for the wires that are in it. It's unknown just when one of them has none.
-- The list of bundles has each one's diameter and narrowest bore. `--fit` has a row for each channel, with its count, diameter and bore. The figure in a `no room` reason is the channel's diameter with the loose wire added. Writing those numbers as text, and labeling the drawing with them, are only tested.
-- A bundle counts as noisy, or as sensitive, just when it has such a wire. Coloring and listing it that way are only tested.
+- The diameter of a twist, a channel or a bundle is the one that "Making wires fit" gives for the wires in it. It's unknown just when one of them has none.
+- The list of bundles has each one's diameter and narrowest bore. `--fit` has a row for each channel, with its count, diameter and bore.
+- The figure that's worked out for a `no room` reason is the channel's diameter with the loose wire added. That isn't always the least bore that would do, since other wires might move.
+- A bundle counts as noisy, or as sensitive, just when it has such a wire.
 - A cutting length is the route with its slack and both allowances, rounded up by less than a millimeter. A loose wire has none, and every other wire has one.
 - The cutting list has as many rows as there are wires. Each wire has a row with its name, and its cutting length or else a flag.
-- A pin table is made for every connector, with its name as the title. Its rows are only tested.
-- A `twist` or `apart` line marks every wire that it names. Grouping the wires into cables drops none, and puts those that are marked as one twist in one cable. The program holds only one route for a cable, so they can't part. That no other wire is marked or grouped with them is only tested.
+- A pin table is made for every connector, with its name as the title.
+- The wires of a `twist` line all take one route, or are loose together.
+- An `apart` line applies to every wire that it names, each on its own side of `from`.
 - A `route` line gives every wire that it names just the channels that it names, in that order or the reverse, and changes no wire's earlier route.
-- The drawing is saved only after a look at the file has found no design in it. Recognizing a design is only tested.
+- `-o` looks for a design in the file before it saves over it, and stops if it finds one. Recognizing a design is only tested, and **a design with a mistake in it isn't recognized, so it's replaced.**
 
 **Only tested:**
-- The rest of reading a design: splitting it into lines and words, looking up names, reading sizes, `noisy` and `sensitive`, and that other kinds of line leave those marks and routes alone. Also which `route` lines are mistakes.
-- That the routes have the fewest loose wires and the least wire, against a model that tries every path on small random designs. Those have twists of two to four wires, and `apart` lines with up to three on a side, and are tried with and without bores and routes by hand.
-- That a wire that was routed by hand is loose only if its twist, a bore or an earlier `route` line stops it, and never for the router's wires.
-- That no other wire is loose while it has a way with room and no incompatible wire, however soon the search stops.
+- The rest of reading a design: its lines, words and names, its lengths and sizes, `diameter` lines, `noisy` and `sensitive`, and which lines are mistakes.
+- That a `twist`, `apart` or `route` line applies to no wires but its own and those twisted with them, and that no other kind of line undoes it.
+- That the routes have the fewest loose wires and the least wire, against a model that tries every path on small random designs. Those have twists of two to four wires, and `apart` lines with up to three on a side, and are tried with and without bores and routes by hand. With bores and a few dozen wires, the routes often use more wire than they need, with no warning.
+- That a wire that was routed by hand is loose only if its twist, a bore or another wire that was routed by hand stops it, and never for the router's wires.
+- That the router leaves no wire loose that has a way with room and no incompatible wire, however soon the search stops.
 - Which reason a loose wire gets, and which channels it names.
 - That parts of a design that aren't joined are routed just as each would be alone.
 - The finished picture. Tests read the SVG of random designs back into shapes, and compare them with the design and its routes:
