@@ -88,6 +88,23 @@ test "no run replaces a design, whichever design it draws and however it gets it
   })
 }
 
+const one_wire = "connector A pins 1\nconnector B pins 1\nchannel slot A B 10\nwire w A.1 B.1\n"
+
+test "a design with a wrong `route` line isn't replaced" with scenarios {
+  with_tool(() => {
+    draft = one_wire + "route w via riser\n"
+    write_file("good.harness", one_wire)
+    write_file("draft", draft)
+    result = run_command("good.harness -o draft")
+    expect result.exit_code == 3 and result.stdout == "" and result.stderr.contains("draft")
+    expect read_file("draft") == draft
+    expect run_command("draft --fit") == CommandResult {
+      exit_code: 1,
+      stderr: "harness: line 5: no channel above is named `riser`\n",
+    }
+  })
+}
+
 test "a file that isn't a design is replaced" with scenarios {
   with_tool(() => {
     printed = run_command("lamp").stdout
