@@ -1,6 +1,7 @@
 // These tests run the real main on a simulated machine.
+import random
 import unix { FakeStderr }
-import server/scenarios { CommandResult, read_file, run_command, write_file }
+import server/scenarios { CommandResult, read_file, read_file_bytes, run_command, write_file }
 import ./sketch { Scale, random_sketch }
 
 const lamp = """
@@ -101,6 +102,41 @@ test "a design with a wrong `route` line isn't replaced" with scenarios {
     expect run_command("draft --fit") == CommandResult {
       exit_code: 1,
       stderr: "harness: line 5: no channel above is named `riser`\n",
+    }
+  })
+}
+
+type Encoding = utf8 | utf8_with_mark | latin1 | utf16_le | utf16_be
+
+// The text has only characters that Latin-1 has.
+fn encoded(text: Str, encoding: Encoding) -> List<u8> {
+  codes = text.char_list().map(c => u8(Int(c)))
+  match encoding {
+    :utf8 => copy text.bytes
+    :utf8_with_mark => concat(["\u{feff}", text])
+    :latin1 => codes
+    :utf16_le => [0xff, 0xfe] + codes.flat_map(code => [code, 0])
+    :utf16_be => [0xfe, 0xff] + codes.flat_map(code => [0, code])
+  }
+}
+
+test "no design is replaced, whatever its mistakes or its encoding" (seed: Int) with scenarios {
+  var rng = random.new(seed)
+  var design = random_sketch(seed, Scale { connectors: 3, junctions: 2, links: 4, leads: 3 }).text()
+  slips: List<Text> = ["x", " ", "\"", "\r", "\u{0}", "\nroute w0 via riser\n", "\n<svg "]
+  for _ in 0..rng.below(3) {
+    design.insert(rng.below(design.size), slips[rng.below(slips.size)])
+  }
+
+  openings: List<Text> = ["", "\n \n", "# Ø 4\n", "# <svg\n", "# CHANNEL\tWIRES\tDIAMETER\tBORE\n"]
+  design.insert(0, openings[rng.below(openings.size)])
+  with_tool(() => {
+    for encoding in Encoding.all {
+      write_file("mine", encoded(design, encoding))
+      for command in ["lamp -o mine", "lamp --fit -o mine"] {
+        expect run_command(command).exit_code == 3
+        expect read_file_bytes("mine") == encoded(design, encoding)
+      }
     }
   })
 }
