@@ -1,10 +1,7 @@
 # Notes
 
 ## Open questions about the spec
-The ticket on `route` doesn't say what happens when a route breaks rule 1, 2 or 9. Those rules win, and the wire is loose, with its reason, since it may take no other way. It's still a design, so the sheet is drawn and `-o` protects the file.
-1. Should that be a mistake instead?
-2. If two of my routes can't both be laid, because their wires are incompatible or don't fit together, the earlier `route` line keeps its way. Should it be whichever leaves fewer wires loose?
-3. Naming one wire of a twist routes the whole twist. Should I have to name them all?
+1. `-o /dev/stdout` and `-o /dev/stderr`, or their names in /dev/fd and /proc/self/fd, count as devices even if the shell sends them to a file. So `-o /dev/stdout >> log` adds to the log, and is refused only if that file is a correct design. With `1<> draft`, it prints over a draft, just as it would with no `-o`. Should these be refused like any other file?
 
 ## Rules that must always hold
 1. Wires that I declared incompatible never share a channel, and nor do a noisy wire and a sensitive one.
@@ -14,7 +11,7 @@ The ticket on `route` doesn't say what happens when a route breaks rule 1, 2 or 
 5. A wire that can't be routed is drawn loose and flagged, and has no cutting length. A wire is never loose while it has a way with room and with no incompatible wire. A wire that I routed by hand has only that one way.
 6. Nothing goes missing from the drawing: every connector has its pin table, every wire is in the cutting list, and no table covers another.
 7. The picture shows the harness that was routed: each bundle joins its own two ends, and each loose wire hangs from its own two pins.
-8. Saving a drawing or a `--fit` report with `-o` never replaces a design.
+8. Saving a drawing or a `--fit` report with `-o` never replaces a design, whatever its mistakes or its encoding.
 9. The wires in a channel never exceed its bore, even if the search is cut short.
 10. Every diameter shown is that of the wires really routed there.
 11. A wire that I routed by hand never takes any other way, even if the search is cut short. Nor is it ever loose to make way for the router's wires.
@@ -36,6 +33,6 @@ The ticket on `route` doesn't say what happens when a route breaks rule 1, 2 or 
 - A bundle is 1 pixel thick, and 2.5 more for each wire. If the thickest would be over 45 pixels, each wire counts for less, in every bundle alike. Its drawn length means nothing.
 - Lines end in LF or CR LF. A CR in the middle of a line is a mistake, even in a comment.
 - Only the first mistake in a design is reported, and nothing is then written. A missing diameter is looked for last, since any line that can't be read might have given it.
-- To `-o`, a design is any file that would be read without a mistake and isn't blank, whether or not it's the one being drawn. It leaves those alone, and any file that it can't read, and replaces all others.
+- To `-o`, a blank file has only UTF-8 white space, nothing may come before `<svg`, and the heading of `--fit` has to be the whole first line. It leaves alone any file that it can't read.
 - The warning that the search was cut short appears only if one of the router's wires is loose because of other wires, which are incompatible with it or leave it no room. No option makes the search longer.
 - The same design always gives the same drawing, on any machine.

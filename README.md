@@ -6,7 +6,9 @@ Routes a drone's wires through the channels of its airframe, keeps noisy wires a
     tmp/main examples/quad.harness -o tmp/quad.svg
     tmp/main examples/quad.harness --fit
 
-With no file it reads standard input, and with no `-o` it prints the SVG. Each loose wire also gets a warning on standard error. It exits with 0 if it made a drawing, even one with loose wires, with 1 for a mistake in the design, with 2 for a wrong option or a file that it can't read, and with 3 if it can't write the drawing, or if that would replace a design.
+With no file it reads standard input, and with no `-o` it prints the SVG. Each loose wire also gets a warning on standard error. It exits with 0 if it made a drawing, even one with loose wires, with 1 for a mistake in the design, with 2 for a wrong option or a file that it can't read, and with 3 if it can't write the drawing, or if `-o` may not replace the file.
+
+`-o` replaces a file only if it's empty or blank, begins with `<svg`, or begins with the heading line of `--fit`. It leaves any other file untouched, and names it, so a design is safe whatever its mistakes or its encoding. It also writes to devices and pipes.
 
 `--fit` gives text in place of the SVG, for the same routes, and all of the above holds for it too. It has a line for every channel in the order declared, with tabs between the fields. An unknown diameter or a missing bore is `-`.
 
@@ -114,7 +116,7 @@ The search that proposes the routes isn't proved. If one of its routes failed th
 - The wires of a `twist` line all take one route, or are loose together.
 - An `apart` line applies to every wire that it names, each on its own side of `from`.
 - A `route` line gives every wire that it names just the channels that it names, in that order or the reverse, and changes no wire's earlier route.
-- `-o` looks for a design in the file before it saves over it, and stops if it finds one. Recognizing a design is only tested, and **a design with a mistake in it isn't recognized, so it's replaced.**
+- `-o` asks whether it may write to a file before it saves there, and stops if it may not. Which files it may replace is only tested.
 
 **Only tested:**
 - The rest of reading a design: its lines, words and names, its lengths and sizes, `diameter` lines, `noisy` and `sensitive`, and which lines are mistakes.

@@ -3,8 +3,10 @@ import ./bundles { wire_counts, wires_through }
 import ./harness { Harness, is_diameter_in }
 import ./sizes { size_text }
 
+pub const heading = "CHANNEL\tWIRES\tDIAMETER\tBORE"
+
 pub fn report(harness: Harness) -> Text {
-  var text = "CHANNEL\tWIRES\tDIAMETER\tBORE\n"
+  var text = "{heading}\n"
   for row in rows(harness) {
     text.add("{row.name}\t{row.wire_count}\t{field(row.diameter)}\t{field(row.bore)}\n")
   }

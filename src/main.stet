@@ -27,23 +27,42 @@ fn read_input(file: cli.File?) -> Text {
   bytes.into_text() else fail Failure.bad_design("the design isn't UTF-8 text")
 }
 
-// This goes by what's in the file, since a pipe doesn't say where the design came from.
-fn holds_design(out: Path?) -> Bool {
-  path = out else return false
-  stat = io.stat(path) else return false
-  if stat.kind != :file or stat.size == 0 { return false }
-  text = io.read(path).into_text() else return false
+// Whether a file is blank, or is an earlier drawing or report. Anything else may be a design.
+fn is_replaceable(contents: [u8]) -> Bool {
+  contents.starts_with("<svg")
+    or contents.cut('\n').0.utf8()?.trim_suffix("\r") == fit.heading
+    or (contents.utf8() is some(text) and text.is_blank())
+}
+
+// These are printed to, and not replaced, even if the shell has sent them to a file.
+fn is_standard_stream(path: Path) -> Bool {
+  path.display() is "/dev/stdout" | "/dev/fd/1" | "/proc/self/fd/1"
+    or path.display() is "/dev/stderr" | "/dev/fd/2" | "/proc/self/fd/2"
+}
+
+fn is_correct_design(contents: [u8]) -> Bool {
+  text = contents.utf8() else return false
   _ = parse.parse(text) catch _ { return false }
-  not text.is_blank()
+  true
+}
+
+// This goes by what's in the file, since a pipe doesn't say where the design came from.
+fn may_write_to(path: Path) -> Bool {
+  stat = io.stat(path) else return true
+  if stat.kind != :file or stat.size == 0 { return true }
+  contents = io.read(path)
+  is_replaceable(contents) or (is_standard_stream(path) and not is_correct_design(contents))
 }
 
 fn write_output(out: Path?, output: Str) {
-  // The drawing is saved only where no design was found.
-  claim before io.save_or_print(path, _) { holds_design(path) returned false }
+  // The output is saved only where that was found to be safe.
+  claim before io.save_or_print(target, _) {
+    if target is some(path) { may_write_to(path) returned true }
+  }
 
   {
-    if holds_design(out) {
-      fail Failure.write_failed("the drawing would replace a design")
+    if out is some(path) and not may_write_to(path) {
+      fail Failure.write_failed("\"{path}\" isn't a drawing or a report, so it wasn't replaced")
     }
 
     io.save_or_print(out, add => add(output))

@@ -63,8 +63,11 @@ test "the drawing is printed, or saved, but never over a design" with scenarios 
     expect read_file("lamp.svg") == printed
 
     expect run_command("bad -o lamp.svg").exit_code == 1 and read_file("lamp.svg") == printed
-    expect run_command("lamp -o ./lamp")
-      == CommandResult { exit_code: 3, stderr: "harness: the drawing would replace a design\n" }
+    expect run_command("lamp -o ./lamp") == CommandResult {
+      exit_code: 3,
+      stderr: "harness: \"./lamp\" isn't a drawing or a report, so it wasn't replaced\n",
+    }
+
     expect read_file("lamp") == lamp
     expect run_command("lamp -o nowhere/lamp.svg").exit_code == 3
   })
@@ -141,14 +144,47 @@ test "no design is replaced, whatever its mistakes or its encoding" (seed: Int) 
   })
 }
 
-test "a file that isn't a design is replaced" with scenarios {
+test "a blank file, a drawing or a report is replaced, by a drawing or a report" with scenarios {
   with_tool(() => {
-    printed = run_command("lamp").stdout
-    others: List<List<u8>> = [[], [10], [0xff, 0], copy "to do".bytes, copy printed.bytes]
-    for contents in others {
-      write_file("old.svg", contents)
-      expect run_command("-o old.svg", input: lamp) == CommandResult {}
-      expect read_file("old.svg") == printed
+    texts: List<Text> = [
+      "",
+      "\n",
+      "\u{feff} \t\r\n",
+      run_command("lamp").stdout,
+      "CHANNEL\tWIRES\tDIAMETER\tBORE\nold\t1\t-\t-\n",
+      "CHANNEL\tWIRES\tDIAMETER\tBORE\r\n",
+      "CHANNEL\tWIRES\tDIAMETER\tBORE",
+    ]
+    options = each("", "--fit")
+    printed = run_command("lamp {options}").stdout
+    for contents in texts.map(text => copy text.bytes) + [encoded("<svg>Ø", :latin1)] {
+      write_file("last", contents)
+      expect run_command("{options} -o last", input: lamp) == CommandResult {}
+      expect read_file("last") == printed
+    }
+  })
+}
+
+test "any other file is left as it is, and is named" with scenarios {
+  texts: List<Text> = [
+    "to do",
+    "ÿ\u{0}",
+    "<sv",
+    " <svg>",
+    "<?xml version='1.0'?><svg>",
+    "CHANNEL slot A B 10\n",
+    "CHANNEL\tWIRES\tDIAMETER\tBORE\tNOTES\n",
+    "\nCHANNEL\tWIRES\tDIAMETER\tBORE\n",
+  ]
+  with_tool(() => {
+    for text in texts {
+      write_file("other.svg", encoded(text, :latin1))
+      expect run_command("lamp -o other.svg") == CommandResult {
+        exit_code: 3,
+        stderr: "harness: \"other.svg\" isn't a drawing or a report, so it wasn't replaced\n",
+      }
+
+      expect read_file_bytes("other.svg") == encoded(text, :latin1)
     }
   })
 }

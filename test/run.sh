@@ -33,7 +33,7 @@ cp "$example" design
 ln -s design link
 expect_exit 3 "$PROGRAM" design -o link
 expect_exit 3 "$PROGRAM" -o design < design
-expect_text err 'would replace a design'
+expect_text err "\"design\" isn't a drawing or a report"
 expect_exit 3 "$PROGRAM" -o link < design
 cat design | expect_exit 3 "$PROGRAM" -o design
 expect_exit 3 "$PROGRAM" -o design <> design
@@ -45,12 +45,27 @@ cp design copy
 expect_exit 3 "$PROGRAM" -o copy < design
 cmp copy "$example"
 
-# Any other file can be, and the design may come down a pipe.
-echo 'not a design' > other.svg
+# An earlier drawing can be, and the design may come down a pipe.
+echo '<svg/>' > other.svg
 expect_exit 0 "$PROGRAM" -o other.svg < design
 cmp other.svg quad.svg
 cat design | expect_exit 0 "$PROGRAM" -o other.svg
 cmp other.svg quad.svg
+
+# Devices and pipes are written to.
+expect_exit 0 "$PROGRAM" design -o /dev/null
+mkfifo pipe
+timeout 60 cat pipe > piped.svg &
+expect_exit 0 "$PROGRAM" design -o pipe
+wait
+cmp piped.svg quad.svg
+
+# So is standard output when it's added to a log, though not to a design.
+echo earlier > log
+"$PROGRAM" design -o /dev/stdout >> log 2> err
+echo earlier | cat - quad.svg | cmp - log
+expect_exit 3 sh -c '"$PROGRAM" design -o /dev/stdout >> design'
+cmp design "$example"
 
 printf 'junction hub\n\377\n' > in
 expect_exit 1 "$PROGRAM" in
