@@ -332,3 +332,21 @@ test "a wrong route is a mistake at its line, and nothing is printed" with scena
       == CommandResult { exit_code: 1, stderr: "harness: line {message}\n" }
   })
 }
+
+test "a gauge that's written as `#22` doesn't hide `sensitive`" with scenarios {
+  with_tool(() => {
+    expect run_command("--fit", input: """
+      connector A pins 1 2 3 4
+      connector B pins 1 2 3 4
+      channel slot A B 10
+      channel round A B 50
+      wire s A.1 B.1 #22 sensitive
+      wire m A.2 B.2 noisy
+      """)
+      == CommandResult {
+        exit_code: 1,
+        stderr: "harness: line 5: `#` and a digit would begin a comment: "
+          + "write a gauge as `22awg`, use quotes, or put a space after the `#`\n",
+      }
+  })
+}
