@@ -238,3 +238,36 @@ test "however its lines end, a design means the same, or is refused for a lone C
 
   expect design == parse(plain)
 }
+
+test "after any statement, a comment is refused if it could be a number, and otherwise ignored" (
+  seed: Int,
+) {
+  var rng = random.new(seed)
+  sketch = random_sketch(seed, Scale { connectors: 3, junctions: 2, links: 5, leads: 4 })
+  statements = sketch.with_routes(seed).text() + """
+    title "arm #1"
+    diameter 22awg 1.7
+    junction '#2' \\#3 j#4 j\\ #5 $'\\' #6'
+    """
+  plain = parse(statements)
+  tails: List<Text> = ["", "2 sensitive", "'s", " \\", " # 22", " see #22"]
+  for index in 0..statements.lines().size {
+    comment = "{rng.below(10)}{tails[rng.below(tails.size)]}"
+    for (opening, is_number) in [
+      (" #", true),
+      ("\t#", true),
+      (" # ", false),
+      (" ##", false),
+      (" #x", false),
+    ] {
+      var lines = statements.lines().map(line => copy line)
+      lines[index].add(opening + comment)
+      design = parse(lines.join("\n")) catch mistake {
+        expect is_number and mistake.line == index + 1 and mistake.message.contains("`22awg`")
+        continue
+      }
+
+      expect not is_number and design == plain
+    }
+  }
+}
