@@ -55,7 +55,7 @@ Here `tx` is sensitive, so it takes the clips, and `rx` goes with it.
 | `slack PERCENT` | Added to the length of each route. It's 3 unless given. |
 | `twist-slack PERCENT` | Added on top of the slack for twisted wires. It's 5 unless given. |
 
-Lengths are whole millimeters. Declare a name before you use it, and begin a comment with `#`. Words are quoted as in a shell, so put quotes around one that has a space, an apostrophe or a backslash, or that begins with `#`. The colors are black, brown, red, orange, yellow, green, blue, violet, gray, white and pink.
+Lengths are whole millimeters. Declare a name before you use it, and begin a comment with `#`. After a statement, a comment that begins with `#` and then at once a digit is a mistake, since `#22` looks like a gauge: write `22awg`, `"#22"` or `# 22`. Words are quoted as in a shell, so put quotes around one that has a space, an apostrophe or a backslash, or that begins with `#`. The colors are black, brown, red, orange, yellow, green, blue, violet, gray, white and pink.
 
 A wire between two pins of one connector is a jumper. Its length is just its two allowances, however far apart its pins are.
 

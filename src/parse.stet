@@ -54,6 +54,13 @@ fn Reader.read_line(edit self, line: Str) {
   }
 
   keyword = words.first() else return
+  if has_number_as_comment(line, words) {
+    fail @mistake(
+      "`#` and a digit would begin a comment: "
+        + "write a gauge as `22awg`, use quotes, or put a space after the `#`"
+    )
+  }
+
   rest = words[1..]
   match keyword {
     "title" => @title = @setting(keyword, rest)
@@ -70,6 +77,14 @@ fn Reader.read_line(edit self, line: Str) {
     "route" => @read_route(rest)
     else => fail @mistake("`{keyword}` isn't a statement")
   }
+}
+
+// Whether a comment after the line's words begins with `#` and a digit. Only shlex knows what's
+// quoted, so this disguises each such `#`, and sees whether the line then goes on past its words.
+fn has_number_as_comment(line: Str, words: [Text]) -> Bool {
+  var disguised = copy line
+  for digit in 0..=9 { disguised = disguised.replace("#{digit}", "_{digit}") }
+  disguised != line and shlex.split(disguised, skip_comments: true)?.size != words.size
 }
 
 // XML has no way to write most of these, even with an escape.

@@ -271,3 +271,21 @@ test "after any statement, a comment is refused if it could be a number, and oth
     }
   }
 }
+
+test "a number may begin a line that's only a comment, be quoted, or come later in a comment" {
+  design = parse("""
+      #1 arm
+    #22
+    connector FC pins "#22"
+    connector ESC pins S # 22
+    connector LED pins DIN # see #22
+    channel stack FC ESC 25 #short
+    channel arm ESC LED 120 #
+    """)
+  expect design.airframe.places.filter_map(place => place.connector?.pins.join(" "))
+    == ["#22", "S", "DIN"]
+}
+
+test "the comment is the mistake, and not the lack of the words that it hides" {
+  expect complaint("connector C pins #1 #2").starts_with("6: `#` and a digit")
+}
