@@ -350,3 +350,44 @@ test "a gauge that's written as `#22` doesn't hide `sensitive`" with scenarios {
       }
   })
 }
+
+const four_pins = "connector A pins 1 2 3 4\nconnector B pins 1 2 3 4\n"
+
+test "a wire that was routed by hand isn't told to make room for the router's" with scenarios {
+  with_tool(() => {
+    expect run_command(
+      "--fit",
+      input: four_pins + """
+        channel slot A B 10 bore 2.5
+        channel round A B 50
+        wire big A.1 B.1 2.6mm
+        wire m A.2 B.2 2.4mm
+        route big via slot
+        """,
+    )
+      == fit_result(
+        ["slot 1 2.40 2.50", "round 0 0.00 -"],
+        "harness: big is loose: no room: slot needs 2.60 mm\n",
+      )
+  })
+}
+
+test "loose wires that want one channel are told what they need together" with scenarios {
+  with_tool(() => {
+    result = run_command(
+      "--fit",
+      input: four_pins + """
+        junction foot
+        channel tube foot B 100 bore 4
+        channel deck A foot 40 bore 4.5
+        wire a A.1 B.1 2mm
+        wire b A.2 B.2 2mm
+        wire c A.3 B.3 2mm
+        wire d A.4 B.4 2mm
+        """,
+    )
+    reason = "no room: tube needs 5.00 mm, deck needs 5.00 mm"
+    warnings = ["c", "d"].map(wire => "harness: {wire} is loose: {reason}\n")
+    expect result == fit_result(["tube 2 4.00 4.00", "deck 2 4.00 4.50"], warnings.join(""))
+  })
+}
