@@ -1,0 +1,74 @@
+// These tests drill random designs out as their reasons say, and route them again.
+import ./sketch { Scale, Sketch, random_sketch }
+import ./specimen { Specimen, specimen_of }
+
+// Small enough that the search is never cut short.
+const crowded = Scale { connectors: 3, junctions: 2, links: 7, leads: 6 }
+
+// It has bores and routes by hand, and no incompatible wires.
+fn compatible_specimen(seed: Int) -> Specimen {
+  var sketch = random_sketch(seed, crowded).with_bores(seed).with_routes(seed)
+  sketch.aparts.clear()
+  for edit lead in sketch.leads { lead.noise = :plain }
+  specimen_of(sketch)
+}
+
+fn all_wires(sketch: Sketch) -> List<Int> { List.filled_by(sketch.leads.size, wire => Int(wire)) }
+
+// Each link that these wires' reasons name, with its figure.
+fn figures_for(specimen: Specimen, wires: [Int]) -> List<(Int, Int)> {
+  var figures = List<(Int, Int)>()
+  for wire in wires {
+    if specimen.placements[wire] is :routed(_) { continue }
+    named = specimen.reason_for(wire).strip_prefix("no room: ") else continue
+    for part in named.split_text(", ") {
+      words = part.words().list()
+      link = words[0][1..].to_int() else panic("a sketch numbers its links")
+      figure = words[2].replace(".", "").to_int() else panic("a figure has two decimals")
+      figures.push((link, figure))
+    }
+  }
+
+  figures
+}
+
+// The sketch with each named link drilled to its largest figure.
+fn drilled(specimen: Specimen) -> Sketch {
+  var sketch = specimen.sketch
+  for (link, figure) in figures_for(specimen, all_wires(sketch)).sorted() {
+    sketch.links[link].bore = figure
+  }
+
+  sketch
+}
+
+// Whether the router put this wire where one that was routed by hand lacks room.
+fn has_to_make_way(specimen: Specimen, wire: Int) -> Bool {
+  mine = specimen.sketch.routes.map(line => line.0)
+  not specimen.sketch.twist_of(wire).any(each => mine.has(each))
+    and figures_for(specimen, mine).any(((link, _)) => specimen.wires_in(link).has(wire))
+}
+
+test "drilling as told makes room for all the wires together, once the router's make way" (
+  seed: Int,
+) {
+  specimen = compatible_specimen(seed)
+  var sketch = drilled(specimen)
+  for wire, edit lead in sketch.leads {
+    // As a jumper, it takes up no room.
+    if has_to_make_way(specimen, wire) { lead.to = lead.from }
+  }
+
+  expect figures_for(specimen_of(sketch), all_wires(sketch)) == []
+}
+
+test "wires that were routed by hand need all of what they're told to drill" (seed: Int) {
+  specimen = compatible_specimen(seed)
+  mine = specimen.sketch.routes.map(line => line.0)
+  expect figures_for(specimen_of(drilled(specimen)), mine) == []
+  for (link, figure) in figures_for(specimen, mine) {
+    var sketch = drilled(specimen)
+    sketch.links[link].bore = figure - 1
+    expect figures_for(specimen_of(sketch), mine) != []
+  }
+}
