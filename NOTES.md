@@ -13,8 +13,9 @@
 7. The picture shows the harness that was routed: each bundle joins its own two ends, and each loose wire hangs from its own two pins.
 8. Saving a drawing or a `--fit` report with `-o` never replaces a design, whatever its mistakes or its encoding.
 9. The wires in a channel never exceed its bore, even if the search is cut short.
-10. Every diameter shown is that of the wires really routed there.
+10. Every diameter shown for a channel or a bundle is that of the wires really routed there.
 11. A wire that I routed by hand never takes any other way, even if the search is cut short. Nor is it ever loose to make way for the router's wires.
+12. If no wires are incompatible, drilling each named channel to its largest figure makes room for all the wires that lacked it, together, once the router's wires make way for mine.
 
 ## Other rules
 - Incompatible wires may meet at a junction, and end at the same connector. Only channels keep them apart.
@@ -24,9 +25,9 @@
 - Wires are twisted for their whole length. So a twist is loose, with its reason, if its wires join different connectors, are incompatible with each other, or are routed different ways by hand. A wire can be in only one twist.
 - A channel is from 1 mm to 1 km long. It holds wires whose diameter together is at most its bore, or any wires if it has none.
 - A size is written in plain digits, so `1e2` and `1.130` are mistakes. A bundle or a twist may come to more than 1000 mm.
-- A loose wire's reason is `no room` whenever it has a way with no incompatible wire, even if it, or its twist, is too thick for that way alone. Each figure is for adding just that wire or twist to the channel as routed, and not the other loose ones too.
+- A loose wire's reason is `no room` whenever it has a way with no incompatible wire, even if it, or its twist, is too thick for that way alone. A figure may be over 1000 mm, though a bore can't be.
 - My routes are laid in the order of their `route` lines, and within a line in the order of the cutting list. A twist goes at its first such line. One that's loose takes up no room, and keeps no wire out.
-- The reason for a loose wire of mine names only the channels where it's stopped by the ones laid before it, or by a bore alone, since the router's wires would make way. Its figures still count every wire that's there.
+- A loose wire of mine is said to meet an incompatible wire only in channels where one of mine was laid before it, since the router's wires would make way. If there are none, its reason is `no room`, and its figures count my later wires too.
 - If any wire has a diameter or any channel has a bore, the list of bundles has both `DIA mm` and `BORE mm`, even if one is all blank. Otherwise it has neither.
 - A junction is drawn only if wires reach it by three channels or more, as they do at a plain crossing. Otherwise the bundle runs on through it. A channel with no wires isn't drawn.
 - A bundle that closes a loop gets a branch of its own, which bends over to its far end, and may cross others.

@@ -67,7 +67,16 @@ One wire alone has its own diameter. Several have the larger of the two thickest
 
 The drawing labels each bundle with its diameter, unless one of its wires has none. The list of bundles has that too, and the narrowest bore along it. A bundle's thickness still shows its count.
 
-A wire that's loose for lack of room gets a reason such as `no room: tube needs 3.97 mm, deck needs 3.97 mm`. Those are the channels to drill out, on its shortest way with no incompatible wire. Each figure is the channel's diameter with that one wire, or its twist, added.
+A wire that's loose for lack of room gets a reason such as `no room: tube needs 3.97 mm, deck needs 3.97 mm`. Those are the channels to drill out, in the order declared.
+- Each such wire wants one way: its route by hand, or else a shortest way with no incompatible wire routed in it.
+- Its figure for a channel on that way is the diameter of the wires routed there, together with all such loose wires that want the channel, itself included.
+- That leaves out any that are incompatible with it or its twist. If it was routed by hand, it also leaves out all the router's wires, routed or loose. A twist counts as one thing, or is left out whole.
+- The reason names every channel on the way whose figure exceeds the bore.
+
+If no wires are incompatible, drilling each named channel to its largest figure makes room for all of them together, once the router's wires make way for those routed by hand. There are limits:
+- Less drilling elsewhere might do.
+- Drilling never lets incompatible wires share a channel, even if both name it.
+- One of the router's wires that makes way may then be loose itself.
 
 ## Routing a wire by hand
 

@@ -113,6 +113,9 @@ pub fn Cable.new(wires: [Wire]) -> Cable {
 
 pub fn Cable.is_twisted(self) -> Bool { @wires.size > 1 }
 
+// Each side that one of its wires is on.
+pub fn Cable.sides(self) -> List<Side> { Set.of(@wires.flat_map(wire => wire.sides)).keys() }
+
 // Whether none of its wires was given another route by hand.
 pub fn Cable.may_take(self, route: Route) -> Bool {
   not @wires.any(wire => wire.by_hand is some(given) and given.route != route)

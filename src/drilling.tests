@@ -42,11 +42,13 @@ fn drilled(specimen: Specimen) -> Sketch {
   sketch
 }
 
-// Whether the router put this wire where one that was routed by hand lacks room.
+// Whether the router put this wire on the route of one that was routed by hand and lacks room.
 fn has_to_make_way(specimen: Specimen, wire: Int) -> Bool {
-  mine = specimen.sketch.routes.map(line => line.0)
-  not specimen.sketch.twist_of(wire).any(each => mine.has(each))
-    and figures_for(specimen, mine).any(((link, _)) => specimen.wires_in(link).has(wire))
+  routes = specimen.sketch.routes
+  if routes.any(line => specimen.sketch.twist_of(wire).has(line.0)) { return false }
+  routes.any(((mine, links)) => {
+    figures_for(specimen, [mine]) != [] and links.any(link => specimen.wires_in(link).has(wire))
+  })
 }
 
 test "drilling as told makes room for all the wires together, once the router's make way" (

@@ -1,6 +1,6 @@
 // The routed harness. A router may propose any route, and only this module decides what's laid.
 import ./design { Airframe, Cable, ChannelId, Margins, PlaceId, Route, Side, Wire }
-import ./sizes { Packing, fit_by_diameter, fit_within, is_diameter_of, size_text }
+import ./sizes { Packing, fit_by_diameter, fit_within, is_diameter_of }
 
 part harness_proofs
 
@@ -8,8 +8,8 @@ part harness_proofs
 pub type Obstacle =
   | no_channels
   | blocked
-  // those that it doesn't fit in, on its route by hand or else the shortest way that isn't blocked
-  | no_room(List<ChannelId>)
+  // the way that it wants: its route by hand, or else the shortest that isn't blocked
+  | no_room(Route)
   | twisted_elsewhere
   | twisted_with_incompatible
   | twisted_with_other_route
@@ -25,6 +25,14 @@ pub fn Laid.channels(self) -> [ChannelId] {
 
   match @placement {
     :routed(route) => route.channels
+    :loose(_) => []
+  }
+}
+
+// The channels that the cable runs through, or would if they had room for it.
+pub fn Laid.wanted_channels(self) -> [ChannelId] {
+  match @placement {
+    :routed(route) | :loose(:no_room(route)) => route.channels
     :loose(_) => []
   }
 }
@@ -189,37 +197,6 @@ fn with_cable(packing: Packing?, cable: Cable) -> Packing? {
   claim is_with_cable(result, packing, cable)
 
   packing?.plus(try cable.diameter)
-}
-
-// Tells the user why the cable is loose.
-pub fn Harness.reason(self, cable: Cable, obstacle: Obstacle) -> Text {
-  match obstacle {
-    :no_channels => "no channels join its connectors"
-    :blocked => "every way to its connector carries an incompatible wire"
-    :no_room(channels) => {
-      needs = channels.map(id => {
-        "{@airframe.channels[id].name} needs {size_text(@bore_needed(id, cable))} mm"
-      })
-
-      "no room: {needs.join(", ")}"
-    }
-    :twisted_elsewhere => "twisted with a wire that joins other connectors"
-    :twisted_with_incompatible => "its twist holds incompatible wires"
-    :twisted_with_other_route => "twisted with a wire that has another route"
-    :route_blocked(channels) => {
-      names = channels.map(id => @airframe.channels[id].name)
-      "its route has an incompatible wire in {names.join(", ")}"
-    }
-  }
-}
-
-fn Harness.bore_needed(self, channel: ChannelId, cable: Cable) -> Int {
-  claim cable.diameter is some(added)
-    and is_diameter_of(result, things_in(@laid, channel) + [added])
-
-  packing =
-    with_cable(@packings[channel], cable) else panic("with bores, only a jumper has no diameter")
-  packing.diameter()
 }
 
 // Whether the channel has a wire on this side in it.

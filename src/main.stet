@@ -84,9 +84,9 @@ fn run(options: Options) {
 }
 
 fn warn_of_loose_wires(routing: router.Routing) {
-  for laid in routing.harness.laid {
-    :loose(obstacle) = laid.placement else continue
-    reason = routing.harness.reason(laid.cable, obstacle)
+  for at, laid in routing.harness.laid {
+    if laid.placement is :routed(_) { continue }
+    reason = routing.reasons[at]
     for wire in laid.cable.wires { io.print_error("harness: {wire.name} is loose: {reason}") }
   }
 

@@ -288,7 +288,7 @@ test "the other wires get the room that a wire routed by hand leaves" with scena
       """)
       == fit_result(["slot 2 3.00 3.00", "round 3 2.17 -"])
 
-    warnings = ["tx", "rx"].map(wire => "harness: {wire} is loose: no room: tube needs 3.00 mm\n")
+    warnings = ["tx", "rx"].map(wire => "harness: {wire} is loose: no room: tube needs 3.07 mm\n")
     expect run_command("--fit", input: """
       connector FC pins 9V TX RX
       connector GPS pins 9V TX RX

@@ -4,6 +4,7 @@ import ./harness { Harness, Laid, Obstacle, Placement }
 import ./parts
 import ./pathfinder { Pathfinder }
 import ./plan { Plan, Run, RunId }
+import ./reasons { reasons_of }
 import ./search
 import ./taken { Taken, taken_by }
 
@@ -11,7 +12,8 @@ import ./taken { Taken, taken_by }
 type Role = in_run(RunId) | by_hand(Placement) | hopeless(Obstacle)
 
 // `has_fewest_loose` is false if the search ran out of steps before it could be sure of that.
-pub data Routing { harness: Harness, has_fewest_loose: Bool }
+// `reasons` has an item for each of the harness's cables.
+pub data Routing { harness: Harness, reasons: List<Text>, has_fewest_loose: Bool }
 
 pub fn route(design: Design, step_limit: Int = search.usual_step_limit) -> Routing {
   // Every cable is in the harness once, routed or loose.
@@ -32,7 +34,7 @@ pub fn route(design: Design, step_limit: Int = search.usual_step_limit) -> Routi
     }
   }
 
-  Routing { harness, has_fewest_loose: outcome.has_fewest_loose }
+  Routing { harness, reasons: reasons_of(harness), has_fewest_loose: outcome.has_fewest_loose }
 }
 
 // Places the cables that have a route by hand, in the order of their `route` lines and before any
@@ -62,9 +64,11 @@ fn lay_along(edit harness: Harness, cable: Cable, way: Route) -> Placement {
 
   blocked = way.channels.filter(id => run.sides.any(side => harness.carries(id, side.opposite())))
   if not blocked.is_empty() { return :loose(:route_blocked(blocked.sorted())) }
-  full = way.channels.filter(id => not harness.has_room(id, laid))
-  if full.is_empty() { panic("a route by hand leads between its wire's connectors") }
-  :loose(:no_room(full.sorted()))
+  if way.channels.all(id => harness.has_room(id, laid)) {
+    panic("a route by hand leads between its wire's connectors")
+  }
+
+  :loose(:no_room(way))
 }
 
 fn placement_of(role: Role, plan: Plan, edit finder: Pathfinder) -> Placement {
@@ -81,9 +85,11 @@ fn obstacle_in(plan: Plan, id: RunId, edit finder: Pathfinder) -> Obstacle {
   run = plan.runs[id]
   way = finder.shortest(run.from, run.to, channel => plan.opposed_side(id, channel) is none)
     else return :blocked
-  full = way.route.channels.filter(channel => not plan.has_room(id, channel))
-  if full.is_empty() { panic("the router left a wire loose that has an open way") }
-  :no_room(full.sorted())
+  if way.route.channels.all(channel => plan.has_room(id, channel)) {
+    panic("the router left a wire loose that has an open way")
+  }
+
+  :no_room(way.route)
 }
 
 fn gather_runs(
@@ -138,7 +144,7 @@ fn run_of(cable: Cable) -> Run {
   Run {
     from: min(first.from.place, first.to.place),
     to: max(first.from.place, first.to.place),
-    sides: Set.of(cable.wires.flat_map(wire => wire.sides)).keys(),
+    sides: cable.sides(),
     wire_count: cable.wires.size,
     diameter: cable.diameter,
   }

@@ -217,10 +217,8 @@ test "sixteen arms that each have one channel for two incompatible wires don't s
 fn crowding(text: Str) -> Text {
   routing = route(parse(text))
   var reasons = List<Text>()
-  for laid in routing.harness.laid {
-    if laid.placement is :loose(obstacle) {
-      reasons.push_unique(routing.harness.reason(laid.cable, obstacle))
-    }
+  for at, laid in routing.harness.laid {
+    if laid.placement is :loose(_) { reasons.push_unique(routing.reasons[at]) }
   }
 
   if not routing.has_fewest_loose { reasons.push("cut short") }
@@ -274,13 +272,13 @@ const keel_and_side = plugs + "channel keel A B 100 bore 5\nchannel side A B 140
 
 test "forty like wires and two channels don't cut the search short" {
   expect crowding(keel_and_side + like_wires("w", 40, "1mm"))
-    == "keel 16 5.00 5.00; side 10 3.96 4.00; no room: keel needs 5.16 mm"
+    == "keel 16 5.00 5.00; side 10 3.96 4.00; no room: keel needs 6.85 mm"
 }
 
 test "nor do twenty noisy wires and twenty sensitive ones" {
   wires = like_wires("m", 20, "1mm noisy") + like_wires("s", 20, "0.9mm sensitive")
   expect crowding(keel_and_side + wires)
-    == "keel 19 4.91 5.00; side 10 3.96 4.00; no room: side needs 4.15 mm; no room: keel needs 5.04 mm"
+    == "keel 19 4.91 5.00; side 10 3.96 4.00; no room: side needs 5.60 mm; no room: keel needs 5.04 mm"
 }
 
 test "a wire that's too thick for any way leaves no doubt, however soon the search stops" {
@@ -291,7 +289,9 @@ test "a wire that's too thick for any way leaves no doubt, however soon the sear
       + like_wires("fat", 1, "6mm")
   )
   routing = route(design, step_limit: 0)
-  expect routing.has_fewest_loose and routing.harness.laid[2].placement == :loose(:no_room([0]))
+  expect routing.has_fewest_loose
+    and routing.harness.laid[2].placement
+      == :loose(:no_room(Route { places: [0, 1], channels: [0] }))
 }
 
 // Forty wires from 1.39 mm down to 1 mm. The 22 thinnest take 26.95 of the 27.30 square
@@ -385,16 +385,44 @@ test "a wire with no room on its route is loose, though another way is open, and
 
   wires = like_wires("fat", 1, "4mm noisy") + like_wires("s", 1, "1mm sensitive")
   expect crowding(text + wires + "route fat0 via slot")
-    == "slot 1 1.00 3.00; round 0 0.00 -; no room: slot needs 5.16 mm"
+    == "slot 1 1.00 3.00; round 0 0.00 -; no room: slot needs 4.00 mm"
 }
 
 test "forty wires around one that was routed by hand don't cut the search short" {
   mine = like_wires("mine", 1, "2mm") + "route mine0 via keel\n"
   expect crowding(keel_and_side + like_wires("w", 40, "1mm") + mine)
-    == "keel 13 5.00 5.00; side 10 3.96 4.00; no room: keel needs 5.16 mm"
+    == "keel 13 5.00 5.00; side 10 3.96 4.00; no room: keel needs 7.29 mm"
 
   // That leaves 23.30 square millimeters. The 19 thinnest take 22.63, and the 20 thinnest 24.05.
   routing = route(parse(unlike_wires() + mine), step_limit: 1_000_000)
   expect routing.harness.laid.count(laid => laid.placement is :routed(_)) == 1 + 19
   expect routing.has_fewest_loose
+}
+
+const thin_slot = plugs + "channel slot A B 10 bore 1\n"
+
+test "a figure leaves out incompatible wires, and the whole of their twists" {
+  text = thin_slot + like_wires("m", 2, "2mm noisy") + like_wires("video", 1, "1.8mm sensitive")
+  expect crowding(text)
+    == "slot 0 0.00 1.00; no room: slot needs 4.00 mm; no room: slot needs 1.80 mm"
+  expect crowding(text + like_wires("ground", 1, "1.2mm") + "twist video0 ground0")
+    == "slot 0 0.00 1.00; no room: slot needs 4.00 mm; no room: slot needs 3.00 mm"
+}
+
+test "a loose wire that was routed by hand counts in the router's figures, and not the reverse" {
+  expect crowding(thin_slot + like_wires("w", 2, "2mm") + "route w0 via slot")
+    == "slot 0 0.00 1.00; no room: slot needs 2.00 mm; no room: slot needs 4.00 mm"
+}
+
+test "a wire from a later `route` line counts in a figure, unless it's incompatible" {
+  (noise, figure) = each(("", "2.58"), ("sensitive", "2.00"))
+  wires = like_wires("m", 1, "2mm noisy") + like_wires("s", 1, "0.5mm {noise}")
+  expect crowding(thin_slot + wires + "route m0 via slot\nroute s0 via slot")
+    == "slot 1 0.50 1.00; no room: slot needs {figure} mm"
+}
+
+test "a channel isn't named for a route by hand if only the router's wires crowd it" {
+  channels = "junction hub\nchannel wide A hub 10 bore 3\nchannel thin hub B 10 bore 1\nchannel far hub B 50\n"
+  expect crowding(plugs + channels + like_wires("w", 2, "2mm") + "route w0 via wide thin")
+    == "wide 1 2.00 3.00; thin 0 0.00 1.00; far 1 2.00 -; no room: thin needs 2.00 mm"
 }

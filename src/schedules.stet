@@ -158,7 +158,8 @@ spec fn lists_cuts(rows: [Row], wires: [Wire], cut: Int?) -> Bool {
   }
 }
 
-pub fn Schedules.cutting_list(self, margins: Margins) -> Grid {
+// `reasons` has an item for each cable.
+pub fn Schedules.cutting_list(self, margins: Margins, reasons: [Text]) -> Grid {
   // Every wire has a row with its length, or with a flag if it's loose, and there are no other
   // rows.
   claim every laid in @harness.laid {
@@ -180,7 +181,7 @@ pub fn Schedules.cutting_list(self, margins: Margins) -> Grid {
       invariant lists_cuts(rows, laid.cable.wires[..done], length)
 
       route = match laid.placement {
-        :loose(obstacle) => cell(@harness.reason(laid.cable, obstacle))
+        :loose(_) => cell(reasons[at])
         :routed(way) if way.channels.is_empty() => cell("jumper")
         :routed(way) => cell(@bundles_along(way, wire.from.place).join(" "))
       }

@@ -61,8 +61,10 @@ fn diameter_in(sketch: Sketch, choices: [Choice], link: Int) -> Int {
   sketch.diameter_of(wires.keys()) else panic("with bores, every wire has a diameter")
 }
 
+fn length_of(sketch: Sketch, path: [Int]) -> Int { path.sum(id => sketch.links[id].length) }
+
 fn cost_of(sketch: Sketch, choices: [Choice]) -> (Int, Int) {
-  length = choices.sum(choice => choice.map(path => path.sum(id => sketch.links[id].length)) else 0)
+  length = choices.sum(choice => choice.map(path => length_of(sketch, path)) else 0)
   (choices.count(choice => choice is none), length)
 }
 
@@ -304,80 +306,88 @@ test "the search keeps clear of what's taken, and knows how many wires that leav
   expect outcome.has_fewest_loose and outcome.plan.cost == Cost { loose_wires: 2, wire_length: 20 }
 }
 
-// The reasons that a loose wire may be given. There are several if ways tie.
-fn reasons_for(sketch: Sketch, choices: [Choice], wire: Int) -> List<Text> {
+// Why a wire is loose. If that's for lack of room, it wants one of some paths, which tie.
+type Cause = lacks_room(List<List<Int>>) | other(Text)
+
+fn cause_for(sketch: Sketch, choices: [Choice], wire: Int) -> Cause {
   twist = sketch.twist_of(wire)
   if twist.any(each => ends_of(sketch, each) != ends_of(sketch, wire)) {
-    return ["twisted with a wire that joins other connectors"]
+    return :other("twisted with a wire that joins other connectors")
   }
 
   if twist.any(a => twist.any(b => sketch.must_be_apart(a, b))) {
-    return ["its twist holds incompatible wires"]
+    return :other("its twist holds incompatible wires")
   }
 
   if sketch.routes.find_where(line => twist.has(line.0)) is some(line) {
-    return [reason_by_hand(sketch, choices, line)]
+    return cause_by_hand(sketch, line)
   }
 
-  if paths_for(sketch, wire).is_empty() { return ["no channels join its connectors"] }
-  var found = List<(Int, Text)>()
-  for path in paths_for(sketch, wire) {
-    changed = with_twist_on(sketch, choices, wire, path)
-    if not go_together_in_pairs(sketch, changed) { continue }
-    needs = path.filter_map(link => {
-      diameter = diameter_in(sketch, changed, link)
-      if diameter > try sketch.links[link].bore {
-        "c{link} needs {decimal(diameter)} mm"
-      } else {
-        none
-      }
-    })
-
-    found.push((path.sum(link => sketch.links[link].length), "no room: {needs.join(", ")}"))
-  }
-
-  shortest = found.map(each => each.0).min()
-    else return ["every way to its connector carries an incompatible wire"]
-  found.filter(each => each.0 == shortest).map(each => each.1)
+  if paths_for(sketch, wire).is_empty() { return :other("no channels join its connectors") }
+  open = paths_for(sketch, wire)
+    .filter(path => go_together_in_pairs(sketch, with_twist_on(sketch, choices, wire, path)))
+  shortest = open.map(path => length_of(sketch, path)).min()
+    else return :other("every way to its connector carries an incompatible wire")
+  :lacks_room(open.filter(path => length_of(sketch, path) == shortest))
 }
 
 // Why the wire of this `route` line is loose. Only earlier lines can be in its way.
-fn reason_by_hand(sketch: Sketch, choices: [Choice], line: Size) -> Text {
+fn cause_by_hand(sketch: Sketch, line: Size) -> Cause {
   wire = sketch.routes[line].0
-  [path] = given_paths(sketch, wire) else return "twisted with a wire that has another route"
+  [path] =
+    given_paths(sketch, wire) else return :other("twisted with a wire that has another route")
   blocked = path.filter(link => {
     not go_together_in_pairs(sketch, with_twist_on(sketch, hand_choices(sketch, line), wire, [
       link,
     ]))
   })
 
-  if not blocked.is_empty() {
-    return "its route has an incompatible wire in {blocked.map(link => "c{link}").join(", ")}"
-  }
+  if blocked.is_empty() { return :lacks_room([path]) }
+  :other("its route has an incompatible wire in {blocked.map(link => "c{link}").join(", ")}")
+}
 
-  at_its_turn = with_twist_on(sketch, hand_choices(sketch, line), wire, path)
-  in_the_end = with_twist_on(sketch, choices, wire, path)
-  needs = path
-    .filter(
-      link => sketch.links[link].bore is some(bore)
-        and diameter_in(sketch, at_its_turn, link) > bore
-    )
-    .map(link => "c{link} needs {decimal(diameter_in(sketch, in_the_end, link))} mm")
+// `paths` has the links that each wire is routed in, or wants.
+fn no_room_reason(sketch: Sketch, paths: [List<Int>], wire: Int) -> Text {
+  counted = List.filled_by(paths.size, other => Int(other)).filter(other => {
+    is_incompatible =
+      sketch.twist_of(wire).any(a => sketch.twist_of(other).any(b => sketch.must_be_apart(a, b)))
+    makes_way = given_paths(sketch, other).is_empty() and not given_paths(sketch, wire).is_empty()
+    not is_incompatible and not makes_way
+  })
+
+  needs = paths[wire].filter_map(link => {
+    figure = try sketch.diameter_of(counted.filter(other => paths[other].has(link)))
+    if figure > try sketch.links[link].bore { "c{link} needs {decimal(figure)} mm" } else { none }
+  })
+
   "no room: {needs.join(", ")}"
 }
 
 fn expect_true_reasons(sketch: Sketch) {
   specimen = specimen_of(sketch)
-  choices = checked_choices(specimen.sketch, router.Routing {
+  choices = checked_choices(sketch, router.Routing {
     harness: specimen.harness,
+    reasons: specimen.reasons,
     has_fewest_loose: true,
+  })
+
+  // Where ways tie, the router says which one is wanted, and that's checked below.
+  paths = specimen.placements.map(placement => match placement {
+    :routed(way) | :loose(:no_room(way)) => way.channels.map(id => Int(id)).sorted()
+    :loose(_) => []
   })
 
   rows = specimen.picture.rows("Cutting list")
   for wire, choice in choices {
     if choice is not none { continue }
     row = rows.first_where(each => each.under("WIRE") == "w{wire}") else panic("it's listed")
-    expect reasons_for(specimen.sketch, choices, wire).has(row.under("ROUTE"))
+    match cause_for(sketch, choices, wire) {
+      :other(reason) => expect row.under("ROUTE") == reason
+      :lacks_room(wanted) => {
+        expect wanted.has(paths[wire])
+        expect row.under("ROUTE") == no_room_reason(sketch, paths, wire)
+      }
+    }
   }
 }
 

@@ -17,7 +17,7 @@ pub fn draw(design: Design, routing: Routing) -> Text {
   schedules = Schedules.new(routing.harness)
   tree = diagram.draw(schedules)
   bundles = schedules.bundle_list().draw()
-  cuts = schedules.cutting_list(design.margins)
+  cuts = schedules.cutting_list(design.margins, routing.reasons)
     .draw_panels(tree.width - spacing - bundles.width, spacing)
   page = stacked([
     heading(design, routing, schedules),

@@ -6,11 +6,12 @@ import ./router
 import ./sheet
 import ./sketch { Scale, Sketch, random_sketch }
 
-// `placements` has an entry for each of the sketch's leads.
+// `placements` has an entry for each of the sketch's leads, and `reasons` for each cable.
 pub data Specimen {
   sketch: Sketch,
   placements: List<Placement>,
   harness: Harness,
+  reasons: List<Text>,
   picture: Picture,
 }
 
@@ -37,7 +38,7 @@ pub fn specimen_of(sketch: Sketch) -> Specimen {
   })
 
   picture = read_picture(sheet.draw(design, routing))
-  Specimen { sketch, placements, harness: routing.harness, picture }
+  Specimen { sketch, placements, harness: routing.harness, reasons: routing.reasons, picture }
 }
 
 // The numbers of the wires whose routes use this link.
@@ -47,11 +48,11 @@ pub fn Specimen.wires_in(self, link: Int) -> List<Int> {
   })
 }
 
-// Why a loose wire is loose, as the harness has it.
+// Why a loose wire is loose, as the router has it.
 pub fn Specimen.reason_for(self, wire: Int) -> Text {
-  for laid in @harness.laid {
-    if laid.placement is :loose(obstacle) and laid.cable.wires.any(each => each.name == "w{wire}") {
-      return @harness.reason(laid.cable, obstacle)
+  for at, laid in @harness.laid {
+    if laid.placement is :loose(_) and laid.cable.wires.any(each => each.name == "w{wire}") {
+      return @reasons[at]
     }
   }
 
