@@ -1,27 +1,87 @@
 // Works out how far to drill the channels that loose wires have no room in.
 import ./design { Cable, ChannelId, Side }
-import ./harness { Harness }
-import ./sizes { Packing }
+import ./harness { Harness, Laid, are_incompatible }
+import ./sizes { Diameter, Packing, fit_by_diameter, fit_within, is_diameter_of }
 
-// A channel to drill out, and the diameter that it has to hold.
-pub data Need { channel: ChannelId, figure: Int }
+part drilling_proofs
 
-// What each of the harness's cables needs, in the order that the channels were declared.
-pub fn needs_of(harness: Harness) -> List<List<Need>> {
-  kinds = harness.laid.map(laid => kind_of(laid.cable))
-  var needs = List.filled(harness.laid.size, List<Need>())
-  for channel, users in users_of(harness) {
+// The channels to drill out for one cable, in the order declared, each with its figure.
+pub type Needs = Map<ChannelId, Int>
+
+// Whether the cable is loose for lack of room, and the channel is on the way that it wants.
+spec fn wants(one: Laid, channel: ChannelId) -> Bool {
+  one.placement is :loose(:no_room(way)) and way.channels.has(channel)
+}
+
+// The cables that are routed in the channel, or want it.
+spec fn users_in(laid: [Laid], channel: ChannelId) -> [Laid] {
+  laid.filter(one => one.channels().has(channel) or wants(one, channel))
+}
+
+spec fn is_by_hand(cable: Cable) -> Bool {
+  any wire in cable.wires { wire.by_hand is not none }
+}
+
+spec fn are_apart(one: Cable, other: Cable) -> Bool {
+  any a in one.wires {
+    any b in other.wires { are_incompatible(a, b) }
+  }
+}
+
+spec fn counts_for(own: Cable, other: Cable) -> Bool {
+  not are_apart(own, other) and (is_by_hand(other) or not is_by_hand(own))
+}
+
+// The diameters that go into the cable's figure for a channel with these users.
+spec fn things_for(own: Cable, users: [Laid]) -> [Int] {
+  users.filter(other => counts_for(own, other.cable)).map(other => other.cable.diameter else 0)
+}
+
+// A cable names just the channels that it wants whose figure exceeds the bore.
+spec fn is_need(need: Int?, harness: Harness, one: Laid, channel: ChannelId) -> Bool {
+  bore = harness.airframe.channels.get(channel)?.bore else return need is none
+  if not wants(one, channel) { return need is none }
+  things = things_for(one.cable, users_in(harness.laid, channel))
+  figure = need else return fit_within(things, bore)
+  is_diameter_of(figure, things) and figure > bore
+}
+
+// What each of the harness's cables needs.
+pub fn needs_of(harness: Harness) -> List<Needs> {
+  claim result.size == harness.laid.size
+  claim every at, one in harness.laid {
+    every channel: ChannelId { is_need(result[at].get(channel), harness, one, channel) }
+  }
+
+  var crowds = rivals_of(harness).map(rivals => Crowd { rivals }), needs = List<Needs>()
+  for one in harness.laid {
+    invariant are_crowds_of(crowds, harness)
+
+    needs.push(needs_for(harness, one, edit crowds))
+  }
+
+  needs
+}
+
+fn needs_for(harness: Harness, one: Laid, edit crowds: [Crowd]) -> Needs {
+  proved require are_crowds_of(crowds, harness)
+  claim are_crowds_of(crowds, harness)
+  claim every channel: ChannelId { is_need(result.get(channel), harness, one, channel) }
+
+  var needs = Map<ChannelId, Int>()
+  :loose(:no_room(way)) = one.placement else return needs
+  own = kind_of(one.cable)
+  wanted = way.channels.sorted()
+  for done, channel in wanted {
+    invariant are_crowds_of(crowds, harness)
+    invariant every each in wanted[..done] { is_need(needs.get(each), harness, one, each) }
+    invariant every each, _ in needs { wanted[..done].has(each) }
+
     bore = harness.airframe.channels[channel].bore else continue
-    rivals =
-      users.map(at => Rival { kind: kinds[at], diameter: diameter_of(harness.laid[at].cable) })
-
-    // Thousands of cables may want one channel, so a figure is worked out once for each kind.
-    var figures = Map<Kind, Int>()
-    for at in users {
-      if harness.laid[at].placement is :routed(_) { continue }
-      figure = figures.get_or_insert_by(kinds[at], () => figure_among(rivals, kinds[at]))
-      if figure > bore { needs[at].push(Need { channel, figure }) }
-    }
+    figure = crowds[channel].figure_for(own)
+    proof same_things(crowds[channel].rivals, users_in(harness.laid, channel), own, one.cable)
+    proof fit_by_diameter(things_among(crowds[channel].rivals, own), figure, bore)
+    if figure > bore { needs[channel] = figure }
   }
 
   needs
@@ -30,38 +90,73 @@ pub fn needs_of(harness: Harness) -> List<List<Need>> {
 // All that decides whether one cable counts in another's figure.
 type Kind { sides: List<Side>, is_by_hand: Bool }
 
-// A cable that's routed in a channel, or wants it.
-type Rival { kind: Kind, diameter: Int }
-
 fn kind_of(cable: Cable) -> Kind {
+  claim is_kind_of(result, cable)
+
   Kind { sides: cable.sides(), is_by_hand: cable.wires.any(wire => wire.by_hand is not none) }
-}
-
-fn diameter_of(cable: Cable) -> Int {
-  cable.diameter else panic("with bores, only a jumper has no diameter")
-}
-
-// For each channel, the positions of the cables that are routed in it or want it.
-fn users_of(harness: Harness) -> List<List<Size>> {
-  var users = List.filled(harness.airframe.channels.size, List<Size>())
-  for at, laid in harness.laid {
-    for channel in laid.wanted_channels() { users[channel].push(at) }
-  }
-
-  users
-}
-
-fn figure_among(rivals: [Rival], own: Kind) -> Int {
-  var packing = Packing.new()
-  for rival in rivals {
-    if own.counts(rival.kind) { packing = packing.plus(rival.diameter) }
-  }
-
-  packing.diameter()
 }
 
 // The router's cables would make way for one that was routed by hand, and no drilling would let
 // incompatible ones in together.
 fn Kind.counts(self, other: Kind) -> Bool {
   (other.is_by_hand or not @is_by_hand) and not @sides.any(side => other.sides.has(side.opposite()))
+}
+
+// A cable that's routed in a channel, or wants it.
+type Rival { kind: Kind, diameter: Int? }
+
+fn rivals_of(harness: Harness) -> List<List<Rival>> {
+  claim result.size == harness.airframe.channels.size
+  claim every channel, rivals in result { stand_for(rivals, users_in(harness.laid, channel)) }
+
+  var found = List.filled(harness.airframe.channels.size, List<Rival>())
+  for at, one in harness.laid {
+    invariant every channel, rivals in found {
+      stand_for(rivals, users_in(harness.laid[..at], channel))
+    }
+
+    add_rival(edit found, Set.of(one.wanted_channels()), Rival {
+      kind: kind_of(one.cable),
+      diameter: one.cable.diameter,
+    })
+  }
+
+  found
+}
+
+fn add_rival(edit found: [List<Rival>], channels: Set<ChannelId>, rival: Rival) {
+  claim every channel, rivals in found {
+    rivals
+      == if channels.has(channel) { (old found)[channel] + [rival] } else { (old found)[channel] }
+  }
+
+  for channel in channels {
+    invariant every each, rivals in found {
+      is_done = channels.has(each) and not _rest.has(each)
+      rivals == if is_done { (old found)[each] + [rival] } else { (old found)[each] }
+    }
+
+    found[channel].push(rival)
+  }
+}
+
+// One channel's rivals. There may be thousands, so a figure is worked out once for each kind.
+type Crowd { rivals: List<Rival>, figures: Map<Kind, Int> = Map() }
+  claim every kind, figure in @figures { is_diameter_of(figure, things_among(@rivals, kind)) }
+
+fn Crowd.figure_for(edit self, own: Kind) -> Int {
+  claim @rivals == old @rivals and is_diameter_of(result, things_among(@rivals, own))
+
+  if @figures.get(own) is some(known) { return known }
+  var packing = Packing.new()
+  for done, rival in @rivals {
+    invariant packing.things == things_among(@rivals[..done], own)
+
+    diameter = rival.diameter else panic("with bores, only a jumper has no diameter")
+    if own.counts(rival.kind) { packing = packing.plus(diameter) }
+  }
+
+  figure = packing.diameter()
+  @figures[own] = figure
+  figure
 }

@@ -110,7 +110,7 @@ spec fn are_opposed(a: Side, b: Side) -> Bool {
   }
 }
 
-spec fn are_incompatible(a: Wire, b: Wire) -> Bool {
+pub spec fn are_incompatible(a: Wire, b: Wire) -> Bool {
   any one in a.sides {
     any other in b.sides { are_opposed(one, other) }
   }

@@ -1,6 +1,6 @@
 // Tells the user why cables are loose.
 import ./design { Airframe }
-import ./drilling { Need, needs_of }
+import ./drilling { Needs, needs_of }
 import ./harness { Harness, Obstacle }
 import ./sizes { size_text }
 
@@ -13,15 +13,12 @@ pub fn reasons_of(harness: Harness) -> List<Text> {
   })
 }
 
-fn reason(airframe: Airframe, obstacle: Obstacle, needs: [Need]) -> Text {
+fn reason(airframe: Airframe, obstacle: Obstacle, needs: Needs) -> Text {
   match obstacle {
     :no_channels => "no channels join its connectors"
     :blocked => "every way to its connector carries an incompatible wire"
     :no_room(_) => {
-      parts = needs.map(need => {
-        "{airframe.channels[need.channel].name} needs {size_text(need.figure)} mm"
-      })
-
+      parts = needs.map((id, figure) => "{airframe.channels[id].name} needs {size_text(figure)} mm")
       "no room: {parts.join(", ")}"
     }
     :twisted_elsewhere => "twisted with a wire that joins other connectors"
