@@ -118,6 +118,7 @@ The search that proposes the routes isn't proved. If one of its routes failed th
 - The diameter of a twist, a channel or a bundle is the one that "Making wires fit" gives for the wires in it. It's unknown just when one of them has none.
 - The list of bundles has each one's diameter and narrowest bore. `--fit` has a row for each channel, with its count, diameter and bore.
 - Given the way that each loose wire wants, the figures that are worked out for its `no room` reason are those that "Making wires fit" gives, for just the channels on that way where they exceed the bore.
+- If no wires are incompatible, a channel that's drilled to its largest figure, or that no reason names, holds all the wires that are routed in it or want it, together. That leaves out the router's wires that run through a channel which a loose wire routed by hand wants.
 - A bundle counts as noisy, or as sensitive, just when it has such a wire.
 - A cutting length is the route with its slack and both allowances, rounded up by less than a millimeter. A loose wire has none, and every other wire has one.
 - The cutting list has as many rows as there are wires. Each wire has a row with its name, and its cutting length or else a flag.
@@ -134,6 +135,7 @@ The search that proposes the routes isn't proved. If one of its routes failed th
 - That a wire that was routed by hand is loose only if its twist, a bore or another wire that was routed by hand stops it, and never for the router's wires.
 - That the router leaves no wire loose that has a way with room and no incompatible wire, however soon the search stops.
 - Which reason a loose wire gets, which way it wants, which channels are said to have an incompatible wire, and the order of the channels in a reason.
+- That a small design with no incompatible wires, drilled as told and routed again without the wires that have to make way, has none loose for lack of room. Wires that were routed by hand need every hundredth of their figures.
 - That parts of a design that aren't joined are routed just as each would be alone.
 - The finished picture. Tests read the SVG of random designs back into shapes, and compare them with the design and its routes:
   - each bundle joins the frames of its own two ends, with the right count, length, diameter, color and thickness;

@@ -1,7 +1,9 @@
 // Works out how far to drill the channels that loose wires have no room in.
 import ./design { Cable, ChannelId, Side }
 import ./harness { Harness, Laid, are_incompatible }
-import ./sizes { Diameter, Packing, fit_by_diameter, fit_within, is_diameter_of }
+import ./sizes {
+  Diameter, Packing, fit_by_diameter, fit_within, is_diameter_of, pairs_fit, squares_of,
+}
 
 part drilling_proofs
 
@@ -32,9 +34,11 @@ spec fn counts_for(own: Cable, other: Cable) -> Bool {
   not are_apart(own, other) and (is_by_hand(other) or not is_by_hand(own))
 }
 
+spec fn diameters_of(laid: [Laid]) -> [Int] { laid.map(one => one.cable.diameter else 0) }
+
 // The diameters that go into the cable's figure for a channel with these users.
 spec fn things_for(own: Cable, users: [Laid]) -> [Int] {
-  users.filter(other => counts_for(own, other.cable)).map(other => other.cable.diameter else 0)
+  diameters_of(users.filter(other => counts_for(own, other.cable)))
 }
 
 // A cable names just the channels that it wants whose figure exceeds the bore.
@@ -46,12 +50,15 @@ spec fn is_need(need: Int?, harness: Harness, one: Laid, channel: ChannelId) -> 
   is_diameter_of(figure, things) and figure > bore
 }
 
+spec fn are_needs_of(needs: [Needs], harness: Harness) -> Bool {
+  needs.size == harness.laid.size and every at, one in harness.laid {
+    every channel: ChannelId { is_need(needs[at].get(channel), harness, one, channel) }
+  }
+}
+
 // What each of the harness's cables needs.
 pub fn needs_of(harness: Harness) -> List<Needs> {
-  claim result.size == harness.laid.size
-  claim every at, one in harness.laid {
-    every channel: ChannelId { is_need(result[at].get(channel), harness, one, channel) }
-  }
+  claim are_needs_of(result, harness)
 
   var crowds = rivals_of(harness).map(rivals => Crowd { rivals }), needs = List<Needs>()
   for one in harness.laid {
@@ -61,6 +68,54 @@ pub fn needs_of(harness: Harness) -> List<Needs> {
   }
 
   needs
+}
+
+// Whether the router put the cable in a channel that one which was routed by hand wants.
+spec fn makes_way(one: Laid, laid: [Laid]) -> Bool {
+  not is_by_hand(one.cable) and any channel in one.channels() {
+    any mine in laid { is_by_hand(mine.cable) and wants(mine, channel) }
+  }
+}
+
+// If no wires are incompatible, a channel that's drilled to its largest figure holds all that are
+// routed in it or want it, together, once the router's make way.
+pub proof fn drilling_makes_room(
+  harness: Harness,
+  needs: [Needs],
+  channel: ChannelId,
+  drilled: Int,
+) {
+  require are_needs_of(needs, harness)
+  require every one in harness.laid {
+    every other in harness.laid { not are_apart(one.cable, other.cable) }
+  }
+
+  require harness.airframe.channels.get(channel)?.bore is some(bore) and bore <= drilled
+  require every named in needs {
+    if named.get(channel) is some(figure) { figure <= drilled }
+  }
+
+  claim fit_within(
+    diameters_of(users_in(harness.laid, channel).filter(one => not makes_way(one, harness.laid))),
+    drilled,
+  )
+
+  laid = harness.laid
+  users = users_in(laid, channel)
+
+  // The largest figure is that of one of the router's cables, or else of one routed by hand.
+  widest = laid.find_where(one => wants(one, channel) and not is_by_hand(one.cable))
+    else laid.find_where(one => wants(one, channel))
+  if widest is some(at) {
+    own = laid[at].cable
+    prove is_need(needs[at].get(channel), harness, laid[at], channel)
+    prove fit_within(things_for(own, users), drilled)
+    fewer_fit(users, one => counts_for(own, one.cable), one => not makes_way(one, laid), drilled)
+  } else {
+    prove users == laid.filter(one => one.channels().has(channel))
+    prove fit_within(diameters_of(users), drilled)
+    fewer_fit(users, _ => true, one => not makes_way(one, laid), drilled)
+  }
 }
 
 fn needs_for(harness: Harness, one: Laid, edit crowds: [Crowd]) -> Needs {

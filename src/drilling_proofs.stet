@@ -1,4 +1,5 @@
-// Why comparing kinds picks out just the cables that count in a figure.
+// Why comparing kinds picks out just the cables that count in a figure, and why leaving cables
+// out never takes more room.
 part of drilling
 
 spec fn is_kind_of(kind: Kind, cable: Cable) -> Bool {
@@ -50,4 +51,47 @@ proof fn same_things(rivals: [Rival], users: [Laid], own: Kind, cable: Cable) {
     counts_by_kinds(own, cable, rivals[last].kind, users[last].cable)
     same_things(rivals[..last], users[..last], own, cable)
   }
+}
+
+proof fn fewer_fit(laid: [Laid], more: fn(Laid) -> Bool, fewer: fn(Laid) -> Bool, bore: Int) {
+  require every one in laid {
+    if fewer(one) { more(one) }
+  }
+
+  require fit_within(diameters_of(laid.filter(more)), bore)
+  claim fit_within(diameters_of(laid.filter(fewer)), bore)
+
+  fewer_take_less(laid, more, fewer, bore)
+}
+
+spec fn takes_less(fewer: [Int], more: [Int], bore: Int) -> Bool {
+  fewer.size <= more.size
+    and squares_of(fewer) <= squares_of(more)
+    and (every thing in fewer { more.has(thing) })
+    and (pairs_fit(fewer, bore) or not pairs_fit(more, bore))
+}
+
+proof fn fewer_take_less(laid: [Laid], more: fn(Laid) -> Bool, fewer: fn(Laid) -> Bool, bore: Int) {
+  require every one in laid {
+    if fewer(one) { more(one) }
+  }
+
+  claim takes_less(diameters_of(laid.filter(fewer)), diameters_of(laid.filter(more)), bore)
+
+  if laid.last() is some(last) {
+    rest = laid[..laid.size - 1]
+    fewer_take_less(rest, more, fewer, bore)
+    one_more(
+      diameters_of(rest.filter(fewer)),
+      diameters_of(rest.filter(more)),
+      last.cable.diameter else 0,
+      bore,
+    )
+  }
+}
+
+proof fn one_more(fewer: [Int], more: [Int], added: Int, bore: Int) {
+  require takes_less(fewer, more, bore)
+  claim takes_less(fewer, more + [added], bore)
+  claim takes_less(fewer + [added], more + [added], bore)
 }

@@ -21,13 +21,13 @@ pub spec fn fit_within(things: [Int], bore: Int) -> Bool {
     and (things.size < 2 or 125 * 125 * squares_of(things) <= 100 * 100 * bore * bore)
 }
 
-spec fn pairs_fit(things: [Int], bore: Int) -> Bool {
+pub spec fn pairs_fit(things: [Int], bore: Int) -> Bool {
   every later in 0..things.size {
     every earlier in 0..later { things[earlier] + things[later] <= bore }
   }
 }
 
-spec fn squares_of(things: [Int]) -> Int { things.sum(thing => thing * thing) }
+pub spec fn squares_of(things: [Int]) -> Int { things.sum(thing => thing * thing) }
 
 // Whether this is the least whole number of hundredths that the things fit within.
 pub spec fn is_diameter_of(diameter: Int, things: [Int]) -> Bool {
