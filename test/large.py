@@ -145,8 +145,24 @@ def tight_ladders(parts, wires_each, rungs):
         assert diameter <= bore
 
 
+def crowded_tube(wire_count=30_000):
+    """Nearly all the wires are loose, and each one's figure counts all the others."""
+    diameters = [100 + n % 100 for n in range(wire_count)]
+    lines = ["connector A pins a", "connector B pins a", "channel tube A B 10 bore 6"]
+    lines += [f"wire w{n} A.a B.a {diameter / 100}mm" for n, diameter in enumerate(diameters)]
+    lines += [f"route w{n} via tube" for n in range(0, wire_count, 2)]
+
+    figures = [bundled(diameters[::2]), bundled(diameters)]
+    loose = [row for row in tables_for(lines)["Cutting list"] if row["CUT mm"] == "LOOSE"]
+    assert len(loose) > wire_count - 24
+    for row in loose:
+        figure = figures[int(row["WIRE"][1:]) % 2]
+        assert row["ROUTE"] == f"no room: tube needs {figure / 100:.2f} mm"
+
+
 tangled_mesh()
 tangled_mesh(by_hand=200)
 long_daisy_chain()
 tight_ladders(parts=25, wires_each=4, rungs=30)
 tight_ladders(parts=1, wires_each=2000, rungs=10)
+crowded_tube()
