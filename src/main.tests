@@ -391,3 +391,21 @@ test "loose wires that want one channel are told what they need together" with s
     expect result == fit_result(["tube 2 4.00 4.00", "deck 2 4.00 4.50"], warnings.join(""))
   })
 }
+
+test "connectors that are joined by way of another aren't said to have no channels" with scenarios {
+  with_tool(() => {
+    expect run_command("--fit", input: """
+        #1 arm
+      connector FC pins "#22"
+      connector ESC pins S # 22
+      connector LED pins DIN # see #22
+      channel stack FC ESC 25 #short
+      channel arm ESC LED 120
+      wire lamp "FC.#22" LED.DIN
+      """)
+      == fit_result(
+        ["stack 0 0.00 -", "arm 0 0.00 -"],
+        "harness: lamp is loose: every way passes through another connector\n",
+      )
+  })
+}
