@@ -323,7 +323,12 @@ fn cause_for(sketch: Sketch, choices: [Choice], wire: Int) -> Cause {
     return cause_by_hand(sketch, line)
   }
 
-  if paths_for(sketch, wire).is_empty() { return :other("no channels join its connectors") }
+  all_junctions = Sketch { ..sketch, connector_count: 0 }
+  if paths_for(all_junctions, wire).is_empty() { return :other("no channels join its connectors") }
+  if paths_for(sketch, wire).is_empty() {
+    return :other("every way passes through another connector")
+  }
+
   open = paths_for(sketch, wire)
     .filter(path => go_together_in_pairs(sketch, with_twist_on(sketch, choices, wire, path)))
   shortest = open.map(path => length_of(sketch, path)).min()
@@ -397,6 +402,13 @@ test "the sheet says what to drill out, on the shortest way with no incompatible
 
 test "the sheet says what stops a wire that was routed by hand, and the others" (seed: Int) {
   expect_true_reasons(random_sketch(seed, medium).with_bores(seed).with_routes(seed))
+}
+
+// So few channels that many connectors are joined only by way of others, or not at all.
+const sparse = Scale { connectors: 6, junctions: 3, links: 6, leads: 10 }
+
+test "the sheet says truly whether channels join a loose wire's connectors" (seed: Int) {
+  expect_true_reasons(random_sketch(seed, sparse))
 }
 
 test "the sketches have wires that were routed by hand, laid and loose for each reason" {
