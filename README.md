@@ -57,6 +57,8 @@ Here `tx` is sensitive, so it takes the clips, and `rx` goes with it.
 
 Lengths are whole millimeters. Declare a name before you use it, and begin a comment with `#`. After a statement, a comment that begins with `#` and then at once a digit is a mistake, since `#22` looks like a gauge: write `22awg`, `"#22"` or `# 22`. Words are quoted as in a shell, so put quotes around one that has a space, an apostrophe or a backslash, or that begins with `#`. The colors are black, brown, red, orange, yellow, green, blue, violet, gray, white and pink.
 
+If channels join a wire's connectors only by way of other connectors, it's loose, with the reason `every way passes through another connector`. If none join them at all, the reason is `no channels join its connectors`. A reason about its twist comes before either.
+
 A wire between two pins of one connector is a jumper. Its length is just its two allowances, however far apart its pins are.
 
 ## Making wires fit

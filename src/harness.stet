@@ -7,6 +7,7 @@ part harness_proofs
 // Why a cable has no route.
 pub type Obstacle =
   | no_channels
+  | through_connector
   | blocked
   // the way that it wants: its route by hand, or else the shortest that isn't blocked
   | no_room(Route)

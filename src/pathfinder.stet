@@ -7,6 +7,7 @@ pub data Way { route: Route, length: Int }
 pub type Pathfinder {
   airframe: Airframe,
   network: graph.Network,
+  components: graph.Components,
   search: graph.Search,
   // How many channels it has looked at, as a measure of time that's the same on every machine.
   pub readonly steps: Int = 0,
@@ -16,7 +17,13 @@ pub fn Pathfinder.new(airframe: Airframe) -> Pathfinder {
   ends = airframe.channels.map(channel => (Int(channel.from), Int(channel.to)))
   network = graph.Network.undirected(airframe.places.size, ends)
     else panic("a channel joins two of the airframe's places")
-  Pathfinder { airframe, search: graph.Search.new(network.graph.node_count), network }
+  components = network.graph.connected_components()
+  Pathfinder { airframe, components, search: graph.Search.new(network.graph.node_count), network }
+}
+
+// Whether channels join the two places, even if only by way of connectors.
+pub fn Pathfinder.are_joined(self, a: PlaceId, b: PlaceId) -> Bool {
+  @components.labels[a] == @components.labels[b]
 }
 
 // Uses only the channels that are open, and never passes through a connector on the way.

@@ -16,6 +16,7 @@ pub fn reasons_of(harness: Harness) -> List<Text> {
 fn reason(airframe: Airframe, obstacle: Obstacle, needs: Needs) -> Text {
   match obstacle {
     :no_channels => "no channels join its connectors"
+    :through_connector => "every way passes through another connector"
     :blocked => "every way to its connector carries an incompatible wire"
     :no_room(_) => {
       parts = needs.map((id, figure) => "{airframe.channels[id].name} needs {size_text(figure)} mm")

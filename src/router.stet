@@ -153,7 +153,8 @@ fn run_of(cable: Cable) -> Run {
 // What stops the cable even in an empty airframe.
 fn obstacle_to(cable: Cable, run: Run, edit finder: Pathfinder) -> Obstacle? {
   if obstacle_in_twist(cable, run) is some(obstacle) { return obstacle }
-  if finder.shortest(run.from, run.to, _ => true) is none { return :no_channels }
+  if not finder.are_joined(run.from, run.to) { return :no_channels }
+  if finder.shortest(run.from, run.to, _ => true) is none { return :through_connector }
   none
 }
 

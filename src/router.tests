@@ -31,7 +31,11 @@ test "a wire takes the shortest way, and a jumper needs none" {
 }
 
 test "a wire doesn't pass through another connector" {
-  expect outcome(frame + "channel c B C 10\nwire w A.1 C.1") == "w:no_channels"
+  by_way_of_b = frame + "channel c B C 10\nwire w A.1 C.1\n"
+  expect outcome(by_way_of_b) == "w:through_connector"
+  expect outcome(frame + "wire w A.1 C.1") == "w:no_channels"
+  expect outcome(by_way_of_b + "wire x A.2 B.2\ntwist w x")
+    == "w:twisted_elsewhere x:twisted_elsewhere"
 }
 
 test "incompatible wires take different channels, or one is loose" {
