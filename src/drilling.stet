@@ -61,11 +61,7 @@ pub fn needs_of(harness: Harness) -> List<Needs> {
   claim are_needs_of(result, harness)
 
   var crowds = rivals_of(harness).map(rivals => Crowd { rivals }), needs = List<Needs>()
-  for one in harness.laid {
-    invariant are_crowds_of(crowds, harness)
-
-    needs.push(needs_for(harness, one, edit crowds))
-  }
+  for one in harness.laid { needs.push(needs_for(harness, one, edit crowds)) }
 
   needs
 }
@@ -112,7 +108,6 @@ pub proof fn drilling_makes_room(
     prove fit_within(things_for(own, users), drilled)
     fewer_fit(users, one => counts_for(own, one.cable), one => not makes_way(one, laid), drilled)
   } else {
-    prove users == laid.filter(one => one.channels().has(channel))
     prove fit_within(diameters_of(users), drilled)
     fewer_fit(users, _ => true, one => not makes_way(one, laid), drilled)
   }

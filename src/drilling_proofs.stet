@@ -32,14 +32,6 @@ proof fn counts_by_kinds(own: Kind, cable: Cable, kind: Kind, other: Cable) {
       any b in other.wires { b.sides.has(side.opposite()) }
     }
   }
-
-  prove every a in cable.wires {
-    every side in a.sides { own.sides.has(side) }
-  }
-
-  prove every b in other.wires {
-    every side in b.sides { kind.sides.has(side) }
-  }
 }
 
 proof fn same_things(rivals: [Rival], users: [Laid], own: Kind, cable: Cable) {
