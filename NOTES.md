@@ -1,7 +1,7 @@
 # Notes
 
 ## Open questions about the spec
-1. `-o /dev/stdout` and `-o /dev/stderr`, or their names in /dev/fd and /proc/self/fd, count as devices even if the shell sends them to a file. So `-o /dev/stdout >> log` adds to the log, and is refused only if that file is a correct design. With `1<> draft`, it prints over a draft, just as it would with no `-o`. Should these be refused like any other file?
+1. `-o /dev/stdout` and `-o /dev/stderr`, or their names in /dev/fd and /proc/self/fd, count as devices even if the shell sends them to a file. So `-o /dev/stdout >> log` adds to the log, and is refused only if that file is a correct design. With `1<> draft`, it prints over a draft, just as it would with no `-o`. A link of my own to one of them is judged like any other file. Should they all be?
 
 ## Rules that must always hold
 1. Wires that I declared incompatible never share a channel, and nor do a noisy wire and a sensitive one.

@@ -98,7 +98,7 @@ A route can't put incompatible wires together, overfill a bore or part a twist. 
 
 The wires that were routed by hand are laid first. For the rest, among routes that fit, the router leaves as few wires loose as it can, and then uses as little wire as it can. Untwisted wires between the same connectors may take different routes. That's a hard search. Parts of the design that meet at only one place, or not at all, are searched one at a time. In each, the search stops after a fixed number of steps, a fraction of a second, and keeps the best routes so far. If it stops before it's sure that no other routes leave fewer wires loose, the drawing and a warning say so. That's usual for a part of a hundred wires if dozens of them have to be loose. There's no warning if it's only unsure that it has used the least wire.
 
-A tangled design with 2,000 wires takes about a second, and one with 10,000 about six. One with a hundred hard parts takes half a minute. A hundred wires with tight bores take from under a second to about three.
+A tangled design with 2,000 wires takes about a second, and one with 10,000 about six. One with a hundred hard parts takes half a minute. A hundred wires with tight bores take from under a second to about three. The `no room` figures take noticeable time only if thousands of loose wires want one channel and each has its own `apart` line: about five seconds for 30,000 in two channels.
 
 ## What's proved, and what's tested
 
