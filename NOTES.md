@@ -1,8 +1,5 @@
 # Notes
 
-## Open questions about the spec
-1. `-o /dev/stdout` and `-o /dev/stderr`, or their names in /dev/fd and /proc/self/fd, count as devices even if the shell sends them to a file. So `-o /dev/stdout >> log` adds to the log, and is refused only if that file is a correct design. With `1<> draft`, it prints over a draft, just as it would with no `-o`. A link of my own to one of them is judged like any other file. Should they all be?
-
 ## Rules that must always hold
 1. Wires that I declared incompatible never share a channel, and nor do a noisy wire and a sensitive one.
 2. The wires of a twisted pair follow the same route, or are loose together.
@@ -35,5 +32,6 @@
 - Lines end in LF or CR LF. A CR in the middle of a line is a mistake, even in a comment.
 - Only the first mistake in a design is reported, and nothing is then written. A missing diameter is looked for last, since any line that can't be read might have given it.
 - To `-o`, a blank file has only UTF-8 white space, nothing may come before `<svg`, and the heading of `--fit` has to be the whole first line. It leaves alone any file that it can't read.
+- To `-o`, `/dev/stdout` and `/dev/stderr`, and their names in /dev/fd and /proc/self/fd, are devices even if the shell sends them to a file. So `-o /dev/stdout` adds to a log with `>> log`, and prints over a draft with `1<> draft`, as it would with no `-o`. It's refused only if that file is a correct design. A link of my own to one of them is judged like any other file.
 - The warning that the search was cut short appears only if one of the router's wires is loose because of other wires, which are incompatible with it or leave it no room. No option makes the search longer.
 - The same design always gives the same drawing, on any machine.
