@@ -409,3 +409,111 @@ test "connectors that are joined by way of another aren't said to have no channe
       )
   })
 }
+
+const three_pins = "connector A pins 1 2 3\nconnector B pins 1 2 3\n"
+const short_and_round = three_pins + "channel short A B 50\nchannel round A B 80\n"
+
+test "the smaller group of an `apart` line takes the longer way" with scenarios {
+  with_tool(() => {
+    input = short_and_round + """
+      wire scl A.1 B.1
+      wire sda A.2 B.2
+      wire m1 A.3 B.1
+      wire m2 A.3 B.2
+      wire m3 A.3 B.3
+      wire lamp A.1 B.3
+      apart m1 m2 m3 from scl sda
+      """
+    expect run_command("--fit", input) == fit_result(["short 4 - -", "round 2 - -"])
+  })
+}
+
+test "a design with a byte-order mark and CR LF keeps its noisy wires apart" with scenarios {
+  with_tool(() => {
+    design = three_pins + """
+      channel arm A B 50
+      wire hall A.1 B.1 sensitive
+      wire m1 A.2 B.2 noisy
+      wire m2 A.3 B.3 noisy
+
+      """
+    warning = "harness: hall is loose: every way to its connector carries an incompatible wire\n"
+    expect run_command("--fit", input: "\u{feff}" + design.replace("\n", "\r\n"))
+      == fit_result(["arm 2 - -"], warning)
+  })
+}
+
+test "a route that meets an incompatible wire is told where, in the order declared" with scenarios {
+  with_tool(() => {
+    input = three_pins + """
+      junction root
+      channel slot A root 30
+      channel inside root B 180
+      channel clips A B 240
+      wire m A.1 B.1 2mm noisy
+      wire s A.2 B.2 0.8mm sensitive
+      route s via slot inside
+      route m via inside slot
+      """
+    warning = "harness: m is loose: its route has an incompatible wire in slot, inside\n"
+    expect run_command("--fit", input)
+      == fit_result(["slot 1 0.80 -", "inside 1 0.80 -", "clips 0 0.00 -"], warning)
+  })
+}
+
+test "both wires of a twist with two routes get a warning" with scenarios {
+  with_tool(() => {
+    input = short_and_round + """
+      wire tx A.1 B.1
+      wire rx B.2 A.2
+      wire lamp A.3 B.3
+      twist tx rx
+      route tx via short
+      route rx via round
+      """
+    reason = "twisted with a wire that has another route"
+    warnings = ["tx", "rx"].map(wire => "harness: {wire} is loose: {reason}\n")
+    expect run_command("--fit", input)
+      == fit_result(["short 1 - -", "round 0 0.00 -"], warnings.join(""))
+  })
+}
+
+test "both wires of a twist that an `apart` line parts get a warning" with scenarios {
+  with_tool(() => {
+    input = short_and_round + "wire p A.1 B.1\nwire q A.2 B.2\ntwist p q\napart p from q\n"
+    reason = "its twist holds incompatible wires"
+    warnings = ["p", "q"].map(wire => "harness: {wire} is loose: {reason}\n")
+    expect run_command("--fit", input)
+      == fit_result(["short 0 0.00 -", "round 0 0.00 -"], warnings.join(""))
+  })
+}
+
+test "a jumper and a wire with no channels take up no room in a bore" with scenarios {
+  with_tool(() => {
+    input = three_pins + """
+      connector LED pins DIN
+      channel tube A B 50 bore 2
+      wire boot A.1 A.2
+      wire power A.3 B.3 2mm
+      wire lamp A.1 LED.DIN 0.8mm
+      """
+    warning = "harness: lamp is loose: no channels join its connectors\n"
+    expect run_command("--fit", input) == fit_result(["tube 1 2.00 2.00"], warning)
+  })
+}
+
+test "`--fit` prints nothing for a design with a lone CR, or one that's missing" with scenarios {
+  with_tool(() => {
+    input = three_pins
+      + "channel arm A B 50\nwire p A.1 B.1\nwire q A.2 B.2\n# keep q clean\rapart p from q\n"
+    expect run_command("--fit", input) == CommandResult {
+      exit_code: 1,
+      stderr: "harness: line 6: there's a carriage return in the middle of the line\n",
+    }
+
+    expect run_command("missing.harness --fit") == CommandResult {
+      exit_code: 2,
+      stderr: "harness: \"missing.harness\": no such file or folder\n",
+    }
+  })
+}
