@@ -18,13 +18,14 @@ pub fn split(airframe: Airframe, runs: [Run]) -> List<Part> {
     .filled_by(runs.size, id => RunId(id))
     .filter(id => runs[id].from != runs[id].to)
     .filter(id => not runs[id].sides.is_empty() or runs[id].diameter is not none)
-  lines = ids.map(id => (runs[id].from, runs[id].to))
-  channels = airframe.channels.map(channel => (channel.from, channel.to))
-  blocks = blocks_of(airframe.places.size, lines + channels)
+  blocks = Blocks.new(airframe, ids.map(id => (runs[id].from, runs[id].to)))
 
   var parts = Map<Size, Part>()
-  for line, id in ids { parts.get_or_insert(blocks[line], Part {}).runs.push(id) }
-  for channel, block in blocks[lines.size..] {
+  for line, id in ids {
+    parts.get_or_insert(blocks.of_lines[line], Part {}).runs.push(id)
+  }
+
+  for channel, block in blocks.of_channels {
     if edit parts.get(block) is some(part) { part.channels.push(channel) }
   }
 
@@ -35,27 +36,37 @@ pub fn split(airframe: Airframe, runs: [Run]) -> List<Part> {
 // along with what's taken there.
 pub fn may_lack_room(airframe: Airframe, taken: [Taken], runs: [Run]) -> List<Bool> {
   if not airframe.has_bores() { return List.filled(runs.size, false) }
-  lines = runs.map(run => (run.from, run.to))
-  channels = airframe.channels.map(channel => (channel.from, channel.to))
-  blocks = blocks_of(airframe.places.size, lines + channels)
+  blocks = Blocks.new(airframe, runs.map(run => (run.from, run.to)))
 
   // Only a jumper has no diameter, and its line is a block by itself.
-  var packings = List.filled(blocks.size, Packing.new()), is_tight = List.filled(blocks.size, false)
-  for line, run in runs {
-    if run.diameter is some(diameter) {
-      packings[blocks[line]] = packings[blocks[line]].plus(diameter)
-    }
+  var packings = blocks.filled(Packing.new()), is_tight = blocks.filled(false)
+  for line, block in blocks.of_lines {
+    if runs[line].diameter is some(diameter) { packings[block] = packings[block].plus(diameter) }
   }
 
-  for id, channel in airframe.channels {
-    bore = channel.bore else continue
-    block = blocks[lines.size + id]
+  for id, block in blocks.of_channels {
+    bore = airframe.channels[id].bore else continue
     var packing = packings[block]
     for diameter in taken[id].diameters { packing = packing.plus(diameter) }
     if packing.diameter() > bore { is_tight[block] = true }
   }
 
-  blocks[..lines.size].map(block => is_tight[block])
+  blocks.of_lines.map(block => is_tight[block])
+}
+
+// The number of the block that each line is in, and each of the airframe's channels.
+type Blocks { of_lines: List<Size>, of_channels: List<Size> }
+
+fn Blocks.new(airframe: Airframe, lines: [(PlaceId, PlaceId)]) -> Blocks {
+  channels = airframe.channels.map(channel => (channel.from, channel.to))
+  var of_lines = blocks_of(airframe.places.size, lines + channels)
+  of_channels = of_lines.split_off(lines.size)
+  Blocks { of_lines, of_channels }
+}
+
+// A list that has this value for every block.
+fn Blocks.filled<T: Copy + Owned>(self, value: T) -> List<T> {
+  List.filled(@of_lines.size + @of_channels.size, value)
 }
 
 // The edge by which a spanning tree reaches a place, and the place at its other end.
