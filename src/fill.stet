@@ -22,7 +22,9 @@ pub fn Fill.add(edit self, diameter: Int, count: Int) {
   @squares += count * diameter * diameter
 }
 
-// The most that the squared diameters of several things may add up to.
+// The most that the squared diameters of several things may add up to. Together they're at least
+// 1.25 times as thick as the root of that sum, so it's at most the bore squared over 1.25 squared,
+// which is 16/25 of it. The sum is a whole number, so rounding down loses nothing.
 fn Fill.most_squares(self) -> Int { 16 * @bore * @bore / 25 }
 
 pub fn Fill.is_overfull(self) -> Bool {
