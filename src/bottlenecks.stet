@@ -63,10 +63,11 @@ pub fn Bottlenecks.consider(
   shut = Set.of(channels)
   var passers = List<Passer>(), diameters = List<Int>()
   for id in runs {
+    run = trial.runs[id]
+    :competes(diameter) = run.bulk else continue
+
     // A loose twist may be thicker than any bore, and so have too great an area to multiply.
     if trial.ways[id] is none or can_avoid(trial, id, shut, edit finder) { continue }
-    run = trial.runs[id]
-    diameter = run.diameter else panic("where room may run out, runs have diameters")
     diameters.push(diameter)
     passers.push(Passer { run: id, area: diameter * diameter, wire_count: run.wire_count })
   }

@@ -13,7 +13,7 @@ fn excess_through(text: Str, barriers: [List<ChannelId>]) -> Int {
     to: cable.wires[0].to.place,
     sides: [],
     wire_count: cable.wires.size,
-    diameter: cable.diameter,
+    bulk: :competes(cable.diameter else panic("every wire here has a diameter")),
   })
 
   var finder = Pathfinder.new(design.airframe)

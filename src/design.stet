@@ -113,6 +113,12 @@ pub fn Cable.new(wires: [Wire]) -> Cable {
 
 pub fn Cable.is_twisted(self) -> Bool { @wires.size > 1 }
 
+// The connectors of its first wire, in the order declared.
+pub fn Cable.ends(self) -> (PlaceId, PlaceId) {
+  first = @wires[0]
+  (min(first.from.place, first.to.place), max(first.from.place, first.to.place))
+}
+
 // Each side that one of its wires is on.
 pub fn Cable.sides(self) -> List<Side> { Set.of(@wires.flat_map(wire => wire.sides)).keys() }
 

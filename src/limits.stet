@@ -37,10 +37,9 @@ pub fn Limits.quota(self, channel: ChannelId, kind: RunId) -> Quota {
 // The most runs of this kind that the channel may have.
 pub inline fn Limits.room(self, channel: ChannelId, kind: RunId, run: Run) -> Int {
   if @closed[channel].any(side => run.sides.has(side)) { return 0 }
-  if run.diameter is some(diameter) {
-    @room_by_size(channel, kind, diameter)
-  } else {
-    Int.max_value()
+  match run.bulk {
+    :always_fits => Int.max_value()
+    :competes(diameter) => @room_by_size(channel, kind, diameter)
   }
 }
 

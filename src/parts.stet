@@ -4,25 +4,33 @@
 // makes a loop. So two runs can share a channel only if their lines are in one block, which is a
 // set of edges that loops tie together by more than a single place.
 import graph
-import ./design { Airframe, ChannelId, PlaceId }
-import ./plan { Run, RunId }
+import ./design { Airframe, Cable, ChannelId, PlaceId }
+import ./plan { Bulk, Run, RunId }
 import ./sizes { Packing }
 import ./taken { Taken }
 
-// Some runs, and all the channels that they could take.
-pub data Part { runs: List<RunId> = [], channels: List<ChannelId> = [] }
+// Some runs, and all the channels that they could take. It may lack room if its runs compete for
+// it.
+pub data Part {
+  runs: List<RunId> = [],
+  channels: List<ChannelId> = [],
+  may_lack_room: Bool = false,
+}
 
-// Leaves out the runs that can't be in a conflict: jumpers, and those with no side or diameter.
+// Leaves out the runs that can't be in a conflict: jumpers, and those that have no side and always
+// fit. Without their lines, the blocks may be smaller than in `bulks_of`.
 pub fn split(airframe: Airframe, runs: [Run]) -> List<Part> {
   ids = List
     .filled_by(runs.size, id => RunId(id))
     .filter(id => runs[id].from != runs[id].to)
-    .filter(id => not runs[id].sides.is_empty() or runs[id].diameter is not none)
+    .filter(id => not runs[id].sides.is_empty() or runs[id].bulk is :competes(_))
   blocks = Blocks.new(airframe, ids.map(id => (runs[id].from, runs[id].to)))
 
   var parts = Map<Size, Part>()
   for line, id in ids {
-    parts.get_or_insert(blocks.of_lines[line], Part {}).runs.push(id)
+    edit part = parts.get_or_insert(blocks.of_lines[line], Part {})
+    part.runs.push(id)
+    if runs[id].bulk is :competes(_) { part.may_lack_room = true }
   }
 
   for channel, block in blocks.of_channels {
@@ -32,16 +40,16 @@ pub fn split(airframe: Airframe, runs: [Run]) -> List<Part> {
   parts.values()
 }
 
-// For each run, whether its block has a bore that wouldn't hold all of the block's runs at once,
-// along with what's taken there.
-pub fn may_lack_room(airframe: Airframe, taken: [Taken], runs: [Run]) -> List<Bool> {
-  if not airframe.has_bores() { return List.filled(runs.size, false) }
-  blocks = Blocks.new(airframe, runs.map(run => (run.from, run.to)))
+// A cable competes for room if its block has a bore that wouldn't hold all of the block's cables at
+// once, along with what's taken there.
+pub fn bulks_of(airframe: Airframe, taken: [Taken], cables: [read Cable]) -> List<Bulk> {
+  if not airframe.has_bores() { return List.filled(cables.size, :always_fits) }
+  blocks = Blocks.new(airframe, cables.map(cable => cable.ends()))
 
   // Only a jumper has no diameter, and its line is a block by itself.
   var packings = blocks.filled(Packing.new()), is_tight = blocks.filled(false)
   for line, block in blocks.of_lines {
-    if runs[line].diameter is some(diameter) { packings[block] = packings[block].plus(diameter) }
+    if cables[line].diameter is some(diameter) { packings[block] = packings[block].plus(diameter) }
   }
 
   for id, block in blocks.of_channels {
@@ -51,7 +59,10 @@ pub fn may_lack_room(airframe: Airframe, taken: [Taken], runs: [Run]) -> List<Bo
     if packing.diameter() > bore { is_tight[block] = true }
   }
 
-  blocks.of_lines.map(block => is_tight[block])
+  List.filled_by(cables.size, line => match cables[line].diameter {
+    some(diameter) if is_tight[blocks.of_lines[line]] => Bulk.competes(diameter)
+    else => :always_fits
+  })
 }
 
 // The number of the block that each line is in, and each of the airframe's channels.

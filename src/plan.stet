@@ -4,9 +4,24 @@ import ./fill { Fill }
 import ./pathfinder { Pathfinder, Way }
 import ./taken { Taken, fills_of }
 
-// Cables with the same ends and the same sides, which have no reason to part and so move as one.
-// Where room may run out they do have one, so there each cable is a run, and has its diameter.
-pub data Run { from: PlaceId, to: PlaceId, sides: List<Side>, wire_count: Int, diameter: Int? }
+// Whether the router has to count a run against the bores.
+pub type Bulk =
+  // every bore that it could meet has room for all that could want it
+  | always_fits
+  // room may run out, so the run is a single cable
+  | competes(diameter: Int)
+
+// The diameter that's counted against a bore.
+pub fn Bulk.room_taken(self) -> Int {
+  match self {
+    :always_fits => 0
+    :competes(diameter) => diameter
+  }
+}
+
+// Cables that move as one. Those with the same ends and the same sides have no reason to part,
+// unless they compete for room.
+pub data Run { from: PlaceId, to: PlaceId, sides: List<Side>, wire_count: Int, bulk: Bulk }
 
 pub type RunId = Size
 
@@ -68,7 +83,7 @@ fn Plan.tally(edit self, id: RunId, sign: Int) {
   way = @ways[id] else return
   for channel in way.route.channels {
     for side in run.sides { @users[channel].get_or_insert(side, 0) += sign }
-    if run.diameter is some(diameter) and edit @fills[channel] is some(fill) {
+    if run.bulk is :competes(diameter) and edit @fills[channel] is some(fill) {
       fill.add(diameter, sign)
     }
   }
@@ -89,7 +104,7 @@ pub fn Plan.opposed_side(self, run: RunId, channel: ChannelId) -> Side? {
 
 // Whether the run fits in the channel, along with the others that are there.
 pub fn Plan.has_room(self, run: RunId, channel: ChannelId) -> Bool {
-  diameter = @runs[run].diameter else return true
+  :competes(diameter) = @runs[run].bulk else return true
   fill = @fills[channel] else return true
   if @ways[run] is some(way) and way.route.channels.has(channel) { return not fill.is_overfull() }
   fill.room_for(diameter) > 0

@@ -59,6 +59,6 @@ fn choose(plan: Plan, runs: [RunId], edit finder: Pathfinder, edit rng: random.R
 
   var others = rng.sample(rivals, 1 + rng.below(handful)) + rng.sample(loose, handful)
   rng.shuffle(edit others)
-  if rng.below(2) == 0 { others.sort_by_int(id => plan.runs[id].diameter else 0) }
+  if rng.below(2) == 0 { others.sort_by_int(id => plan.runs[id].bulk.room_taken()) }
   [first] + others
 }

@@ -3,7 +3,7 @@ import ./design { Cable, Design, HandRoute, PlaceId, Route, Side }
 import ./harness { Harness, Laid, Obstacle, Placement }
 import ./parts
 import ./pathfinder { Pathfinder }
-import ./plan { Plan, Run, RunId }
+import ./plan { Bulk, Plan, Run, RunId }
 import ./reasons { reasons_of }
 import ./search
 import ./taken { Taken, taken_by }
@@ -56,13 +56,13 @@ fn place_by_hand(design: Design) -> (Map<Size, Placement>, List<Taken>) {
 
 // Lays the cable on its route. If that would break a rule it's loose, since it may take no other.
 fn lay_along(edit harness: Harness, cable: Cable, way: Route) -> Placement {
-  run = run_of(cable)
-  if obstacle_in_twist(cable, run) is some(obstacle) { return :loose(obstacle) }
+  if obstacle_in_twist(cable) is some(obstacle) { return :loose(obstacle) }
   if not cable.may_take(way) { return :loose(:twisted_with_other_route) }
   laid = Laid { cable, placement: :routed(way) }
   if harness.lay(laid) { return laid.placement }
 
-  blocked = way.channels.filter(id => run.sides.any(side => harness.carries(id, side.opposite())))
+  sides = cable.sides()
+  blocked = way.channels.filter(id => sides.any(side => harness.carries(id, side.opposite())))
   if not blocked.is_empty() { return :loose(:route_blocked(blocked.sorted())) }
   if way.channels.all(id => harness.has_room(id, laid)) {
     panic("a route by hand leads between its wire's connectors")
@@ -98,68 +98,59 @@ fn gather_runs(
   taken: [Taken],
   edit finder: Pathfinder,
 ) -> (List<Run>, List<Role>) {
-  var singles = List<Run>(), roles = List<Role>()
+  var singles = List<read Cable>(), roles = List<Role>()
   for at, cable in design.cables {
-    run = run_of(cable)
     if by_hand.get(at) is some(placement) {
       roles.push(:by_hand(placement))
-    } else if obstacle_to(cable, run, edit finder) is some(obstacle) {
+    } else if obstacle_to(cable, edit finder) is some(obstacle) {
       roles.push(:hopeless(obstacle))
     } else {
       roles.push(:in_run(singles.size))
-      singles.push(run)
+      singles.push(cable)
     }
   }
 
-  (runs, ids) = merge(singles, parts.may_lack_room(design.airframe, taken, singles))
+  (runs, ids) = merge(singles, parts.bulks_of(design.airframe, taken, singles))
   (runs, roles.map(role => if role is :in_run(single) { :in_run(ids[single]) } else { role }))
 }
 
-// Merges the runs that can move as one, and says which run each has become part of.
-fn merge(singles: [Run], may_lack_room: [Bool]) -> (List<Run>, List<RunId>) {
+// Merges the cables that can move as one, and says which run each has become part of.
+fn merge(cables: [read Cable], bulks: [Bulk]) -> (List<Run>, List<RunId>) {
   var runs = List<Run>(), ids = List<RunId>()
   var known = Map<(PlaceId, PlaceId, List<Side>), RunId>()
-  for at, run in singles {
-    if may_lack_room[at] {
-      ids.push(runs.size)
-      runs.push(run)
-      continue
+  for at, cable in cables {
+    (from, to) = cable.ends()
+    sides = cable.sides()
+    id: RunId = match bulks[at] {
+      :always_fits => known.get_or_insert((from, to, sides), runs.size)
+      :competes(_) => runs.size
     }
 
-    id = known.get_or_insert((run.from, run.to, run.sides), runs.size)
     if id == runs.size {
-      runs.push(Run { ..run, diameter: none })
-    } else {
-      runs[id].wire_count += run.wire_count
+      runs.push(Run { from, to, sides, wire_count: 0, bulk: bulks[at] })
     }
 
+    runs[id].wire_count += cable.wires.size
     ids.push(id)
   }
 
   (runs, ids)
 }
 
-fn run_of(cable: Cable) -> Run {
-  first = cable.wires[0]
-  Run {
-    from: min(first.from.place, first.to.place),
-    to: max(first.from.place, first.to.place),
-    sides: cable.sides(),
-    wire_count: cable.wires.size,
-    diameter: cable.diameter,
-  }
-}
-
 // What stops the cable even in an empty airframe.
-fn obstacle_to(cable: Cable, run: Run, edit finder: Pathfinder) -> Obstacle? {
-  if obstacle_in_twist(cable, run) is some(obstacle) { return obstacle }
-  if not finder.are_joined(run.from, run.to) { return :no_channels }
-  if finder.shortest(run.from, run.to, _ => true) is none { return :through_connector }
+fn obstacle_to(cable: Cable, edit finder: Pathfinder) -> Obstacle? {
+  if obstacle_in_twist(cable) is some(obstacle) { return obstacle }
+  (from, to) = cable.ends()
+  if not finder.are_joined(from, to) { return :no_channels }
+  if finder.shortest(from, to, _ => true) is none { return :through_connector }
   none
 }
 
-fn obstacle_in_twist(cable: Cable, run: Run) -> Obstacle? {
-  if not cable.wires.all(wire => wire.joins(run.from, run.to)) { return :twisted_elsewhere }
-  if run.sides.any(side => run.sides.has(side.opposite())) { return :twisted_with_incompatible }
+fn obstacle_in_twist(cable: Cable) -> Obstacle? {
+  if not cable.is_twisted() { return none }
+  (from, to) = cable.ends()
+  if not cable.wires.all(wire => wire.joins(from, to)) { return :twisted_elsewhere }
+  sides = cable.sides()
+  if sides.any(side => sides.has(side.opposite())) { return :twisted_with_incompatible }
   none
 }

@@ -113,20 +113,20 @@ fn Search.improve(edit self, airframe: Airframe, part: Part, full_limit: Int) ->
     @exchange(edit moves)
   }
 
-  share = if @may_lack_room() {
+  share = if part.may_lack_room {
     min(part.runs.size, runs_for_all_steps)
   } else {
     runs_for_all_steps
   }
 
   step_limit = full_limit * share / runs_for_all_steps
-  fewest_loose = if @reduce_loose_wires(step_limit) {
+  fewest_loose = if @reduce_loose_wires(part, step_limit) {
     @best.loose_wires_in(part.runs)
   } else {
     @trial.loose_wires_in(part.runs) + @bottlenecks.excess(@trial)
   }
 
-  if not @explore(:less_wire, [], stop_at: @steps() + step_limit) and @may_lack_room() {
+  if not @explore(:less_wire, [], stop_at: @steps() + step_limit) and part.may_lack_room {
     @reshuffle_best(:less_wire, stop_at: @steps() + step_limit)
   }
 
@@ -134,20 +134,18 @@ fn Search.improve(edit self, airframe: Airframe, part: Part, full_limit: Int) ->
   fewest_loose
 }
 
-fn Search.may_lack_room(self) -> Bool { @best.runs[@order[0]].diameter is not none }
-
 fn Search.steps(self) -> Int { @finder.steps + @own_steps }
 
 // A conflict with no way out, if it's met late, is met again after every mix of the unrelated
 // choices before it. So the search restarts now and then, with the most troubled runs first.
 // Returns false if it ran out of steps.
-fn Search.reduce_loose_wires(edit self, step_limit: Int) -> Bool {
+fn Search.reduce_loose_wires(edit self, part: Part, step_limit: Int) -> Bool {
   end = @steps() + step_limit
   var attempt_steps = 1000
   loop {
     if @explore(:fewer_loose_wires, [], stop_at: min(@steps() + attempt_steps, end)) { return true }
     if @steps() >= end { return false }
-    if @may_lack_room() {
+    if part.may_lack_room {
       @reshuffle_best(:fewer_loose_wires, stop_at: min(@steps() + attempt_steps, end))
       @find_bottlenecks(stop_at: min(@steps() + attempt_steps / 4, end))
     }
@@ -233,7 +231,7 @@ fn Search.halve_quota(edit self, channel: ChannelId) -> [Limit; 2] {
   var chosen: (RunId, Int, Int) = (0, 0, 0), most_taken = 0
   for at in 0..@order.size {
     kind = @order[at]
-    diameter = @trial.runs[kind].diameter else panic("where room may run out, runs have diameters")
+    diameter = @trial.runs[kind].bulk.room_taken()
     extra = @count_in(channel, kind) - @limits.quota(channel, kind).least
     if extra * diameter * diameter > most_taken {
       most_taken = extra * diameter * diameter

@@ -301,7 +301,8 @@ test "the search keeps clear of what's taken, and knows how many wires that leav
     channel half A B 20 bore 3
     """).airframe
   taken = [Taken { sides: Set.of([Side.noisy]) }, Taken { diameters: [200] }]
-  runs = List.filled(3, Run { from: 0, to: 1, sides: [:sensitive], wire_count: 1, diameter: 100 })
+  runs =
+    List.filled(3, Run { from: 0, to: 1, sides: [:sensitive], wire_count: 1, bulk: :competes(100) })
   outcome = find_best(airframe, taken, runs, Pathfinder.new(airframe), each(0, usual_step_limit))
   expect outcome.has_fewest_loose and outcome.plan.cost == Cost { loose_wires: 2, wire_length: 20 }
 }
