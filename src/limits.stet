@@ -1,20 +1,19 @@
 // What the search has decided about each channel, on the way to the plans that it's now trying.
-//
-// A kind is a group of like runs, and is known by the first of them.
+import ./batches { BatchId }
 import ./design { Channel, ChannelId, Side }
 import ./fill { Fill }
-import ./plan { Run, RunId }
+import ./plan { Run }
 import ./taken { Taken, fills_of }
 
-// How many runs of one kind a channel may have. Room is kept for `least` of them, though they
+// How many runs of one batch a channel may have. Room is kept for `least` of them, though they
 // needn't use it.
 pub data Quota { least: Int = 0, most: Int = Int.max_value() }
 
-pub type Limit = closed_to(Side) | quota(kind: RunId, diameter: Int, Quota)
+pub type Limit = closed_to(Side) | quota(batch: BatchId, diameter: Int, Quota)
 
 pub type Limits {
   closed: List<List<Side>>,
-  quotas: List<Map<RunId, Quota>>,
+  quotas: List<Map<BatchId, Quota>>,
   // The room that's kept in each channel with a bore.
   kept: List<Fill?>,
   // How to undo each limit, with the latest last.
@@ -30,22 +29,22 @@ pub fn Limits.new(channels: [Channel], taken: [Taken]) -> Limits {
   }
 }
 
-pub fn Limits.quota(self, channel: ChannelId, kind: RunId) -> Quota {
-  @quotas[channel].get(kind) else Quota {}
+pub fn Limits.quota(self, channel: ChannelId, batch: BatchId) -> Quota {
+  @quotas[channel].get(batch) else Quota {}
 }
 
-// The most runs of this kind that the channel may have.
-pub inline fn Limits.room(self, channel: ChannelId, kind: RunId, run: Run) -> Int {
+// The most runs of this batch that the channel may have. Each of them is like `run`.
+pub inline fn Limits.room(self, channel: ChannelId, batch: BatchId, run: Run) -> Int {
   if @closed[channel].any(side => run.sides.has(side)) { return 0 }
   match run.bulk {
     :always_fits => Int.max_value()
-    :competes(diameter) => @room_by_size(channel, kind, diameter)
+    :competes(diameter) => @room_by_size(channel, batch, diameter)
   }
 }
 
-fn Limits.room_by_size(self, channel: ChannelId, kind: RunId, diameter: Int) -> Int {
+fn Limits.room_by_size(self, channel: ChannelId, batch: BatchId, diameter: Int) -> Int {
   kept = @kept[channel] else return Int.max_value()
-  quota = @quota(channel, kind)
+  quota = @quota(channel, batch)
   min(quota.most, quota.least + kept.room_for(diameter))
 }
 
@@ -55,9 +54,9 @@ pub fn Limits.impose(edit self, channel: ChannelId, limit: Limit) {
       @history.push((channel, limit))
       @closed[channel].push(side)
     }
-    :quota(kind, diameter, quota) => {
-      @history.push((channel, :quota(kind, diameter, @quota(channel, kind))))
-      @set_quota(channel, kind, diameter, quota)
+    :quota(batch, diameter, quota) => {
+      @history.push((channel, :quota(batch, diameter, @quota(channel, batch))))
+      @set_quota(channel, batch, diameter, quota)
     }
   }
 }
@@ -66,12 +65,12 @@ pub fn Limits.lift_latest(edit self) {
   (channel, undo) = @history.pop() else panic("a limit has been imposed")
   match undo {
     :closed_to(_) => _ = @closed[channel].pop()
-    :quota(kind, diameter, former) => @set_quota(channel, kind, diameter, former)
+    :quota(batch, diameter, former) => @set_quota(channel, batch, diameter, former)
   }
 }
 
-fn Limits.set_quota(edit self, channel: ChannelId, kind: RunId, diameter: Int, quota: Quota) {
-  former = replace(edit @quotas[channel].get_or_insert(kind, Quota {}), quota)
+fn Limits.set_quota(edit self, channel: ChannelId, batch: BatchId, diameter: Int, quota: Quota) {
+  former = replace(edit @quotas[channel].get_or_insert(batch, Quota {}), quota)
   edit kept = @kept[channel] else panic("only a channel with a bore has quotas")
   kept.add(diameter, quota.least - former.least)
 }

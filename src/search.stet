@@ -6,17 +6,18 @@
 // closing the channel to each in turn. Closing a channel never lowers the cost, so a branch ends as
 // soon as it costs as much as the best valid plan so far.
 //
-// A channel that's overfull is a conflict too. There the search picks a kind of run and a number,
-// and tries both allowing fewer than that in the channel, and keeping room for that many. It only
-// counts like runs, and never tries them in each other's places. Unlike runs still have too many
-// mixes, so between attempts it reshuffles the best plan, and looks for bottlenecks.
+// A channel that's overfull is a conflict too. There the search picks a batch of like runs and a
+// number, and tries both allowing fewer than that in the channel, and keeping room for that many.
+// Unlike runs still have too many mixes, so between attempts it reshuffles the best plan, and looks
+// for bottlenecks.
 //
 // It takes one part of the design at a time. Outside that part, the trial is the same as the best.
 import random
+import ./batches { BatchId, Batches }
 import ./bottlenecks { Bottlenecks }
 import ./design { Airframe, ChannelId }
 import ./limits { Limit, Limits, Quota }
-import ./parts { Part }
+import ./parts
 import ./pathfinder { Pathfinder, Way }
 import ./plan { Cost, Goal, Plan, Run, RunId }
 import ./reshuffle { reshuffle }
@@ -32,7 +33,7 @@ pub const usual_step_limit = 20_000_000
 const runs_for_all_steps = 40
 
 // About how many steps it takes to move a run, to reshuffle a few, and for each arc, to spread a
-// kind.
+// batch.
 const move_steps = 20
 const reshuffle_steps = 200
 const arc_steps = 20
@@ -45,20 +46,19 @@ type Move { run: RunId, way: Way? }
 // A limit on a channel, with the moves that it forces and the cost after them.
 type Branch { limit: Limit, moves: List<Move>, cost: Cost }
 
+// The search of one part. The first four fields cover the whole design, and are handed on to the
+// next part. The rest begin anew, so that no part affects another.
 type Search {
   finder: Pathfinder,
   trial: Plan,
   best: Plan,
   limits: Limits,
-  // The first run of each kind lists all the runs that are like it, and the others list none.
-  kinds: List<List<RunId>>,
-  // How often a limit has made each run loose.
-  trouble: List<Int>,
-  // The runs of the part that's being searched, in the order that they're checked for conflicts.
-  order: List<RunId> = [],
-  // These begin anew in each part too, so that no part affects another.
-  spreader: Spreader = Spreader.new(Airframe {}, []),
-  bottlenecks: Bottlenecks = Bottlenecks.new([]),
+  may_lack_room: Bool,
+  // The part's runs, in the order that they're checked for conflicts.
+  order: List<RunId>,
+  batches: Batches,
+  spreader: Spreader,
+  bottlenecks: Bottlenecks,
   rng: random.Rng = random.new(0),
   own_steps: Int = 0,
 }
@@ -73,64 +73,56 @@ pub fn find_best(
   var best = Plan.new(runs, airframe.channels, taken)
   best.settle(edit finder)
 
-  var search = Search {
-    finder,
-    trial: best,
-    best,
-    limits: Limits.new(airframe.channels, taken),
-    kinds: kinds_of(runs),
-    trouble: List.filled(runs.size, 0),
-  }
-
-  var fewest_loose = 0
+  var trial = best, limits = Limits.new(airframe.channels, taken), fewest_loose = 0
   for part in parts.split(airframe, runs) {
-    fewest_loose += search.improve(airframe, part, step_limit)
+    var search = Search {
+      finder,
+      trial,
+      best,
+      limits,
+      may_lack_room: part.may_lack_room,
+      order: part.runs,
+      batches: Batches.new(runs, part.runs),
+      spreader: Spreader.new(airframe, part.channels),
+      bottlenecks: Bottlenecks.new(part.channels),
+    }
+
+    fewest_loose += search.improve(step_limit)
+    finder = take search.finder
+    trial = take search.trial
+    best = take search.best
+    limits = take search.limits
   }
 
   // A search that was cut short may have kept a run out of a channel that ended up free.
-  search.best.settle(edit search.finder)
+  best.settle(edit finder)
 
   // Even if the first goal ran out of steps, what came after may have reached it.
-  has_fewest_loose = search.best.cost.loose_wires == fewest_loose
-  Outcome { plan: search.best, has_fewest_loose }
+  has_fewest_loose = best.cost.loose_wires == fewest_loose
+  Outcome { plan: best, has_fewest_loose }
 }
 
-fn kinds_of(runs: [Run]) -> List<List<RunId>> {
-  var kinds: List<List<RunId>> = List.filled(runs.size, []), firsts = Map<Run, RunId>()
-  for id, run in runs { kinds[firsts.get_or_insert(run, id)].push(id) }
-  kinds
-}
-
-// Searches one part. Returns how many of its wires it has shown that any plan leaves loose.
-fn Search.improve(edit self, airframe: Airframe, part: Part, full_limit: Int) -> Int {
-  @order = copy part.runs
-  @spreader = Spreader.new(airframe, part.channels)
-  @bottlenecks = Bottlenecks.new(part.channels)
-  @rng = random.new(0)
-  for kind in part.runs {
-    if @kinds[kind].is_empty() { continue }
-    var moves = @best_moves(kind)
+// Returns how many of the part's wires it has shown that any plan leaves loose.
+fn Search.improve(edit self, full_limit: Int) -> Int {
+  for at in 0..@batches.order.size {
+    var moves = @best_moves(@batches.order[at])
     @exchange(edit moves)
   }
 
-  share = if part.may_lack_room {
-    min(part.runs.size, runs_for_all_steps)
-  } else {
-    runs_for_all_steps
-  }
+  share = if @may_lack_room { min(@order.size, runs_for_all_steps) } else { runs_for_all_steps }
 
   step_limit = full_limit * share / runs_for_all_steps
-  fewest_loose = if @reduce_loose_wires(part, step_limit) {
-    @best.loose_wires_in(part.runs)
+  fewest_loose = if @reduce_loose_wires(step_limit) {
+    @best.loose_wires_in(@order)
   } else {
-    @trial.loose_wires_in(part.runs) + @bottlenecks.excess(@trial)
+    @trial.loose_wires_in(@order) + @bottlenecks.excess(@trial)
   }
 
-  if not @explore(:less_wire, [], stop_at: @steps() + step_limit) and part.may_lack_room {
+  if not @explore(:less_wire, [], stop_at: @steps() + step_limit) and @may_lack_room {
     @reshuffle_best(:less_wire, stop_at: @steps() + step_limit)
   }
 
-  for id in part.runs { @trial.move(id, @best.ways[id]) }
+  for id in @order { @trial.move(id, @best.ways[id]) }
   fewest_loose
 }
 
@@ -139,18 +131,18 @@ fn Search.steps(self) -> Int { @finder.steps + @own_steps }
 // A conflict with no way out, if it's met late, is met again after every mix of the unrelated
 // choices before it. So the search restarts now and then, with the most troubled runs first.
 // Returns false if it ran out of steps.
-fn Search.reduce_loose_wires(edit self, part: Part, step_limit: Int) -> Bool {
+fn Search.reduce_loose_wires(edit self, step_limit: Int) -> Bool {
   end = @steps() + step_limit
   var attempt_steps = 1000
   loop {
     if @explore(:fewer_loose_wires, [], stop_at: min(@steps() + attempt_steps, end)) { return true }
     if @steps() >= end { return false }
-    if part.may_lack_room {
+    if @may_lack_room {
       @reshuffle_best(:fewer_loose_wires, stop_at: min(@steps() + attempt_steps, end))
       @find_bottlenecks(stop_at: min(@steps() + attempt_steps / 4, end))
     }
 
-    @order.sort_by_int(run => -@trouble[run])
+    @batches.put_troubled_first(edit @order)
     attempt_steps *= 2
   }
 }
@@ -225,33 +217,32 @@ fn Search.first_conflict(edit self, runs: [RunId]) -> (ChannelId, [Limit; 2])? {
   none
 }
 
-// Splits the quota of the kind that takes the most room beyond what's kept for it. What's kept
-// always fits, so an overfull channel has such a kind.
+// Splits the quota of the batch that takes the most room beyond what's kept for it.
 fn Search.halve_quota(edit self, channel: ChannelId) -> [Limit; 2] {
-  var chosen: (RunId, Int, Int) = (0, 0, 0), most_taken = 0
-  for at in 0..@order.size {
-    kind = @order[at]
-    diameter = @trial.runs[kind].bulk.room_taken()
-    extra = @count_in(channel, kind) - @limits.quota(channel, kind).least
+  var chosen: (BatchId, Int, Int)? = none, most_taken = 0
+  for at in 0..@batches.order.size {
+    batch = @batches.order[at]
+    diameter = batch.run.bulk.room_taken()
+    extra = @count_in(channel, batch) - @limits.quota(channel, batch).least
     if extra * diameter * diameter > most_taken {
       most_taken = extra * diameter * diameter
-      chosen = (kind, diameter, extra)
+      chosen = (batch, diameter, extra)
     }
   }
 
-  (kind, diameter, extra) = chosen
-  quota = @limits.quota(channel, kind)
+  (batch, diameter, extra) = chosen else panic("what's kept fits, so an overfull channel has more")
+  quota = @limits.quota(channel, batch)
   middle = quota.least + extra / 2
   [
-    :quota(kind, diameter, Quota { ..quota, most: middle }),
-    :quota(kind, diameter, Quota { ..quota, least: middle + 1 }),
+    :quota(batch, diameter, Quota { ..quota, most: middle }),
+    :quota(batch, diameter, Quota { ..quota, least: middle + 1 }),
   ]
 }
 
-// How many runs of the kind the trial has in the channel.
-fn Search.count_in(edit self, channel: ChannelId, kind: RunId) -> Int {
+// How many of the batch's runs the trial has in the channel.
+fn Search.count_in(edit self, channel: ChannelId, batch: BatchId) -> Int {
   var count = 0
-  for id in @kinds[kind] {
+  for id in batch.members {
     way = @trial.ways[id] else continue
     @own_steps += way.route.channels.size
     if way.route.channels.has(channel) { count += 1 }
@@ -264,15 +255,15 @@ fn Search.count_in(edit self, channel: ChannelId, kind: RunId) -> Int {
 fn Search.weigh(edit self, channel: ChannelId, limit: Limit) -> Branch {
   var moves = List<Move>()
   @limits.impose(channel, limit)
-  for at in 0..@order.size {
-    kind = @order[at]
-    @own_steps += 1 + @trial.runs[kind].sides.size
-    if limit is :closed_to(side) and not @trial.runs[kind].sides.has(side) { continue }
-    count = @count_in(channel, kind)
-    if count == 0 or count <= @limits.room(channel, kind, @trial.runs[kind]) { continue }
+  for at in 0..@batches.order.size {
+    batch = @batches.order[at]
+    @own_steps += batch.members.size * (1 + batch.run.sides.size)
+    if limit is :closed_to(side) and not batch.run.sides.has(side) { continue }
+    count = @count_in(channel, batch)
+    if count == 0 or count <= @limits.room(channel, batch, batch.run) { continue }
 
-    for move in take @best_moves(kind) {
-      if move.way is none and @trial.ways[move.run] is not none { @trouble[kind] += 1 }
+    for move in take @best_moves(batch) {
+      if move.way is none and @trial.ways[move.run] is not none { batch.trouble += 1 }
       moves.push(move)
     }
   }
@@ -287,23 +278,23 @@ fn Search.weigh(edit self, channel: ChannelId, limit: Limit) -> Branch {
   Branch { limit, moves, cost }
 }
 
-// The best that the runs of a kind can do within the limits, if all other runs are ignored.
-fn Search.best_moves(edit self, kind: RunId) -> List<Move> {
-  run = @trial.runs[kind]
-  ids = @kinds[kind]
-  way = @finder.shortest(run.from, run.to, channel => @limits.room(channel, kind, run) > 0)
-  if ids.size == 1 { return [Move { run: kind, way }] }
+// The best that the runs of a batch can do within the limits, if all other runs are ignored.
+fn Search.best_moves(edit self, batch: BatchId) -> List<Move> {
+  run = batch.run
+  ids = batch.members
+  way = @finder.shortest(run.from, run.to, channel => @limits.room(channel, batch, run) > 0)
+  if ids.size == 1 { return [Move { run: ids[0], way }] }
 
   @own_steps += move_steps * ids.size
   if way is none
       or way is some(shortest)
-        and shortest.route.channels.all(channel => @limits.room(channel, kind, run) >= ids.size) {
+        and shortest.route.channels.all(channel => @limits.room(channel, batch, run) >= ids.size) {
     return ids.map(id => Move { run: id, way })
   }
 
   @own_steps += arc_steps * @spreader.arc_count()
   var ways =
-    @spreader.spread(run.from, run.to, ids.size, channel => @limits.room(channel, kind, run))
+    @spreader.spread(run.from, run.to, ids.size, channel => @limits.room(channel, batch, run))
   ids.map(id => Move { run: id, way: ways.pop() })
 }
 
