@@ -1,3 +1,4 @@
+import ./design { Route }
 import ./fit
 import ./parse { parse }
 import ./sizes { size_text }
