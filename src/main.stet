@@ -84,10 +84,8 @@ fn run(options: Options) {
 }
 
 fn warn_of_loose_wires(routing: router.Routing) {
-  for at, laid in routing.harness.laid {
-    if laid.placement is :routed(_) { continue }
-    reason = routing.reasons[at]
-    for wire in laid.cable.wires { io.print_error("harness: {wire.name} is loose: {reason}") }
+  for name, wire in routing.loose_wires {
+    io.print_error("harness: {name} is loose: {wire.reason}")
   }
 
   if not routing.has_fewest_loose { io.print_error("harness: {sheet.cut_short_warning}") }

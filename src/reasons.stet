@@ -1,19 +1,29 @@
-// Tells the user why cables are loose.
-import ./design { Airframe }
+// Tells the user which wires are loose, and why.
+import ./design { Airframe, Terminal }
 import ./drilling { Needs, needs_of }
 import ./harness { Harness, Obstacle }
 import ./sizes { size_text }
 
-// A reason for each of the harness's cables. It's empty for one that's routed.
-pub fn reasons_of(harness: Harness) -> List<Text> {
+pub data LooseWire { from: Terminal, to: Terminal, reason: Text }
+
+// By name, in the order of the cutting list. The warnings and the sheet are both made from this.
+pub type LooseWires = Map<Text, LooseWire>
+
+pub fn loose_wires_of(harness: Harness) -> LooseWires {
   needs = needs_of(harness)
-  List.filled_by(harness.laid.size, at => match harness.laid[at].placement {
-    :routed(_) => ""
-    :loose(obstacle) => reason(harness.airframe, obstacle, needs[at])
-  })
+  var found = Map<Text, LooseWire>()
+  for at, laid in harness.laid {
+    :loose(obstacle) = laid.placement else continue
+    reason = reason_for(harness.airframe, obstacle, needs[at])
+    for wire in laid.cable.wires {
+      found[wire.name] = LooseWire { from: wire.from, to: wire.to, reason }
+    }
+  }
+
+  found
 }
 
-fn reason(airframe: Airframe, obstacle: Obstacle, needs: Needs) -> Text {
+fn reason_for(airframe: Airframe, obstacle: Obstacle, needs: Needs) -> Text {
   match obstacle {
     :no_channels => "no channels join its connectors"
     :through_connector => "every way passes through another connector"

@@ -6,13 +6,12 @@ import ./obstacles { why_search_left_loose, why_twist_cannot_be_made, why_unreac
 import ./parts
 import ./pathfinder { Pathfinder }
 import ./plan { Bulk, Run, RunId }
-import ./reasons { reasons_of }
+import ./reasons { LooseWires, loose_wires_of }
 import ./search
 import ./taken { Taken }
 
 // `has_fewest_loose` is false if the search ran out of steps before it could be sure of that.
-// `reasons` has an item for each of the harness's cables.
-pub data Routing { harness: Harness, reasons: List<Text>, has_fewest_loose: Bool }
+pub data Routing { harness: Harness, loose_wires: LooseWires, has_fewest_loose: Bool }
 
 pub fn route(design: Design, step_limit: Int = search.usual_step_limit) -> Routing {
   // Every cable is in the harness once, routed or loose.
@@ -35,7 +34,7 @@ pub fn route(design: Design, step_limit: Int = search.usual_step_limit) -> Routi
     }
   }
 
-  Routing { harness, reasons: reasons_of(harness), has_fewest_loose }
+  Routing { harness, loose_wires: loose_wires_of(harness), has_fewest_loose }
 }
 
 // Leaves loose the cables that couldn't be routed even if there were no others, and no bores.

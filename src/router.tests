@@ -222,10 +222,7 @@ test "sixteen arms that each have one channel for two incompatible wires don't s
 fn crowding(text: Str) -> Text {
   routing = route(parse(text))
   var reasons = List<Text>()
-  for at, laid in routing.harness.laid {
-    if laid.placement is :loose(_) { reasons.push_unique(routing.reasons[at]) }
-  }
-
+  for _, wire in routing.loose_wires { reasons.push_unique(wire.reason) }
   if not routing.has_fewest_loose { reasons.push("cut short") }
   (fit.report(routing.harness).lines()[1..].map(line => line.replace("\t", " ")) + reasons).join(
     "; "

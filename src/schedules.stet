@@ -3,6 +3,7 @@ import ./bundles { Bundle, BundleId, bundles_of, holders, is_in_use, is_whole, w
 import ./design { ChannelId, Margins, PlaceId, Route, Terminal, Wire }
 import ./grid { Cell, Column, Grid, Row }
 import ./harness { Harness, Laid, cutting_length }
+import ./reasons { LooseWires }
 import ./sizes { size_text }
 
 // A harness, with the names that the sheet gives to its bundles and twists.
@@ -158,8 +159,7 @@ spec fn lists_cuts(rows: [Row], wires: [Wire], cut: Int?) -> Bool {
   }
 }
 
-// `reasons` has an item for each cable.
-pub fn Schedules.cutting_list(self, margins: Margins, reasons: [Text]) -> Grid {
+pub fn Schedules.cutting_list(self, margins: Margins, loose_wires: LooseWires) -> Grid {
   // Every wire has a row with its length, or with a flag if it's loose, and there are no other
   // rows.
   claim every laid in @harness.laid {
@@ -181,7 +181,7 @@ pub fn Schedules.cutting_list(self, margins: Margins, reasons: [Text]) -> Grid {
       invariant lists_cuts(rows, laid.cable.wires[..done], length)
 
       route = match laid.placement {
-        :loose(_) => cell(reasons[at])
+        :loose(_) => cell(loose_wires.get(wire.name)?.reason else panic("it has a reason"))
         :routed(way) if way.channels.is_empty() => cell("jumper")
         :routed(way) => cell(@bundles_along(way, wire.from.place).join(" "))
       }

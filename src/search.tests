@@ -371,11 +371,7 @@ fn no_room_reason(sketch: Sketch, paths: [List<Int>], wire: Int) -> Text {
 
 fn expect_true_reasons(sketch: Sketch) {
   specimen = specimen_of(sketch)
-  choices = checked_choices(sketch, router.Routing {
-    harness: specimen.harness,
-    reasons: specimen.reasons,
-    has_fewest_loose: true,
-  })
+  choices = checked_choices(sketch, specimen.routing)
 
   // Where ways tie, the router says which one is wanted, and that's checked below.
   paths = specimen.placements.map(placement => match placement {

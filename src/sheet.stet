@@ -17,7 +17,7 @@ pub fn draw(design: Design, routing: Routing) -> Text {
   schedules = Schedules.new(routing.harness)
   tree = diagram.draw(schedules)
   bundles = schedules.bundle_list().draw()
-  cuts = schedules.cutting_list(design.margins, routing.reasons)
+  cuts = schedules.cutting_list(design.margins, routing.loose_wires)
     .draw_panels(tree.width - spacing - bundles.width, spacing)
   page = stacked([
     heading(design, routing, schedules),
@@ -40,12 +40,7 @@ fn heading(design: Design, routing: Routing, schedules: Schedules) -> Figure {
   var parts: List<Html> = [label(0, 20, "title", design.title), label(0, 42, "faint", summary)]
   var width = text_width(summary)
 
-  loose = routing.harness.laid.sum(laid => if laid.placement is :loose(_) {
-    laid.cable.wires.size
-  } else {
-    0
-  })
-
+  loose = routing.loose_wires.size
   if loose > 0 {
     var warning = "{loose.with_noun("wire", "wires")} couldn't be routed"
     if not routing.has_fewest_loose { warning.add("; {cut_short_warning}") }

@@ -1,17 +1,16 @@
 // A random design that has been routed and drawn, for tests that compare the picture with the rest.
-import ./harness { Harness, Placement }
+import ./harness { Placement }
 import ./parse { parse }
 import ./picture { Picture, read_picture }
-import ./router
+import ./router { Routing }
 import ./sheet
 import ./sketch { Scale, Sketch, random_sketch }
 
-// `placements` has an entry for each of the sketch's leads, and `reasons` for each cable.
+// `placements` has an entry for each of the sketch's leads.
 pub data Specimen {
   sketch: Sketch,
+  routing: Routing,
   placements: List<Placement>,
-  harness: Harness,
-  reasons: List<Text>,
   picture: Picture,
 }
 
@@ -38,7 +37,7 @@ pub fn specimen_of(sketch: Sketch) -> Specimen {
   })
 
   picture = read_picture(sheet.draw(design, routing))
-  Specimen { sketch, placements, harness: routing.harness, reasons: routing.reasons, picture }
+  Specimen { sketch, routing, placements, picture }
 }
 
 // The numbers of the wires whose routes use this link.
@@ -50,13 +49,7 @@ pub fn Specimen.wires_in(self, link: Int) -> List<Int> {
 
 // Why a loose wire is loose, as the router has it.
 pub fn Specimen.reason_for(self, wire: Int) -> Text {
-  for at, laid in @harness.laid {
-    if laid.placement is :loose(_) and laid.cable.wires.any(each => each.name == "w{wire}") {
-      return @reasons[at]
-    }
-  }
-
-  panic("the wire is loose")
+  @routing.loose_wires.get("w{wire}")?.reason else panic("the wire is loose")
 }
 
 // The links that the sheet's list of bundles gives for this one.
