@@ -2,10 +2,10 @@
 import markup
 import ./bundles { Bundle, BundleId, Load }
 import ./design { PlaceId }
-import ./grid { Grid }
 import ./loose
 import ./layout { Edge, Frame, Jog, Node, Trace, lay_out }
-import ./schedules { Schedules, bundle_name }
+import ./reasons { LooseWires }
+import ./schedules { PinTable, Schedules, bundle_name }
 import ./sizes { size_text }
 import ./svg { Figure, label, rectangle, text_width }
 
@@ -54,9 +54,9 @@ fn Stop.draw(self, frame: Frame) -> Html {
 }
 
 // Every connector, and the junctions where a bundle ends.
-fn stops(schedules: Schedules, pin_tables: Map<PlaceId, Grid>) -> Map<PlaceId, Stop> {
+fn stops(schedules: Schedules, pin_tables: Map<PlaceId, PinTable>) -> Map<PlaceId, Stop> {
   var found = Map<PlaceId, Stop>()
-  for place, pins in pin_tables { found[place] = :connector(pins.draw()) }
+  for place, pins in pin_tables { found[place] = :connector(pins.grid.draw()) }
   for bundle in schedules.bundles {
     for place in [bundle.from, bundle.to] {
       if not found.has(place) {
@@ -78,9 +78,9 @@ fn captions(schedules: Schedules, id: BundleId) -> (Text, Text) {
   )
 }
 
-pub fn draw(schedules: Schedules) -> Figure {
+pub fn draw(schedules: Schedules, loose_wires: LooseWires) -> Figure {
   scale = scale_for(schedules.bundles)
-  pin_tables = schedules.pin_tables()
+  pin_tables = schedules.pin_tables(loose_wires)
   by_place = stops(schedules, pin_tables)
   var node_ids = Map<PlaceId, Size>(), edges = List<Edge>()
   for place, _ in by_place { node_ids[place] = node_ids.size }
@@ -95,8 +95,8 @@ pub fn draw(schedules: Schedules) -> Figure {
   }
 
   all_stops = by_place.values()
-  loose_wires = loose.find(pin_tables, node_ids)
-  layout = lay_out(all_stops.map(stop => stop.node()), edges, loose_wires.hooks)
+  hanging = loose.hang(loose_wires, pin_tables, node_ids)
+  layout = lay_out(all_stops.map(stop => stop.node()), edges, hanging.map(wire => wire.hooks))
 
   // Bundles that close a loop have a second jog, and are drawn last so that they pass over others.
   var parts = List<Html>()
@@ -104,8 +104,8 @@ pub fn draw(schedules: Schedules) -> Figure {
     parts.push(draw_bundle(schedules, id, layout.traces[id], scale))
   }
 
-  (hanging, bounds) = loose_wires.draw(layout)
-  parts.push(hanging)
+  (loose_markup, bounds) = loose.draw(hanging, layout)
+  parts.push(loose_markup)
   for id, stop in all_stops { parts.push(stop.draw(layout.frames[id])) }
   tree = Figure { width: bounds.width, height: bounds.height, markup: Html.join(parts) }
   Figure { ..tree, markup: tree.at(-bounds.left, -bounds.top) }

@@ -4,6 +4,7 @@
 // a gutter, edges first fan out to their bands, then have room for a label, and last, if they close
 // a loop, bend over to their far end. So only those last bends can cross anything, and nothing runs
 // through a node or a label. Loose wires drop down lanes of their own, just outside each column.
+import arrays
 import ./svg { Point }
 import ./unfold { Branch, EdgeId, Forest, NodeId, unfold }
 
@@ -13,6 +14,8 @@ pub data Edge { from: NodeId, to: NodeId, thickness: Int, label_width: Int }
 
 // Where a loose wire leaves a node, measured down from its top.
 pub data Hook { node: NodeId, depth: Int }
+
+pub Hook is Ordered
 
 pub data Frame { left: Int, top: Int, width: Int, height: Int }
 
@@ -28,7 +31,7 @@ pub fn Trace.end(self) -> Point { Point { x: @end_x, y: @jogs.last()?.to_y else 
 pub data Drop { start: Point, lane_x: Int }
 
 // The main root is centered on the origin, and `bounds` holds everything.
-pub data Layout { frames: List<Frame>, traces: List<Trace>, drops: List<Drop>, bounds: Frame }
+pub data Layout { frames: List<Frame>, traces: List<Trace>, drops: List<[Drop; 2]>, bounds: Frame }
 
 // A label may reach this far above and below its edge.
 pub const label_room = 16
@@ -71,7 +74,8 @@ type Drafter {
   strips: Map<Int, Strip> = Map(),
 }
 
-pub fn lay_out(nodes: [Node], edges: [Edge], hooks: [Hook]) -> Layout {
+// `hooks` has the two ends of each loose wire, and the layout has a pair of drops for each.
+pub fn lay_out(nodes: [Node], edges: [Edge], hooks: [[Hook; 2]]) -> Layout {
   forest =
     unfold(nodes.map(node => node.height + band_gap), edges.map(edge => (edge.from, edge.to)))
   var arrivals: List<List<Branch>> = List.filled(nodes.size, [])
@@ -108,7 +112,9 @@ pub fn lay_out(nodes: [Node], edges: [Edge], hooks: [Hook]) -> Layout {
   frames = List.filled_by(nodes.size, node => drafter.frame(node))
   Layout {
     traces: drafter.traces(frames, fan_tracks, join_tracks),
-    drops: List.filled_by(hooks.size, at => drafter.drop(hooks[at], lanes[at])),
+    drops: List.filled_by(hooks.size, wire => {
+      arrays.map([0, 1], end => drafter.drop(hooks[wire][end], lanes[wire][end]))
+    }),
     frames,
     bounds: Frame { left, top, width: right - left, height: bottom - top },
   }
@@ -265,13 +271,18 @@ fn Drafter.assign_join_tracks(edit self) -> List<Int> {
 
 // Returns how far outside its column each hook's lane is. Lower hooks get nearer lanes, so that
 // loose wires don't cross as they leave.
-fn Drafter.assign_lanes(edit self, hooks: [Hook]) -> List<Int> {
-  var lanes = List.filled(hooks.size, 0)
-  heights = hooks.map(hook => @top(hook.node) + hook.depth)
-  for at in List.filled_by(hooks.size, at => at).sorted_by(at => -heights[at]) {
-    edit strip = @strip(@forest.columns[hooks[at].node])
-    lanes[at] = max(strip.lanes, lane_width) + lane_width / 2
-    strip.lanes = lanes[at] + lane_width / 2
+fn Drafter.assign_lanes(edit self, hooks: [[Hook; 2]]) -> List<[Int; 2]> {
+  var queue = List<(Size, Size, Int)>()
+  for wire, pair in hooks {
+    for end, hook in pair { queue.push((wire, end, @top(hook.node) + hook.depth)) }
+  }
+
+  queue.sort_by_int(((_, _, height)) => -height)
+  var lanes = List.filled(hooks.size, [0, 0])
+  for (wire, end, _) in queue {
+    edit strip = @strip(@forest.columns[hooks[wire][end].node])
+    lanes[wire][end] = max(strip.lanes, lane_width) + lane_width / 2
+    strip.lanes = lanes[wire][end] + lane_width / 2
   }
 
   lanes

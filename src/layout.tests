@@ -115,11 +115,12 @@ test "a loose wire drops clear of every node and label, in a lane of its own" (s
   var hooks = List<Hook>()
   for _ in 0..6 { hooks.push(Hook { node: rng.below(nodes.size), depth: 5 }) }
 
-  layout = lay_out(nodes, edges, hooks)
+  layout = lay_out(nodes, edges, hooks.chunks(2).map(pair => [pair[0], pair[1]]))
+  drops = layout.drops.flat_map(pair => copy pair[..])
   solids =
     layout.frames + List.filled_by(edges.size, id => label_frame(layout.traces[id], edges[id]))
-  expect Set.of(layout.drops.map(drop => drop.lane_x)).size == hooks.size
-  for at, drop in layout.drops {
+  expect Set.of(drops.map(drop => drop.lane_x)).size == hooks.size
+  for at, drop in drops {
     expect touches(layout.frames[hooks[at].node], drop.start)
     height = layout.bounds.top + layout.bounds.height - drop.start.y
     lane = Frame { left: drop.lane_x - 2, top: drop.start.y, width: 4, height }

@@ -1,52 +1,60 @@
 // Draws the wires that have no route. Each hangs from pin to pin below the tree, with a flag on it.
+import arrays
 import markup
 import ./design { PlaceId }
-import ./grid { Grid, row_middle }
+import ./grid { row_middle }
 import ./layout { Drop, Frame, Hook, Layout }
-import ./schedules { loose_ends }
+import ./reasons { LooseWires }
+import ./schedules { PinTable }
 import ./svg { flag, flag_width, label, rectangle, text_width }
 import ./unfold { NodeId }
 
-// Each wire has two hooks in a row.
-pub type LooseWires { names: List<Text>, pub readonly hooks: List<Hook> }
+pub data HangingWire { name: Text, hooks: [Hook; 2] }
 
-pub fn find(pin_tables: Map<PlaceId, Grid>, node_ids: Map<PlaceId, NodeId>) -> LooseWires {
-  var hooks_by_name = Map<Text, List<Hook>>()
-  for place, pins in pin_tables {
-    node = node_ids.get(place) else panic("every connector is drawn")
-    for (name, row) in loose_ends(pins) {
-      hooks_by_name.get_or_insert(name, []).push(Hook { node, depth: row_middle(row) })
-    }
+// Hooks each loose wire onto its two rows. The wires, and each one's hooks, are in the order of the
+// tables and their rows, which settles ties when they're given lanes and levels.
+pub fn hang(
+  loose_wires: LooseWires,
+  pin_tables: Map<PlaceId, PinTable>,
+  node_ids: Map<PlaceId, NodeId>,
+) -> List<HangingWire> {
+  var hanging = List<HangingWire>()
+  for name, wire in loose_wires {
+    var hooks = arrays.map([wire.from, wire.to], end => {
+      pins = pin_tables.get(end.place) else panic("every connector has a table")
+      node = node_ids.get(end.place) else panic("every connector is drawn")
+      Hook { node, depth: row_middle(pins.loose_row(end.pin, name)) }
+    })
+
+    hooks.sort()
+    hanging.push(HangingWire { name, hooks })
   }
 
-  LooseWires {
-    names: hooks_by_name.keys(),
-    hooks: hooks_by_name.values().flat_map(ends => copy ends),
-  }
+  hanging.sort_by(wire => wire.hooks[0])
+  hanging
 }
 
 const sag = 36
 const tag_height = 22
 const level_gap = 30
 
-// Returns the markup, and the layout's bounds with room for it.
-pub fn LooseWires.draw(self, layout: Layout) -> (Html, Frame) {
+// Returns the markup, and the layout's bounds with room for it. The layout was made for these
+// wires.
+pub fn draw(hanging: [HangingWire], layout: Layout) -> (Html, Frame) {
   var wires = List<Html>(), tags = List<Html>()
   var left = layout.bounds.left, right = left + layout.bounds.width
   floor = layout.bounds.top + layout.bounds.height
   var bottom = floor
 
   // Short spans hang higher, inside the long ones.
-  ends = List.filled_by(@names.size, at => (layout.drops[2 * at], layout.drops[2 * at + 1]))
-  order = List
-    .filled_by(ends.size, at => at)
-    .sorted_by(at => (ends[at].0.lane_x - ends[at].1.lane_x).abs())
+  spans = layout.drops.map(drops => (drops[0].lane_x - drops[1].lane_x).abs())
+  order = List.filled_by(spans.size, at => at).sorted_by(at => spans[at])
   for level, at in order {
-    (one, other) = ends[at]
+    [one, other] = layout.drops[at]
     lowest = floor + sag + level * level_gap
     wires.push("<path d='{slack_path(one, other, lowest)}' class='line loose'/>\n")
 
-    text = "{@names[at]} is loose"
+    text = "{hanging[at].name} is loose"
     width = text_width(text) + flag_width + 16
     x = (one.lane_x + other.lane_x - width) / 2
     tags.push(tag(text, x, lowest, width))

@@ -70,49 +70,47 @@ fn Schedules.bundles_along(self, route: Route, start: PlaceId) -> List<Text> {
   ids.map(id => bundle_name(id))
 }
 
-// The loose wires that end in a pin table, by name, each with its row.
-pub fn loose_ends(pin_table: Grid) -> List<(Text, Size)> {
-  var ends = List<(Text, Size)>()
-  for at, row in pin_table.rows {
-    if row.tone == :loose { ends.push((row.cells[wire_column].text, at)) }
-  }
+// `loose_rows` says which row each loose wire has, by its pin and its name.
+pub type PinTable { pub readonly grid: Grid, loose_rows: Map<(Size, Text), Size> }
 
-  ends
+pub fn PinTable.loose_row(self, pin: Size, wire_name: Text) -> Size {
+  @loose_rows.get((pin, wire_name)) else panic("the wire is loose, and ends at this pin")
 }
 
-// Which of a pin table's columns has the wire's name.
-const wire_column = 1
-
 // A table for each connector. A pin has a row for each wire on it, or a blank one if it has none.
-pub fn Schedules.pin_tables(self) -> Map<PlaceId, Grid> {
+pub fn Schedules.pin_tables(self, loose_wires: LooseWires) -> Map<PlaceId, PinTable> {
   // Every connector has a table with its name on it, and no junction has one.
   claim every id, place in @harness.airframe.places {
-    result.get(id)?.title == if place.connector is none { none } else { place.name }
+    result.get(id)?.grid.title == if place.connector is none { none } else { place.name }
   }
 
-  var wired = Map<Terminal, List<Row>>()
+  var wired = Map<Terminal, List<(Str, Row)>>()
   for at, laid in @harness.laid {
     for wire in laid.cable.wires {
-      wired.get_or_insert(wire.from, []).push(@pin_row(at, wire, wire.from, wire.to))
-      wired.get_or_insert(wire.to, []).push(@pin_row(at, wire, wire.to, wire.from))
+      wired.get_or_insert(wire.from, []).push((wire.name, @pin_row(at, wire, wire.from, wire.to)))
+      wired.get_or_insert(wire.to, []).push((wire.name, @pin_row(at, wire, wire.to, wire.from)))
     }
   }
 
-  var tables = Map<PlaceId, Grid>()
+  var tables = Map<PlaceId, PinTable>()
   for id, place in @harness.airframe.places {
     invariant every later: PlaceId {
       if later >= id { not tables.has(later) }
     }
 
     invariant every done, each in @harness.airframe.places[..id] {
-      tables.get(done)?.title == if each.connector is none { none } else { each.name }
+      tables.get(done)?.grid.title == if each.connector is none { none } else { each.name }
     }
 
     connector = place.connector else continue
-    var rows = List<Row>()
+    var rows = List<Row>(), loose_rows = Map<(Size, Text), Size>()
     for pin, name in connector.pins {
-      rows.append(wired.swap_remove(Terminal { place: id, pin })
-        else [Row { cells: [cell(name), cell("–"), cell(""), cell(""), cell("")], tone: :unused }])
+      wires = wired.swap_remove(Terminal { place: id, pin }) else []
+      if wires.is_empty() { rows.push(unused_pin_row(name)) }
+      for (wire_name, row) in take wires {
+        if loose_wires.has(wire_name) { loose_rows[(pin, Text(wire_name))] = rows.size }
+        rows.push(row)
+      }
     }
 
     columns: List<Column> = [
@@ -122,10 +120,15 @@ pub fn Schedules.pin_tables(self) -> Map<PlaceId, Grid> {
       Column { heading: "TO" },
       Column { heading: "VIA" },
     ]
-    tables[id] = Grid { title: place.name, subtitle: connector.label, columns, rows }
+    grid = Grid { title: place.name, subtitle: connector.label, columns, rows }
+    tables[id] = PinTable { grid, loose_rows }
   }
 
   tables
+}
+
+fn unused_pin_row(name: Str) -> Row {
+  Row { cells: [cell(name), cell("–"), cell(""), cell(""), cell("")], tone: :unused }
 }
 
 fn Schedules.pin_row(self, cable: Size, wire: Wire, here: Terminal, there: Terminal) -> Row {

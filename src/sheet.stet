@@ -15,7 +15,7 @@ pub const cut_short_warning =
 // Returns the text of an SVG file.
 pub fn draw(design: Design, routing: Routing) -> Text {
   schedules = Schedules.new(routing.harness)
-  tree = diagram.draw(schedules)
+  tree = diagram.draw(schedules, routing.loose_wires)
   bundles = schedules.bundle_list().draw()
   cuts = schedules.cutting_list(design.margins, routing.loose_wires)
     .draw_panels(tree.width - spacing - bundles.width, spacing)
