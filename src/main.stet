@@ -6,6 +6,7 @@ import cli
 import io
 import system
 import ./fit
+import ./overwriting { may_write_to }
 import ./parse
 import ./router
 import ./sheet
@@ -25,33 +26,6 @@ type Failure = bad_design(Text) | read_failed(Text) | write_failed(Text)
 fn read_input(file: cli.File?) -> Text {
   bytes = io.reader_or_stdin(file?.path()).read_all() catch e { fail Failure.read_failed("{e}") }
   bytes.into_text() else fail Failure.bad_design("the design isn't UTF-8 text")
-}
-
-// Whether a file is blank, or is an earlier drawing or report. Anything else may be a design.
-fn is_replaceable(contents: [u8]) -> Bool {
-  contents.starts_with("<svg")
-    or contents.cut('\n').0.utf8()?.trim_suffix("\r") == fit.heading
-    or (contents.utf8() is some(text) and text.is_blank())
-}
-
-// These are printed to, and not replaced, even if the shell has sent them to a file.
-fn is_standard_stream(path: Path) -> Bool {
-  path.display() is "/dev/stdout" | "/dev/fd/1" | "/proc/self/fd/1"
-    or path.display() is "/dev/stderr" | "/dev/fd/2" | "/proc/self/fd/2"
-}
-
-fn is_correct_design(contents: [u8]) -> Bool {
-  text = contents.utf8() else return false
-  _ = parse.parse(text) catch _ { return false }
-  true
-}
-
-// This goes by what's in the file, since a pipe doesn't say where the design came from.
-fn may_write_to(path: Path) -> Bool {
-  stat = io.stat(path) else return true
-  if stat.kind != :file or stat.size == 0 { return true }
-  contents = io.read(path)
-  is_replaceable(contents) or (is_standard_stream(path) and not is_correct_design(contents))
 }
 
 fn write_output(out: Path?, output: Str) {

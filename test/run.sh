@@ -67,6 +67,19 @@ echo earlier | cat - quad.svg | cmp - log
 expect_exit 3 sh -c '"$PROGRAM" design -o /dev/stdout >> design'
 cmp design "$example"
 
+# Each standard stream has three names. A link to one is judged like any other file.
+"$PROGRAM" design --fit > report 2> err
+for name in /dev/stdout /dev/fd/1 /proc/self/fd/1 /dev/stderr /dev/fd/2 /proc/self/fd/2; do
+  echo earlier > log
+  "$PROGRAM" design --fit -o "$name" >> log 2>&1
+  echo earlier | cat - report err | cmp - log
+done
+
+ln -s /dev/stdout stream
+echo earlier > log
+expect_exit 3 sh -c '"$PROGRAM" design -o stream >> log'
+echo earlier | cmp - log
+
 printf 'junction hub\n\377\n' > in
 expect_exit 1 "$PROGRAM" in
 expect_text err "isn't UTF-8"
