@@ -1,9 +1,6 @@
 // These tests drill random designs out as their reasons say, and route them again.
-import ./sketch { Scale, Sketch, random_sketch }
+import ./sketch { Sketch, crowded, number_of, random_sketch }
 import ./specimen { Specimen, specimen_of }
-
-// Small enough that the search is never cut short.
-const crowded = Scale { connectors: 3, junctions: 2, links: 7, leads: 6 }
 
 // It has bores and routes by hand, and no incompatible wires.
 fn compatible_specimen(seed: Int) -> Specimen {
@@ -23,9 +20,8 @@ fn figures_for(specimen: Specimen, wires: [Int]) -> List<(Int, Int)> {
     named = specimen.reason_for(wire).strip_prefix("no room: ") else continue
     for part in named.split_text(", ") {
       words = part.words().list()
-      link = words[0][1..].to_int() else panic("a sketch numbers its links")
       figure = words[2].replace(".", "").to_int() else panic("a figure has two decimals")
-      figures.push((link, figure))
+      figures.push((number_of(words[0]), figure))
     }
   }
 

@@ -3,11 +3,8 @@ import ./parse { parse }
 import ./picture { Line, Picture, Spot, read_picture }
 import ./router
 import ./sheet
-import ./sketch { Scale }
+import ./sketch { sparse }
 import ./specimen { random_specimen }
-
-// So few channels that many wires are loose.
-const sparse = Scale { connectors: 6, junctions: 3, links: 7, leads: 10 }
 
 fn loose_lines(picture: Picture) -> List<Line> {
   picture.lines.filter(line => line.style == "line loose")

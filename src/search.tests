@@ -4,7 +4,10 @@ import ./design { Side }
 import ./parse { parse }
 import ./router
 import ./sheet
-import ./sketch { Lead, Link, Scale, Sketch, bundled, decimal, random_sketch }
+import ./sketch {
+  Lead, Link, Sketch, bundled, crowded, decimal, disjointed, medium, number_of, random_sketch,
+  small,
+}
 import ./specimen { specimen_of }
 
 // A wire's links in ascending order, or none if it's loose.
@@ -137,7 +140,7 @@ fn checked_choices(sketch: Sketch, routing: router.Routing) -> List<Choice> {
   for laid in routing.harness.laid {
     :routed(route) = laid.placement else continue
     for wire in laid.cable.wires {
-      number = wire.name[1..].to_int() else panic("a sketch numbers its wires")
+      number = number_of(wire.name)
       path = route.channels.map(id => Int(id)).sorted()
       expect paths_for(sketch, number).has(path)
       choices[number] = path
@@ -148,9 +151,6 @@ fn checked_choices(sketch: Sketch, routing: router.Routing) -> List<Choice> {
   for wire, options in options_of(sketch) { expect options.has(choices[wire]) }
   choices
 }
-
-// The model can try every routing of a sketch this small.
-const small = Scale { connectors: 4, junctions: 3, links: 9, leads: 5 }
 
 test "the sketches have routed twists of three, and groups that are routed apart" {
   var triples = 0, groups = 0
@@ -175,9 +175,6 @@ fn expect_least_cost(sketch: Sketch) {
 test "no allowed routing has fewer loose wires, or as few and less wire" (seed: Int) {
   expect_least_cost(random_sketch(seed, small))
 }
-
-// More wires between fewer connectors, so that they compete for room.
-const crowded = Scale { connectors: 3, junctions: 2, links: 7, leads: 6 }
 
 test "no routing that fits has fewer loose wires, or as few and less wire" (seed: Int) {
   expect_least_cost(random_sketch(seed, each(small, crowded)).with_bores(seed))
@@ -226,8 +223,6 @@ test "many wires of two diameters get the best mix in each of two channels" (see
   routing = router.route(parse(sketch.text()))
   expect routing.has_fewest_loose and cost_of(sketch, checked_choices(sketch, routing)) == least
 }
-
-const medium = Scale { connectors: 5, junctions: 4, links: 13, leads: 12 }
 
 fn expect_no_open_way(sketch: Sketch, step_limit: Int) {
   choices = checked_choices(sketch, router.route(parse(sketch.text()), step_limit))
@@ -401,11 +396,8 @@ test "the sheet says what stops a wire that was routed by hand, and the others" 
   expect_true_reasons(random_sketch(seed, medium).with_bores(seed).with_routes(seed))
 }
 
-// So few channels that many connectors are joined only by way of others, or not at all.
-const sparse = Scale { connectors: 6, junctions: 3, links: 6, leads: 10 }
-
 test "the sheet says truly whether channels join a loose wire's connectors" (seed: Int) {
-  expect_true_reasons(random_sketch(seed, sparse))
+  expect_true_reasons(random_sketch(seed, disjointed))
 }
 
 test "the sketches have wires that were routed by hand, laid and loose for each reason" {
@@ -436,7 +428,7 @@ test "routing wires by hand as the router did changes nothing on the sheet" (see
   var by_hand = copy plain
   for laid in router.route(parse(plain.text()), step_limit: 20_000).harness.laid {
     if laid.channels().is_empty() { continue }
-    wire = laid.cable.wires[0].name[1..].to_int() else panic("a sketch numbers its wires")
+    wire = number_of(laid.cable.wires[0].name)
     by_hand.routes.push((wire, laid.channels().map(id => Int(id))))
   }
 

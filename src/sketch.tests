@@ -35,6 +35,21 @@ pub data Sketch {
 // Each number is the most that a sketch may have.
 pub data Scale { connectors: Int, junctions: Int, links: Int, leads: Int }
 
+// The slow model can try every routing of a sketch this small.
+pub const small = Scale { connectors: 4, junctions: 3, links: 9, leads: 5 }
+
+// More wires between fewer connectors, so that they compete for room. It's still small enough for
+// the slow model, and the search is never cut short.
+pub const crowded = Scale { connectors: 3, junctions: 2, links: 7, leads: 6 }
+
+pub const medium = Scale { connectors: 5, junctions: 4, links: 13, leads: 12 }
+
+// So few channels that many wires are loose.
+pub const sparse = Scale { connectors: 6, junctions: 3, links: 7, leads: 10 }
+
+// Fewer still, so that many connectors are joined only by way of others, or not at all.
+pub const disjointed = Scale { ..sparse, links: 6 }
+
 pub fn random_sketch(seed: Int, scale: Scale) -> Sketch {
   var rng = random.new(seed)
   connector_count = 2 + rng.below(scale.connectors - 1)
@@ -220,6 +235,9 @@ pub fn Sketch.text(self) -> Text {
 
   text
 }
+
+// The number of the place, the link or the lead that has this name in a sketch's text.
+pub fn number_of(name: Str) -> Int { name[1..].to_int() else panic("a sketch numbers its names") }
 
 // The diameter of things that are bundled together, in hundredths of a millimeter.
 pub fn bundled(things: [Int]) -> Int {

@@ -4,7 +4,7 @@ import ./parse { parse }
 import ./picture { Picture, read_picture }
 import ./router { Routing }
 import ./sheet
-import ./sketch { Scale, Sketch, random_sketch }
+import ./sketch { Scale, Sketch, number_of, random_sketch }
 
 // `placements` has an entry for each of the sketch's leads.
 pub data Specimen {
@@ -56,9 +56,7 @@ pub fn Specimen.reason_for(self, wire: Int) -> Text {
 pub fn Specimen.links_of(self, bundle_name: Str) -> List<Int> {
   row = @picture.rows("Bundles").first_where(each => each.under("BUNDLE") == bundle_name)
     else panic("every bundle is listed")
-  row.under("CHANNELS")
-    .split_text(", ")
-    .map(name => { name[1..].to_int() else panic("a sketch numbers its links") })
+  row.under("CHANNELS").split_text(", ").map(name => number_of(name))
 }
 
 // The names of the two places where a chain of links ends, in alphabetical order.
