@@ -1,28 +1,8 @@
 // These tests follow the lines of the finished picture, and compare them with the routes.
 import graph
-import ./picture { Label, Line, Picture, Spot }
+import ./picture { Picture, Spot }
 import ./sketch { decimal }
 import ./specimen { random_specimen, sized_specimen }
-
-// `core` is the innermost of the bundle's strokes.
-type DrawnBundle {
-  name: Text,
-  above: Label,
-  below: Label,
-  clearance: Line,
-  outline: Line,
-  core: Line,
-}
-
-fn drawn_bundles(picture: Picture) -> List<DrawnBundle> {
-  captions = picture.labels.filter(label => label.style.starts_with("caption"))
-  captions.chunks_by(label => label.group).map(pair => {
-    [above, below] = pair else panic("a bundle has two captions")
-    [clearance, outline, core] = picture.lines.filter(line => line.group == above.group)
-      else panic("a bundle has three strokes")
-    DrawnBundle { name: above.text.cut(' ').0, above, below, clearance, outline, core }
-  })
-}
 
 fn stop_at(picture: Picture, spot: Spot) -> Text {
   picture.stops().first_where(((_, area)) => area.has_on_side(spot))?.0 else "nothing"
@@ -30,14 +10,14 @@ fn stop_at(picture: Picture, spot: Spot) -> Text {
 
 test "each bundle is drawn between the two places where its channels end" (seed: Int) {
   specimen = random_specimen(seed)
-  for bundle in drawn_bundles(specimen.picture) {
+  for bundle in specimen.picture.bundles() {
     expect bundle.core.ends().map(end => stop_at(specimen.picture, end)).sorted()
       == specimen.ends_of(specimen.links_of(bundle.name))
   }
 }
 
 test "a bundle's strokes follow one line, which never doubles back" (seed: Int) {
-  for bundle in drawn_bundles(random_specimen(seed).picture) {
+  for bundle in random_specimen(seed).picture.bundles() {
     spots = bundle.core.spots
     expect bundle.outline.spots == spots and bundle.clearance.spots == spots
     width = bundle.core.width else panic("a bundle has a width")
@@ -55,7 +35,7 @@ test "a bundle's strokes follow one line, which never doubles back" (seed: Int) 
 test "each channel in use is drawn once, and so is each connector and branch point" (seed: Int) {
   specimen = random_specimen(seed)
   sketch = specimen.sketch
-  drawn = drawn_bundles(specimen.picture).flat_map(bundle => specimen.links_of(bundle.name))
+  drawn = specimen.picture.bundles().flat_map(bundle => specimen.links_of(bundle.name))
   used = List
     .filled_by(sketch.links.size, link => Int(link))
     .filter(link => not specimen.wires_in(link).is_empty())
@@ -72,7 +52,7 @@ test "each channel in use is drawn once, and so is each connector and branch poi
 
 test "a bundle's captions, color and thickness match the wires in its channels" (seed: Int) {
   specimen = random_specimen(seed)
-  for bundle in drawn_bundles(specimen.picture) {
+  for bundle in specimen.picture.bundles() {
     links = specimen.links_of(bundle.name)
     expect bundle.below.text == "{specimen.length_of(links)} mm"
     for link in links {
@@ -87,7 +67,7 @@ test "a bundle's captions, color and thickness match the wires in its channels" 
 
 test "a bundle is labeled with its diameter, if known, and is as thick as its count" (seed: Int) {
   specimen = sized_specimen(seed)
-  for bundle in drawn_bundles(specimen.picture) {
+  for bundle in specimen.picture.bundles() {
     links = specimen.links_of(bundle.name)
     for link in links {
       wires = specimen.wires_in(link)
@@ -99,7 +79,7 @@ test "a bundle is labeled with its diameter, if known, and is as thick as its co
 }
 
 test "a bundle's captions are just above and just below its own line" (seed: Int) {
-  for bundle in drawn_bundles(random_specimen(seed).picture) {
+  for bundle in random_specimen(seed).picture.bundles() {
     (above, below) = (bundle.above.area, bundle.below.area)
     middle = (above.left + above.right) / 2
     expect (middle - (below.left + below.right) / 2).abs() <= 1
@@ -115,7 +95,7 @@ test "the bundles that close a loop are painted after the tree, and so pass over
   picture = random_specimen(seed).picture
   stops = picture.stops()
   var joined = graph.UnionFind.new(), has_closed_a_loop = false
-  for bundle in drawn_bundles(picture).sorted_by(each => each.core.layer) {
+  for bundle in picture.bundles().sorted_by(each => each.core.layer) {
     ends = bundle.core.ends().map(end => {
       stops.find_where(((_, area)) => area.has_on_side(end)) else panic("a bundle ends at a stop")
     })

@@ -1,14 +1,7 @@
 // These tests follow each loose wire across the finished picture.
-import ./parse { parse }
-import ./picture { Line, Picture, Spot, read_picture }
-import ./router
-import ./sheet
+import ./picture { Line, Picture, Spot }
 import ./sketch { sparse }
-import ./specimen { random_specimen }
-
-fn loose_lines(picture: Picture) -> List<Line> {
-  picture.lines.filter(line => line.style == "line loose")
-}
+import ./specimen { picture_of, random_specimen }
 
 // The row of a pin table that this spot is beside, such as "GPS.TX tx".
 fn row_at(picture: Picture, spot: Spot) -> Text {
@@ -31,7 +24,7 @@ fn tags_on(picture: Picture, line: Line) -> List<Text> {
 
 // Each loose wire's two ends, and then its tag.
 fn hanging_wires(picture: Picture) -> List<Text> {
-  described = loose_lines(picture).map(line => {
+  described = picture.loose_lines().map(line => {
     (line.ends().map(end => row_at(picture, end)).sorted() + tags_on(picture, line)).join(", ")
   })
 
@@ -52,7 +45,7 @@ test "just the loose wires hang, each between its own two rows and with its own 
 }
 
 test "a loose wire leaves from its own row, on a pin that it shares, and within one table" {
-  design = parse("""
+  picture = picture_of("""
     connector A pins 1 2 3
     connector B pins 1 2
     wire link A.1 A.3
@@ -60,6 +53,6 @@ test "a loose wire leaves from its own row, on a pin that it shares, and within 
     wire back A.2 A.1
     twist far back
     """)
-  expect hanging_wires(read_picture(sheet.draw(design, router.route(design))))
+  expect hanging_wires(picture)
     == ["A.1 back, A.2 back, back is loose", "A.3 far, B.2 far, far is loose"]
 }

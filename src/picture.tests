@@ -161,6 +161,8 @@ fn walk(data: Str, origin: Spot) -> List<Spot> {
   spots
 }
 
+pub fn Picture.texts(self) -> List<Text> { @labels.map(label => label.text) }
+
 pub fn Picture.labels_in(self, area: Area) -> List<Label> {
   @labels.filter(label => area.holds(label.area))
 }
@@ -181,26 +183,56 @@ pub fn Picture.stops(self) -> List<(Text, Area)> {
   (@areas("shell") + @areas("branch-point")).map(area => (@labels_in(area)[0].text, area))
 }
 
-// `cells` has what's written under each heading, and leaves out those with nothing.
+// `core` is the innermost of the bundle's strokes.
+pub data DrawnBundle {
+  name: Text,
+  above: Label,
+  below: Label,
+  clearance: Line,
+  outline: Line,
+  core: Line,
+}
+
+pub fn Picture.bundles(self) -> List<DrawnBundle> {
+  captions = @labels.filter(label => label.style.starts_with("caption"))
+  captions.chunks_by(label => label.group).map(pair => {
+    [above, below] = pair else panic("a bundle has two captions")
+    [clearance, outline, core] =
+      @lines.filter(line => line.group == above.group) else panic("a bundle has three strokes")
+    DrawnBundle { name: above.text.cut(' ').0, above, below, clearance, outline, core }
+  })
+}
+
+pub fn Picture.loose_lines(self) -> List<Line> { @lines.filter(line => line.style == "line loose") }
+
+// `cells` has each of the table's headings in order, with what's written under it.
 pub data TableRow { cells: Map<Text, Text>, area: Area }
 
 pub fn TableRow.under(self, heading: Str) -> Text { @cells.get(heading) else "" }
 
+// All its cells, joined by bars.
+pub fn TableRow.text(self) -> Text { @cells.values().join("|") }
+
 // The rows of the table with this title, in all its panels.
 pub fn Picture.rows(self, title: Str) -> List<TableRow> {
-  var rows = List<TableRow>()
+  var rows = List<TableRow>(), is_found = false
   for table in @areas("border") {
     labels = @labels_in(table)
     if labels[0].text != title { continue }
+    is_found = true
     lines = labels.chunks_by(label => label.area.bottom).map(line => copy line)
     for line in lines[2..] {
+      var cells = Map.of(lines[1], heading => (heading.text, Text("")))
+      for cell in line { cells[heading_over(cell, lines[1])] = cell.text }
+      expect cells.count((_, text) => text != "") == line.size
       rows.push(TableRow {
-        cells: Map.of(line, cell => (heading_over(cell, lines[1]), cell.text)),
+        cells,
         area: Area { ..table, top: line[0].area.top, bottom: line[0].area.bottom },
       })
     }
   }
 
+  expect is_found
   rows
 }
 

@@ -1,11 +1,8 @@
 // These tests read the tables off the finished picture, and compare them with the design.
 import ./design { Color }
-import ./parse { parse }
-import ./picture { Picture, TableRow, read_picture }
-import ./router
-import ./sheet
+import ./picture { Picture, TableRow }
 import ./sketch { Sketch, decimal, pins }
-import ./specimen { Specimen, random_specimen, sized_specimen }
+import ./specimen { Specimen, picture_of, random_specimen, sized_specimen }
 
 fn cells_of(row: TableRow, headings: [Str]) -> Text {
   headings.map(heading => row.under(heading)).join("|")
@@ -136,7 +133,7 @@ fn swatches_in(picture: Picture, title: Str) -> List<Text> {
 
 test "the tables show each wire's color, the connector's label and the number of wires" {
   color = each(Color.all)
-  design = parse("""
+  picture = picture_of("""
     connector A "Main board" pins 1 2
     connector B pins 1 2
     channel c A B 10
@@ -144,7 +141,6 @@ test "the tables show each wire's color, the connector's label and the number of
     wire y A.2 B.1
     twist x y
     """)
-  picture = read_picture(sheet.draw(design, router.route(design)))
   expect swatches_in(picture, "A") == [color.paint, "none"]
   expect swatches_in(picture, "B") == ["none", color.paint]
   expect swatches_in(picture, "Cutting list") == [color.paint, "none"]

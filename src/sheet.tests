@@ -1,35 +1,10 @@
-// These tests read the SVG's own text, to check what a person would see.
-import ./parse { parse }
+// These tests read the finished picture, to check what a person would see.
 import ./picture { Area, Picture, read_picture }
-import ./router
-import ./sketch { Scale, random_sketch }
-import ./specimen { random_specimen, sized_specimen }
+import ./sketch { Scale }
+import ./specimen { drawing_of, picture_of, random_specimen, sized_specimen }
 
-fn svg_of(text: Str) -> Text {
-  design = parse(text)
-  draw(design, router.route(design))
-}
-
-// The contents of each text element.
-fn texts_in(svg: Str) -> List<Text> {
-  var texts = List<Text>()
-  for piece in svg.split_text("</text>") {
-    if piece.contains("<text") {
-      texts.push(piece.cut_last('>').1 else panic("a tag is closed"))
-    }
-  }
-
-  texts
-}
-
-// The rows of the table with this title, in all its panels. Cells are joined by bars.
-fn rows_of(svg: Str, title: Str) -> List<Text> {
-  panels = svg.split_text("on-banner strong'>{title}</text>").list()
-  expect panels.size > 1
-  panels[1..].flat_map(panel => {
-    lines = panel.cut_text("border").0.lines().filter(line => line.starts_with("<g class='row'>"))
-    lines[1..].map(line => texts_in(line).join("|"))
-  })
+fn row_texts(picture: Picture, title: Str) -> List<Text> {
+  picture.rows(title).map(row => row.text())
 }
 
 const sample = """
@@ -53,15 +28,16 @@ const sample = """
   """
 
 test "the cutting list and the bundles" {
-  svg = svg_of(sample)
-  expect rows_of(svg, "Cutting list") == [
+  svg = drawing_of(sample).svg
+  picture = read_picture(svg)
+  expect row_texts(picture, "Cutting list") == [
     "tx|240|green|28|T1|A.1|B.1|B1 B3",
     "rx|240|||T1|B.2|A.2|B3 B1",
     "motor|560||||A.3|C.1|B2",
     "link|10||||A.3|A.1|jumper",
     "aux|175||||C.2|B.2|B4 B3",
   ]
-  expect rows_of(svg, "Bundles") == [
+  expect row_texts(picture, "Bundles") == [
     "B1|2|100|sensitive|A|fork|one, two",
     "B2|1|500|noisy|A|C|spare",
     "B3|3|100|sensitive|B|fork|b",
@@ -71,59 +47,62 @@ test "the cutting list and the bundles" {
 }
 
 test "the list of bundles has both columns of sizes if the design has any, and else neither" {
-  texts = texts_in(svg_of(sample))
+  texts = picture_of(sample).texts()
   expect not texts.has("DIA mm") and not texts.has("BORE mm")
 
   sized =
-    texts_in(svg_of(each(sample + "\ndiameter 28awg 1", "junction a b\nchannel c a b 9 bore 4")))
+    picture_of(each(sample + "\ndiameter 28awg 1", "junction a b\nchannel c a b 9 bore 4")).texts()
   expect sized.has("DIA mm") and sized.has("BORE mm")
 }
 
 test "a loose wire has a flag and a reason in place of a length" {
-  svg = svg_of(sample.replace("channel spare A C 500", ""))
-  expect rows_of(svg, "Cutting list")[2]
+  picture = picture_of(sample.replace("channel spare A C 500", ""))
+  expect row_texts(picture, "Cutting list")[2]
     == "motor|LOOSE||||A.3|C.1|every way to its connector carries an incompatible wire"
-  expect texts_in(svg).any(text => text.starts_with("1 wire couldn"))
+  expect picture.texts().any(text => text.starts_with("1 wire couldn"))
 }
 
 test "a loose wire is flagged at both of its pins, and hangs between them" {
-  svg = svg_of(sample.replace("channel spare A C 500", ""))
-  expect rows_of(svg, "A")[3] == "3|motor||C.1|LOOSE"
-    and rows_of(svg, "C")[0] == "1|motor|A.3|LOOSE"
-  expect svg.count("class='line loose'") == 1 and texts_in(svg).has("motor is loose")
+  picture = picture_of(sample.replace("channel spare A C 500", ""))
+  expect row_texts(picture, "A")[3] == "3|motor||C.1|LOOSE"
+    and row_texts(picture, "C")[0] == "1|motor|A.3|LOOSE"
+  expect picture.loose_lines().size == 1 and picture.texts().has("motor is loose")
 }
 
 test "every wire of any design is listed once, and is either cut or drawn loose" (seed: Int) {
-  sketch = random_sketch(seed, Scale { connectors: 6, junctions: 5, links: 14, leads: 10 })
-  svg = svg_of(sketch.text())
-  rows = rows_of(svg, "Cutting list").map(row => row.split('|').map(cell => Text(cell)))
-  pin_rows = List.filled_by(sketch.connector_count, place => rows_of(svg, "P{place}"))
-  texts = texts_in(svg)
-  for number, lead in sketch.leads {
-    [row] = rows.filter(cells => cells[0] == "w{number}") else panic("a wire is listed once")
-    expect (row[1].to_int() is none) == texts.has("w{number} is loose")
+  specimen = random_specimen(seed, Scale { connectors: 6, junctions: 5, links: 14, leads: 10 })
+  picture = specimen.picture
+  rows = picture.rows("Cutting list")
+  pin_rows =
+    List.filled_by(specimen.sketch.connector_count, place => row_texts(picture, "P{place}"))
+  texts = picture.texts()
+  for number, lead in specimen.sketch.leads {
+    [row] = rows.filter(each => each.under("WIRE") == "w{number}") else panic("it's listed once")
+    expect (row.under("CUT mm").to_int() is none) == texts.has("w{number} is loose")
     expect pin_rows[lead.from].any(pins => pins.starts_with("{lead.from_pin}|w{number}|"))
     expect pin_rows[lead.to].any(pins => pins.starts_with("{lead.to_pin}|w{number}|"))
   }
 
-  expect svg.count("class='line loose'") == rows.count(cells => cells[1] == "LOOSE")
+  expect picture.loose_lines().size == rows.count(row => row.under("CUT mm") == "LOOSE")
 
   // The count on each bundle is the number of wires whose listed route names it.
-  for (caption, _) in drawn_bundles(svg) {
-    [name, _, count, _] = caption.words().list() else panic("a caption has four words")
-    expect count.to_int() == rows.count(cells => cells[cells.size - 1].words().has(name))
+  for bundle in picture.bundles() {
+    [name, _, count, _] = bundle.above.text.words().list() else panic("a caption has four words")
+    expect count.to_int() == rows.count(row => row.under("ROUTE").words().has(name))
   }
 }
 
 test "names can't break out of the markup" {
-  svg = svg_of("title '<script>&'\nconnector '<b>' pins 1 2\nwire '</text>' '<b>.1' '<b>.2'")
+  text = "title '<script>&'\nconnector '<b>' pins 1 2\nwire '</text>' '<b>.1' '<b>.2'"
+  svg = drawing_of(text).svg
   expect not svg.contains("<script") and not svg.contains("<b>")
-  expect rows_of(svg, "Cutting list") == ["&lt;/text&gt;|20|&lt;b&gt;.1|&lt;b&gt;.2|jumper"]
+  expect [">&lt;/text&gt;<", ">&lt;b&gt;.1<", ">&lt;b&gt;.2<"].all(cell => svg.contains(cell))
+  expect row_texts(read_picture(svg), "Cutting list") == ["</text>|20|<b>.1|<b>.2|jumper"]
 }
 
 test "each connector has a pin table" {
-  svg = svg_of(sample)
-  expect rows_of(svg, "A") == [
+  picture = picture_of(sample)
+  expect row_texts(picture, "A") == [
     "1|tx|T1|B.1|B1",
     "1|link||A.3|jumper",
     "2|rx|T1|B.2|B1",
@@ -131,38 +110,37 @@ test "each connector has a pin table" {
     "3|link||A.1|jumper",
     "4|–|||",
   ]
-  expect rows_of(svg, "B") == ["1|tx|T1|A.1|B3", "2|rx|T1|A.2|B3", "2|aux||C.2|B3"]
-  expect rows_of(svg, "C") == ["1|motor|A.3|B2", "2|aux|B.2|B4"]
+  expect row_texts(picture, "B") == ["1|tx|T1|A.1|B3", "2|rx|T1|A.2|B3", "2|aux||C.2|B3"]
+  expect row_texts(picture, "C") == ["1|motor|A.3|B2", "2|aux|B.2|B4"]
 }
 
-// Each bundle's upper caption, and the width of its innermost stroke.
-fn drawn_bundles(svg: Str) -> List<(Text, F64)> {
-  svg.lines().filter(line => line.contains("<g class='bundle'>")).map(line => {
-    last = line.split_text("stroke-width='").last() else panic("a split has a part")
-    (texts_in(line)[0], last.cut('\'').0.to_float() else panic("a width is a number"))
+// Each bundle's upper caption and its thickness, in the order of their names.
+fn thicknesses(picture: Picture) -> List<(Text, F64)> {
+  picture.bundles().sorted_by(bundle => bundle.name[..]).map(bundle => {
+    (bundle.above.text, bundle.core.width else panic("a bundle has a width"))
   })
 }
 
 test "a bundle's thickness shows its count" {
-  expect drawn_bundles(svg_of(sample)).sorted_by(((caption, _)) => caption[..])
+  expect thicknesses(picture_of(sample))
     == [("B1 · 2 wires", 6.0), ("B2 · 1 wire", 3.5), ("B3 · 3 wires", 8.5), ("B4 · 1 wire", 3.5)]
 }
 
 test "a very thick bundle is scaled down, along with the others" {
   var text = sample + "\n"
   for wire in 0..87 { text.add("wire extra{wire} B.1 C.1\n") }
-  drawn = drawn_bundles(svg_of(text)).sorted_by(((caption, _)) => caption[..])
+  drawn = thicknesses(picture_of(text))
   expect drawn[2] == ("B3 · 90 wires", 45.0) and drawn[0].1 < drawn[3].1 < drawn[2].1
 }
 
-test "an empty design is still a drawing" { expect texts_in(svg_of("")).has("Wiring harness") }
+test "an empty design is still a drawing" { expect picture_of("").texts().has("Wiring harness") }
 
 const quad: Str = embed "../examples/quad.harness"
 
 test "under a wide tree, the cutting list is split into panels that hold every wire" {
-  svg = svg_of(quad)
-  rows = rows_of(svg, "Cutting list")
-  expect texts_in(svg).has("continued")
+  picture = picture_of(quad)
+  rows = row_texts(picture, "Cutting list")
+  expect picture.texts().has("continued")
   expect rows.size == 41 and Set.of(rows).size == 41
   expect rows[0] == "bat+|143|red|12||BAT.+|PDB.IN+|B1 B2"
 }
@@ -218,13 +196,13 @@ test "long names and thick bundles leave the sheet legible" {
     sample + "\nconnector D pins {long}\nwire {long} A.1 D.{long}",
     sample + List.filled_by(90, wire => "\nwire extra{wire} B.1 C.1").join(""),
   )
-  expect_legible(read_picture(svg_of(text)))
+  expect_legible(picture_of(text))
 }
 
 test "the heading counts what's on the sheet, and the footnote has the margins" (seed: Int) {
   specimen = random_specimen(seed)
   sketch = specimen.sketch
-  texts = specimen.picture.labels.map(label => label.text)
+  texts = specimen.picture.texts()
   bundles = specimen.picture.rows("Bundles").size.with_noun("bundle", "bundles")
   expect texts[1] == "{sketch.connector_count} connectors · {sketch.leads.size} wires · {bundles}"
 
@@ -237,10 +215,9 @@ test "the heading counts what's on the sheet, and the footnote has the margins" 
 }
 
 test "the sheet says so when the search was cut short, and only then" {
-  design = parse(sample.replace("channel spare A C 500", ""))
+  text = sample.replace("channel spare A C 500", "")
   is_sure = each(true, false)
-  svg = draw(design, Routing { ..router.route(design), has_fewest_loose: is_sure })
-  picture = read_picture(svg)
+  picture = read_picture(drawing_of(text, is_sure: is_sure).svg)
   expect picture.labels[2].text
     == if is_sure {
       "1 wire couldn't be routed"
@@ -252,7 +229,7 @@ test "the sheet says so when the search was cut short, and only then" {
 }
 
 test "the legend shows each color and thickness beside its meaning" {
-  picture = read_picture(svg_of(sample))
+  picture = picture_of(sample)
   group = picture.labels.first_where(label => label.text == "has neither")?.group
   meanings = picture.labels.filter(label => label.group == group)
   entries = meanings.map(meaning => {
@@ -275,7 +252,7 @@ test "the legend shows each color and thickness beside its meaning" {
 
 test "the legend is scaled down with the bundles" {
   text = sample + List.filled_by(87, wire => "\nwire extra{wire} B.1 C.1").join("")
-  picture = read_picture(svg_of(text))
+  picture = picture_of(text)
   one_wire = picture.lines.filter(line => line.style == "line noisy")[0].width
   group = picture.labels.first_where(label => label.text == "1 wire")?.group
   samples = picture.lines.filter(line => line.group == group and line.style == "line plain")
@@ -283,7 +260,7 @@ test "the legend is scaled down with the bundles" {
 }
 
 test "the stylesheet gives each kind of line a color of its own" {
-  svg = svg_of("")
+  svg = drawing_of("").svg
   colors = ["plain", "noisy", "sensitive", "loose", "clearance"].map(style => {
     (svg.cut_text("\n.{style} \{ stroke: #").1 else panic("the style has a color")).first_bytes(6)
   })
@@ -296,10 +273,10 @@ test "a damaged design is refused with a line of its own, or drawn" (position: u
   index = Int(position) % input.size
   if new_byte is some(byte) { input[index] = byte } else { input.truncate(index) }
   text = input.utf8_lossy()
-  svg = svg_of(text) catch mistake {
+  drawing = drawing_of(text) catch mistake {
     expect 1 <= mistake.line <= text.lines().size
     return
   }
 
-  expect svg.ends_with("</svg>\n")
+  expect drawing.svg.ends_with("</svg>\n")
 }

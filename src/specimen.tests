@@ -1,12 +1,26 @@
-// A random design that has been routed and drawn, for tests that compare the picture with the rest.
+// Designs that have been routed and drawn, for tests that compare the picture with the rest.
 import ./harness { Placement }
 import ./parse { parse }
 import ./picture { Picture, read_picture }
 import ./router { Routing }
+import ./search { usual_step_limit }
 import ./sheet
 import ./sketch { Scale, Sketch, number_of, random_sketch }
 
-// `placements` has an entry for each of the sketch's leads.
+pub data Drawing { routing: Routing, svg: Text }
+
+// If `is_sure` is given, it overrides whether the search was sure of the fewest loose wires.
+pub fn drawing_of(text: Str, step_limit: Int = usual_step_limit, is_sure: Bool? = none) -> Drawing {
+  design = parse(text)
+  var routing = router.route(design, step_limit)
+  if is_sure is some(given) { routing.has_fewest_loose = given }
+  svg = sheet.draw(design, routing)
+  Drawing { routing, svg }
+}
+
+pub fn picture_of(text: Str) -> Picture { read_picture(drawing_of(text).svg) }
+
+// A random design. `placements` has an entry for each of the sketch's leads.
 pub data Specimen {
   sketch: Sketch,
   routing: Routing,
@@ -27,8 +41,7 @@ pub fn sized_specimen(seed: Int) -> Specimen {
 }
 
 pub fn specimen_of(sketch: Sketch) -> Specimen {
-  design = parse(sketch.text())
-  routing = router.route(design)
+  Drawing { routing, svg } = drawing_of(sketch.text())
   placements = List.filled_by(sketch.leads.size, number => {
     laid = routing.harness.laid.first_where(
       each => each.cable.wires.any(w => w.name == "w{number}")
@@ -36,8 +49,7 @@ pub fn specimen_of(sketch: Sketch) -> Specimen {
     laid.placement
   })
 
-  picture = read_picture(sheet.draw(design, routing))
-  Specimen { sketch, routing, placements, picture }
+  Specimen { sketch, routing, placements, picture: read_picture(svg) }
 }
 
 // The numbers of the wires whose routes use this link.
