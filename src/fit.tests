@@ -3,13 +3,17 @@ import ./router
 import ./sketch { decimal }
 import ./specimen { sized_specimen }
 
-// The lines below the heading, with spaces for tabs.
-fn lines_for(text: Str) -> List<Text> {
-  report(router.route(parse(text)).harness).lines()[1..].map(line => line.replace("\t", " "))
+// The rows below a report's heading, with spaces for tabs, so that tests can spell them out.
+pub fn spaced_rows(text: Str) -> List<Text> {
+  expect text.starts_with("CHANNEL\tWIRES\tDIAMETER\tBORE\n") and text.ends_with("\n")
+  expect not text.has(' ') and not text.has('\r')
+  text.lines()[1..].map(line => line.replace("\t", " "))
 }
 
+fn rows_for(text: Str) -> List<Text> { spaced_rows(report(router.route(parse(text)).harness)) }
+
 test "every channel has a line, even an empty one" {
-  expect lines_for("""
+  expect rows_for("""
     diameter 20awg 1.8
     diameter 30awg 0.8mm
     connector ESC pins B+ B- A B C
@@ -43,7 +47,7 @@ test "every channel has a line, even an empty one" {
 }
 
 test "a channel's diameter is unknown if one of its wires has none" {
-  expect lines_for("""
+  expect rows_for("""
     connector A pins 1 2 3
     connector B pins 1 2
     connector C pins 1
@@ -61,7 +65,7 @@ test "a channel's diameter is unknown if one of its wires has none" {
 test "the report is of the same routes as the drawing" (seed: Int) {
   specimen = sized_specimen(seed)
   sketch = specimen.sketch
-  expect lines_for(sketch.text()) == List.filled_by(sketch.links.size, link => {
+  expect rows_for(sketch.text()) == List.filled_by(sketch.links.size, link => {
     wires = specimen.wires_in(link)
     sizes = [sketch.diameter_of(wires), sketch.links[link].bore]
     "c{link} {wires.size} {sizes.map(size => size.map(known => decimal(known)) else "-").join(" ")}"

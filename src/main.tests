@@ -245,20 +245,22 @@ const receiver = """
 
   """
 
-// What `--fit` gives for these rows, which have spaces for tabs.
-fn fit_result(rows: [Str], stderr: Str = "") -> CommandResult {
-  stdout = "CHANNEL WIRES DIAMETER BORE\n{rows.join("\n")}\n".replace(" ", "\t")
-  CommandResult { stdout, stderr }
+// What a run of `--fit` prints when it succeeds. The rows have spaces for tabs.
+pub data Report { rows: List<Text>, stderr: Text = "" }
+
+pub fn run_fit(input: Str) -> Report {
+  result = run_command("--fit", input)
+  expect result.exit_code == 0
+  Report { rows: fit.spaced_rows(result.stdout), stderr: result.stderr }
 }
 
 test "wires go where a `route` line sends them" with scenarios {
   with_tool(() => {
-    expect run_command("--fit", input: receiver + "route rx+ rx- rx-tx rx-rx via top rx\n")
-      == fit_result([
-        "deck 1 0.80 -", "bay 1 0.80 -", "top 4 2.00 -", "rx 4 2.00 -", "strip 1 0.80 -",
-      ])
+    expect run_fit(receiver + "route rx+ rx- rx-tx rx-rx via top rx\n") == Report {
+      rows: ["deck 1 0.80 -", "bay 1 0.80 -", "top 4 2.00 -", "rx 4 2.00 -", "strip 1 0.80 -"],
+    }
 
-    expect run_command("--fit", input: """
+    expect run_fit("""
       connector A pins 1 2 3
       connector B pins 1 2 3
       channel short A B 50
@@ -268,13 +270,13 @@ test "wires go where a `route` line sends them" with scenarios {
       wire q A.3 B.3
       route via p via via
       """)
-      == fit_result(["short 1 - -", "via 2 - -"])
+      == Report { rows: ["short 1 - -", "via 2 - -"] }
   })
 }
 
 test "the other wires get the room that a wire routed by hand leaves" with scenarios {
   with_tool(() => {
-    expect run_command("--fit", input: """
+    expect run_fit("""
       connector FC pins 1 2 3 4 5
       connector ESC pins 1 2 3 4 5
       channel slot FC ESC 30 bore 3
@@ -286,10 +288,10 @@ test "the other wires get the room that a wire routed by hand leaves" with scena
       wire s3 FC.4 ESC.4 1mm
       wire s4 FC.5 ESC.5 1mm
       """)
-      == fit_result(["slot 2 3.00 3.00", "round 3 2.17 -"])
+      == Report { rows: ["slot 2 3.00 3.00", "round 3 2.17 -"] }
 
     warnings = ["tx", "rx"].map(wire => "harness: {wire} is loose: no room: tube needs 3.07 mm\n")
-    expect run_command("--fit", input: """
+    expect run_fit("""
       connector FC pins 9V TX RX
       connector GPS pins 9V TX RX
       junction foot
@@ -300,7 +302,7 @@ test "the other wires get the room that a wire routed by hand leaves" with scena
       wire power FC.9V GPS.9V 2mm
       route power via tube deck
       """)
-      == fit_result(["deck 1 2.00 -", "tube 1 2.00 2.50"], warnings.join(""))
+      == Report { rows: ["deck 1 2.00 -", "tube 1 2.00 2.50"], stderr: warnings.join("") }
   })
 }
 
@@ -355,28 +357,26 @@ const four_pins = "connector A pins 1 2 3 4\nconnector B pins 1 2 3 4\n"
 
 test "a wire that was routed by hand isn't told to make room for the router's" with scenarios {
   with_tool(() => {
-    expect run_command(
-      "--fit",
-      input: four_pins + """
+    expect run_fit(
+      four_pins + """
         channel slot A B 10 bore 2.5
         channel round A B 50
         wire big A.1 B.1 2.6mm
         wire m A.2 B.2 2.4mm
         route big via slot
-        """,
+        """
     )
-      == fit_result(
-        ["slot 1 2.40 2.50", "round 0 0.00 -"],
-        "harness: big is loose: no room: slot needs 2.60 mm\n",
-      )
+      == Report {
+        rows: ["slot 1 2.40 2.50", "round 0 0.00 -"],
+        stderr: "harness: big is loose: no room: slot needs 2.60 mm\n",
+      }
   })
 }
 
 test "loose wires that want one channel are told what they need together" with scenarios {
   with_tool(() => {
-    result = run_command(
-      "--fit",
-      input: four_pins + """
+    result = run_fit(
+      four_pins + """
         junction foot
         channel tube foot B 100 bore 4
         channel deck A foot 40 bore 4.5
@@ -384,17 +384,18 @@ test "loose wires that want one channel are told what they need together" with s
         wire b A.2 B.2 2mm
         wire c A.3 B.3 2mm
         wire d A.4 B.4 2mm
-        """,
+        """
     )
     reason = "no room: tube needs 5.00 mm, deck needs 5.00 mm"
     warnings = ["c", "d"].map(wire => "harness: {wire} is loose: {reason}\n")
-    expect result == fit_result(["tube 2 4.00 4.00", "deck 2 4.00 4.50"], warnings.join(""))
+    expect result
+      == Report { rows: ["tube 2 4.00 4.00", "deck 2 4.00 4.50"], stderr: warnings.join("") }
   })
 }
 
 test "connectors that are joined by way of another aren't said to have no channels" with scenarios {
   with_tool(() => {
-    expect run_command("--fit", input: """
+    expect run_fit("""
         #1 arm
       connector FC pins "#22"
       connector ESC pins S # 22
@@ -403,10 +404,10 @@ test "connectors that are joined by way of another aren't said to have no channe
       channel arm ESC LED 120
       wire lamp "FC.#22" LED.DIN
       """)
-      == fit_result(
-        ["stack 0 0.00 -", "arm 0 0.00 -"],
-        "harness: lamp is loose: every way passes through another connector\n",
-      )
+      == Report {
+        rows: ["stack 0 0.00 -", "arm 0 0.00 -"],
+        stderr: "harness: lamp is loose: every way passes through another connector\n",
+      }
   })
 }
 
@@ -424,7 +425,7 @@ test "the smaller group of an `apart` line takes the longer way" with scenarios 
       wire lamp A.1 B.3
       apart m1 m2 m3 from scl sda
       """
-    expect run_command("--fit", input) == fit_result(["short 4 - -", "round 2 - -"])
+    expect run_fit(input) == Report { rows: ["short 4 - -", "round 2 - -"] }
   })
 }
 
@@ -438,8 +439,8 @@ test "a design with a byte-order mark and CR LF keeps its noisy wires apart" wit
 
       """
     warning = "harness: hall is loose: every way to its connector carries an incompatible wire\n"
-    expect run_command("--fit", input: "\u{feff}" + design.replace("\n", "\r\n"))
-      == fit_result(["arm 2 - -"], warning)
+    expect run_fit("\u{feff}" + design.replace("\n", "\r\n"))
+      == Report { rows: ["arm 2 - -"], stderr: warning }
   })
 }
 
@@ -456,8 +457,8 @@ test "a route that meets an incompatible wire is told where, in the order declar
       route m via inside slot
       """
     warning = "harness: m is loose: its route has an incompatible wire in slot, inside\n"
-    expect run_command("--fit", input)
-      == fit_result(["slot 1 0.80 -", "inside 1 0.80 -", "clips 0 0.00 -"], warning)
+    expect run_fit(input)
+      == Report { rows: ["slot 1 0.80 -", "inside 1 0.80 -", "clips 0 0.00 -"], stderr: warning }
   })
 }
 
@@ -473,8 +474,8 @@ test "both wires of a twist with two routes get a warning" with scenarios {
       """
     reason = "twisted with a wire that has another route"
     warnings = ["tx", "rx"].map(wire => "harness: {wire} is loose: {reason}\n")
-    expect run_command("--fit", input)
-      == fit_result(["short 1 - -", "round 0 0.00 -"], warnings.join(""))
+    expect run_fit(input)
+      == Report { rows: ["short 1 - -", "round 0 0.00 -"], stderr: warnings.join("") }
   })
 }
 
@@ -483,8 +484,8 @@ test "both wires of a twist that an `apart` line parts get a warning" with scena
     input = short_and_round + "wire p A.1 B.1\nwire q A.2 B.2\ntwist p q\napart p from q\n"
     reason = "its twist holds incompatible wires"
     warnings = ["p", "q"].map(wire => "harness: {wire} is loose: {reason}\n")
-    expect run_command("--fit", input)
-      == fit_result(["short 0 0.00 -", "round 0 0.00 -"], warnings.join(""))
+    expect run_fit(input)
+      == Report { rows: ["short 0 0.00 -", "round 0 0.00 -"], stderr: warnings.join("") }
   })
 }
 
@@ -498,7 +499,7 @@ test "a jumper and a wire with no channels take up no room in a bore" with scena
       wire lamp A.1 LED.DIN 0.8mm
       """
     warning = "harness: lamp is loose: no channels join its connectors\n"
-    expect run_command("--fit", input) == fit_result(["tube 1 2.00 2.00"], warning)
+    expect run_fit(input) == Report { rows: ["tube 1 2.00 2.00"], stderr: warning }
   })
 }
 

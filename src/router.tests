@@ -224,9 +224,7 @@ fn crowding(text: Str) -> Text {
   var reasons = List<Text>()
   for _, wire in routing.loose_wires { reasons.push_unique(wire.reason) }
   if not routing.has_fewest_loose { reasons.push("cut short") }
-  (fit.report(routing.harness).lines()[1..].map(line => line.replace("\t", " ")) + reasons).join(
-    "; "
-  )
+  (fit.spaced_rows(fit.report(routing.harness)) + reasons).join("; ")
 }
 
 const plugs = "connector A pins 1\nconnector B pins 1\n"
