@@ -1,5 +1,6 @@
 // These tests drill random designs out as their reasons say, and route them again.
-import ./sketch { Sketch, crowded, number_of, random_sketch }
+import ./reasons_model { expect_true_reasons }
+import ./sketch { Sketch, crowded, medium, number_of, random_sketch }
 import ./specimen { Specimen, specimen_of }
 
 // It has bores and routes by hand, and no incompatible wires.
@@ -69,4 +70,8 @@ test "wires that were routed by hand need all of what they're told to drill" (se
     sketch.links[link].bore = figure - 1
     expect figures_for(specimen_of(sketch), mine) != []
   }
+}
+
+test "the sheet says what to drill out, on the shortest way with no incompatible wire" (seed: Int) {
+  expect_true_reasons(random_sketch(seed, medium).with_bores(seed))
 }

@@ -13,7 +13,7 @@ const lamp = """
 
   """
 
-fn with_tool(scene: fn()) {
+pub fn with_tool(scene: fn()) {
   scenarios.run(main, autostart: false, files: [("lamp", lamp), ("bad", "\nwire")], scene)
 }
 
@@ -393,26 +393,8 @@ test "loose wires that want one channel are told what they need together" with s
   })
 }
 
-test "connectors that are joined by way of another aren't said to have no channels" with scenarios {
-  with_tool(() => {
-    expect run_fit("""
-        #1 arm
-      connector FC pins "#22"
-      connector ESC pins S # 22
-      connector LED pins DIN # see #22
-      channel stack FC ESC 25 #short
-      channel arm ESC LED 120
-      wire lamp "FC.#22" LED.DIN
-      """)
-      == Report {
-        rows: ["stack 0 0.00 -", "arm 0 0.00 -"],
-        stderr: "harness: lamp is loose: every way passes through another connector\n",
-      }
-  })
-}
-
-const three_pins = "connector A pins 1 2 3\nconnector B pins 1 2 3\n"
-const short_and_round = three_pins + "channel short A B 50\nchannel round A B 80\n"
+pub const three_pins = "connector A pins 1 2 3\nconnector B pins 1 2 3\n"
+pub const short_and_round = three_pins + "channel short A B 50\nchannel round A B 80\n"
 
 test "the smaller group of an `apart` line takes the longer way" with scenarios {
   with_tool(() => {
@@ -441,51 +423,6 @@ test "a design with a byte-order mark and CR LF keeps its noisy wires apart" wit
     warning = "harness: hall is loose: every way to its connector carries an incompatible wire\n"
     expect run_fit("\u{feff}" + design.replace("\n", "\r\n"))
       == Report { rows: ["arm 2 - -"], stderr: warning }
-  })
-}
-
-test "a route that meets an incompatible wire is told where, in the order declared" with scenarios {
-  with_tool(() => {
-    input = three_pins + """
-      junction root
-      channel slot A root 30
-      channel inside root B 180
-      channel clips A B 240
-      wire m A.1 B.1 2mm noisy
-      wire s A.2 B.2 0.8mm sensitive
-      route s via slot inside
-      route m via inside slot
-      """
-    warning = "harness: m is loose: its route has an incompatible wire in slot, inside\n"
-    expect run_fit(input)
-      == Report { rows: ["slot 1 0.80 -", "inside 1 0.80 -", "clips 0 0.00 -"], stderr: warning }
-  })
-}
-
-test "both wires of a twist with two routes get a warning" with scenarios {
-  with_tool(() => {
-    input = short_and_round + """
-      wire tx A.1 B.1
-      wire rx B.2 A.2
-      wire lamp A.3 B.3
-      twist tx rx
-      route tx via short
-      route rx via round
-      """
-    reason = "twisted with a wire that has another route"
-    warnings = ["tx", "rx"].map(wire => "harness: {wire} is loose: {reason}\n")
-    expect run_fit(input)
-      == Report { rows: ["short 1 - -", "round 0 0.00 -"], stderr: warnings.join("") }
-  })
-}
-
-test "both wires of a twist that an `apart` line parts get a warning" with scenarios {
-  with_tool(() => {
-    input = short_and_round + "wire p A.1 B.1\nwire q A.2 B.2\ntwist p q\napart p from q\n"
-    reason = "its twist holds incompatible wires"
-    warnings = ["p", "q"].map(wire => "harness: {wire} is loose: {reason}\n")
-    expect run_fit(input)
-      == Report { rows: ["short 0 0.00 -", "round 0 0.00 -"], stderr: warnings.join("") }
   })
 }
 

@@ -4,15 +4,10 @@ import ./design { Side }
 import ./parse { parse }
 import ./router
 import ./routing_model {
-  Choice, checked_choices, cost_of, ends_of, given_paths, go_together_in_pairs, hand_choices,
-  is_allowed, least_cost, length_of, paths_for, with_twist_on,
+  checked_choices, cost_of, given_paths, is_allowed, least_cost, paths_for, with_twist_on,
 }
 import ./sheet
-import ./sketch {
-  Lead, Link, Sketch, bundled, crowded, decimal, disjointed, medium, number_of, random_sketch,
-  small,
-}
-import ./specimen { specimen_of }
+import ./sketch { Lead, Link, Sketch, bundled, crowded, medium, number_of, random_sketch, small }
 
 test "the sketches have routed twists of three, and groups that are routed apart" {
   var triples = 0, groups = 0
@@ -162,117 +157,6 @@ test "the search keeps clear of what's taken, and knows how many wires that leav
     List.filled(3, Run { from: 0, to: 1, sides: [:sensitive], wire_count: 1, bulk: :competes(100) })
   outcome = find_best(airframe, taken, runs, Pathfinder.new(airframe), each(0, usual_step_limit))
   expect outcome.has_fewest_loose and outcome.plan.cost == Cost { loose_wires: 2, wire_length: 20 }
-}
-
-// Why a wire is loose. If that's for lack of room, it wants one of some paths, which tie.
-type Cause = lacks_room(List<List<Int>>) | other(Text)
-
-fn cause_for(sketch: Sketch, choices: [Choice], wire: Int) -> Cause {
-  twist = sketch.twist_of(wire)
-  if twist.any(each => ends_of(sketch, each) != ends_of(sketch, wire)) {
-    return :other("twisted with a wire that joins other connectors")
-  }
-
-  if twist.any(a => twist.any(b => sketch.must_be_apart(a, b))) {
-    return :other("its twist holds incompatible wires")
-  }
-
-  if sketch.routes.find_where(line => twist.has(line.0)) is some(line) {
-    return cause_by_hand(sketch, line)
-  }
-
-  all_junctions = Sketch { ..sketch, connector_count: 0 }
-  if paths_for(all_junctions, wire).is_empty() { return :other("no channels join its connectors") }
-  if paths_for(sketch, wire).is_empty() {
-    return :other("every way passes through another connector")
-  }
-
-  open = paths_for(sketch, wire)
-    .filter(path => go_together_in_pairs(sketch, with_twist_on(sketch, choices, wire, path)))
-  shortest = open.map(path => length_of(sketch, path)).min()
-    else return :other("every way to its connector carries an incompatible wire")
-  :lacks_room(open.filter(path => length_of(sketch, path) == shortest))
-}
-
-// Why the wire of this `route` line is loose. Only earlier lines can be in its way.
-fn cause_by_hand(sketch: Sketch, line: Size) -> Cause {
-  wire = sketch.routes[line].0
-  [path] =
-    given_paths(sketch, wire) else return :other("twisted with a wire that has another route")
-  blocked = path.filter(link => {
-    not go_together_in_pairs(sketch, with_twist_on(sketch, hand_choices(sketch, line), wire, [
-      link,
-    ]))
-  })
-
-  if blocked.is_empty() { return :lacks_room([path]) }
-  :other("its route has an incompatible wire in {blocked.map(link => "c{link}").join(", ")}")
-}
-
-// `paths` has the links that each wire is routed in, or wants.
-fn no_room_reason(sketch: Sketch, paths: [List<Int>], wire: Int) -> Text {
-  counted = List.filled_by(paths.size, other => Int(other)).filter(other => {
-    is_incompatible =
-      sketch.twist_of(wire).any(a => sketch.twist_of(other).any(b => sketch.must_be_apart(a, b)))
-    makes_way = given_paths(sketch, other).is_empty() and not given_paths(sketch, wire).is_empty()
-    not is_incompatible and not makes_way
-  })
-
-  needs = paths[wire].filter_map(link => {
-    figure = try sketch.diameter_of(counted.filter(other => paths[other].has(link)))
-    if figure > try sketch.links[link].bore { "c{link} needs {decimal(figure)} mm" } else { none }
-  })
-
-  "no room: {needs.join(", ")}"
-}
-
-fn expect_true_reasons(sketch: Sketch) {
-  specimen = specimen_of(sketch)
-  choices = checked_choices(sketch, specimen.routing)
-
-  // Where ways tie, the router says which one is wanted, and that's checked below.
-  paths = specimen.placements.map(placement => match placement {
-    :routed(way) | :loose(:no_room(way)) => way.channels.map(id => Int(id)).sorted()
-    :loose(_) => []
-  })
-
-  rows = specimen.picture.rows("Cutting list")
-  for wire, choice in choices {
-    if choice is not none { continue }
-    row = rows.first_where(each => each.under("WIRE") == "w{wire}") else panic("it's listed")
-    match cause_for(sketch, choices, wire) {
-      :other(reason) => expect row.under("ROUTE") == reason
-      :lacks_room(wanted) => {
-        expect wanted.has(paths[wire])
-        expect row.under("ROUTE") == no_room_reason(sketch, paths, wire)
-      }
-    }
-  }
-}
-
-test "the sheet says what to drill out, on the shortest way with no incompatible wire" (seed: Int) {
-  expect_true_reasons(random_sketch(seed, medium).with_bores(seed))
-}
-
-test "the sheet says what stops a wire that was routed by hand, and the others" (seed: Int) {
-  expect_true_reasons(random_sketch(seed, medium).with_bores(seed).with_routes(seed))
-}
-
-test "the sheet says truly whether channels join a loose wire's connectors" (seed: Int) {
-  expect_true_reasons(random_sketch(seed, disjointed))
-}
-
-test "the sketches have wires that were routed by hand, laid and loose for each reason" {
-  var counts = Map<Text, Int>()
-  for seed in 0..300 {
-    design = parse(random_sketch(seed, medium).with_bores(seed).with_routes(seed).text())
-    for laid in router.route(design, step_limit: 0).harness.laid {
-      if laid.cable.hand_route() is none { continue }
-      counts.increment(if laid.placement is :loose(why) { "{why}".cut('(').0 } else { "laid" })
-    }
-  }
-
-  expect counts.size == 6 and counts.all((_, count) => count >= 5)
 }
 
 // This leaves out the warning that the search was cut short, since routes by hand leave it less to
