@@ -210,23 +210,6 @@ test "`--fit` gives text, with the drawing's warnings, exit codes and care for d
   })
 }
 
-test "a wire with no room is told which channels to drill out" with scenarios {
-  with_tool(() => {
-    result = run_command("--fit", input: """
-      connector A pins 1 2 3
-      connector B pins 1 2 3
-      channel short A B 50 bore 10
-      channel thin A B 80 bore 1.5
-      wire m1 A.1 B.1 2mm noisy
-      wire m2 A.2 B.2 2mm noisy
-      wire video A.3 B.3 1.8mm sensitive
-      """)
-    expect result.stdout
-      == "CHANNEL\tWIRES\tDIAMETER\tBORE\nshort\t2\t4.00\t10.00\nthin\t0\t0.00\t1.50\n"
-    expect result.stderr == "harness: video is loose: no room: thin needs 1.80 mm\n"
-  })
-}
-
 const receiver = """
   connector FC pins 5V GND TX RX LED
   connector RX pins 5V GND TX RX
@@ -350,46 +333,6 @@ test "a gauge that's written as `#22` doesn't hide `sensitive`" with scenarios {
         stderr: "harness: line 5: `#` and a digit would begin a comment: "
           + "write a gauge as `22awg`, use quotes, or put a space after the `#`\n",
       }
-  })
-}
-
-const four_pins = "connector A pins 1 2 3 4\nconnector B pins 1 2 3 4\n"
-
-test "a wire that was routed by hand isn't told to make room for the router's" with scenarios {
-  with_tool(() => {
-    expect run_fit(
-      four_pins + """
-        channel slot A B 10 bore 2.5
-        channel round A B 50
-        wire big A.1 B.1 2.6mm
-        wire m A.2 B.2 2.4mm
-        route big via slot
-        """
-    )
-      == Report {
-        rows: ["slot 1 2.40 2.50", "round 0 0.00 -"],
-        stderr: "harness: big is loose: no room: slot needs 2.60 mm\n",
-      }
-  })
-}
-
-test "loose wires that want one channel are told what they need together" with scenarios {
-  with_tool(() => {
-    result = run_fit(
-      four_pins + """
-        junction foot
-        channel tube foot B 100 bore 4
-        channel deck A foot 40 bore 4.5
-        wire a A.1 B.1 2mm
-        wire b A.2 B.2 2mm
-        wire c A.3 B.3 2mm
-        wire d A.4 B.4 2mm
-        """
-    )
-    reason = "no room: tube needs 5.00 mm, deck needs 5.00 mm"
-    warnings = ["c", "d"].map(wire => "harness: {wire} is loose: {reason}\n")
-    expect result
-      == Report { rows: ["tube 2 4.00 4.00", "deck 2 4.00 4.50"], stderr: warnings.join("") }
   })
 }
 

@@ -1,29 +1,7 @@
 import ./design { Route }
-import ./fit
 import ./parse { parse }
+import ./samples { crowding, frame, like_wires, outcome, plugs, shortcut }
 import ./sizes { size_text }
-
-// Each wire's name, with its channels or what stopped it.
-fn outcome(text: Str) -> Text {
-  harness = route(parse(text)).harness
-  parts = harness.laid.flat_map(laid => laid.cable.wires.map(wire => match laid.placement {
-    :routed(way) =>
-      "{wire.name}={way.channels.map(id => harness.airframe.channels[id].name).join("+")}"
-    :loose(obstacle) => "{wire.name}:{obstacle}"
-  }))
-
-  parts.join(" ")
-}
-
-const frame = """
-  connector A pins 1 2 3
-  connector B pins 1 2 3
-  connector C pins 1 2 3
-  junction hub
-  channel a A hub 100
-  channel b hub B 100
-
-  """
 
 test "a wire takes the shortest way, and a jumper needs none" {
   expect outcome(frame + "channel far A B 201\nwire w A.1 B.1") == "w=a+b"
@@ -107,18 +85,6 @@ test "a twist that can't be made is loose" {
   expect outcome(frame + "wire x A.1 B.1 noisy\nwire y A.2 B.2 sensitive\ntwist x y")
     == "x:twisted_with_incompatible y:twisted_with_incompatible"
 }
-
-// The motor wire's shortest way uses the only channel to C.
-const shortcut = frame + """
-  connector D pins 1
-  junction side
-  channel c C side 10
-  channel narrow side hub 10
-  channel cut A side 10
-  wire motor A.1 B.1 noisy
-  channel d D hub 10
-  wire gyro C.1 D.1 sensitive
-  """
 
 test "a wire gives up its shortcut so that another can be routed" {
   expect outcome(shortcut) == "motor=a+b gyro=c+narrow+d"
@@ -218,46 +184,10 @@ test "sixteen arms that each have one channel for two incompatible wires don't s
   expect routing.harness.laid.count(laid => laid.placement is :loose(_)) == 16
 }
 
-// How many wires each channel has, and then each different warning.
-fn crowding(text: Str) -> Text {
-  routing = route(parse(text))
-  var reasons = List<Text>()
-  for _, wire in routing.loose_wires { reasons.push_unique(wire.reason) }
-  if not routing.has_fewest_loose { reasons.push("cut short") }
-  (fit.spaced_rows(fit.report(routing.harness)) + reasons).join("; ")
-}
-
-const plugs = "connector A pins 1\nconnector B pins 1\n"
-
-// Wires from A to B, named by the prefix and a number.
-fn like_wires(prefix: Str, count: Size, details: Str) -> Text {
-  List.filled_by(count, n => "wire {prefix}{n} A.1 B.1 {details}\n").join("")
-}
-
 test "a thick wire goes the long way, so that four thin ones needn't" {
   channels = "channel slot A B 30 bore 3\nchannel round A B 100\n"
   expect crowding(plugs + channels + like_wires("power", 1, "2mm") + like_wires("s", 4, "1mm"))
     == "slot 4 2.50 3.00; round 1 2.00 -"
-}
-
-test "a twist gives way to more wires, and is told of each channel in the order declared" {
-  expect crowding(
-    plugs
-      + """
-        diameter 28awg 1.2
-        junction foot neck
-        channel tube foot neck 140 bore 3.4
-        channel cap neck B 10 bore 6
-        channel deck A foot 40 bore 3.5
-        wire tx A.1 B.1 28awg
-        wire rx B.1 A.1 28awg
-        twist tx rx
-
-        """
-      + like_wires("w", 3, "28awg")
-  )
-    == "tube 3 2.60 3.40; cap 3 2.60 6.00; deck 3 2.60 3.50; "
-      + "no room: tube needs 3.97 mm, deck needs 3.97 mm"
 }
 
 test "like wires part to fit, and push an incompatible one out" {
@@ -397,32 +327,4 @@ test "forty wires around one that was routed by hand don't cut the search short"
   routing = route(parse(unlike_wires() + mine), step_limit: 1_000_000)
   expect routing.harness.laid.count(laid => laid.placement is :routed(_)) == 1 + 19
   expect routing.has_fewest_loose
-}
-
-const thin_slot = plugs + "channel slot A B 10 bore 1\n"
-
-test "a figure leaves out incompatible wires, and the whole of their twists" {
-  text = thin_slot + like_wires("m", 2, "2mm noisy") + like_wires("video", 1, "1.8mm sensitive")
-  expect crowding(text)
-    == "slot 0 0.00 1.00; no room: slot needs 4.00 mm; no room: slot needs 1.80 mm"
-  expect crowding(text + like_wires("ground", 1, "1.2mm") + "twist video0 ground0")
-    == "slot 0 0.00 1.00; no room: slot needs 4.00 mm; no room: slot needs 3.00 mm"
-}
-
-test "a loose wire that was routed by hand counts in the router's figures, and not the reverse" {
-  expect crowding(thin_slot + like_wires("w", 2, "2mm") + "route w0 via slot")
-    == "slot 0 0.00 1.00; no room: slot needs 2.00 mm; no room: slot needs 4.00 mm"
-}
-
-test "a wire from a later `route` line counts in a figure, unless it's incompatible" {
-  (noise, figure) = each(("", "2.58"), ("sensitive", "2.00"))
-  wires = like_wires("m", 1, "2mm noisy") + like_wires("s", 1, "0.5mm {noise}")
-  expect crowding(thin_slot + wires + "route m0 via slot\nroute s0 via slot")
-    == "slot 1 0.50 1.00; no room: slot needs {figure} mm"
-}
-
-test "a channel isn't named for a route by hand if only the router's wires crowd it" {
-  channels = "junction hub\nchannel wide A hub 10 bore 3\nchannel thin hub B 10 bore 1\nchannel far hub B 50\n"
-  expect crowding(plugs + channels + like_wires("w", 2, "2mm") + "route w0 via wide thin")
-    == "wide 1 2.00 3.00; thin 0 0.00 1.00; far 1 2.00 -; no room: thin needs 2.00 mm"
 }
