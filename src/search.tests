@@ -6,8 +6,7 @@ import ./router
 import ./routing_model {
   checked_choices, cost_of, given_paths, is_allowed, least_cost, paths_for, with_twist_on,
 }
-import ./sheet
-import ./sketch { Lead, Link, Sketch, bundled, crowded, medium, number_of, random_sketch, small }
+import ./sketch { Lead, Link, Sketch, bundled, crowded, medium, random_sketch, small }
 
 test "the sketches have routed twists of three, and groups that are routed apart" {
   var triples = 0, groups = 0
@@ -157,28 +156,6 @@ test "the search keeps clear of what's taken, and knows how many wires that leav
     List.filled(3, Run { from: 0, to: 1, sides: [:sensitive], wire_count: 1, bulk: :competes(100) })
   outcome = find_best(airframe, taken, runs, Pathfinder.new(airframe), each(0, usual_step_limit))
   expect outcome.has_fewest_loose and outcome.plan.cost == Cost { loose_wires: 2, wire_length: 20 }
-}
-
-// This leaves out the warning that the search was cut short, since routes by hand leave it less to
-// do.
-fn sheet_for(sketch: Sketch) -> Text {
-  design = parse(sketch.text())
-  sheet.draw(design, router.Routing {
-    ..router.route(design, step_limit: 20_000),
-    has_fewest_loose: true,
-  })
-}
-
-test "routing wires by hand as the router did changes nothing on the sheet" (seed: Int) {
-  plain = random_sketch(seed, medium).with_bores(seed)
-  var by_hand = copy plain
-  for laid in router.route(parse(plain.text()), step_limit: 20_000).harness.laid {
-    if laid.channels().is_empty() { continue }
-    wire = number_of(laid.cable.wires[0].name)
-    by_hand.routes.push((wire, laid.channels().map(id => Int(id))))
-  }
-
-  expect sheet_for(by_hand) == sheet_for(plain)
 }
 
 // The sketch's airframe and wires under other names, without its settings.

@@ -1,6 +1,6 @@
 // These tests read the finished picture, to check what a person would see.
 import ./picture { Area, Picture, read_picture }
-import ./sketch { Scale }
+import ./sketch { Scale, medium, number_of, random_sketch }
 import ./specimen { drawing_of, picture_of, random_specimen, sized_specimen }
 
 fn row_texts(picture: Picture, title: Str) -> List<Text> {
@@ -279,4 +279,20 @@ test "a damaged design is refused with a line of its own, or drawn" (position: u
   }
 
   expect drawing.svg.ends_with("</svg>\n")
+}
+
+test "routing wires by hand as the router did changes nothing on the sheet" (seed: Int) {
+  plain = random_sketch(seed, medium).with_bores(seed)
+
+  // This leaves out the warning that the search was cut short, since routes by hand leave it less
+  // to do.
+  drawing = drawing_of(plain.text(), step_limit: 20_000, is_sure: true)
+  var by_hand = copy plain
+  for laid in drawing.routing.harness.laid {
+    if laid.channels().is_empty() { continue }
+    wire = number_of(laid.cable.wires[0].name)
+    by_hand.routes.push((wire, laid.channels().map(id => Int(id))))
+  }
+
+  expect drawing_of(by_hand.text(), step_limit: 20_000, is_sure: true).svg == drawing.svg
 }
