@@ -23,7 +23,7 @@ test "a channel has room for just as many things as keep it within its bore" (
   expect bundled(things + [added]) > bore
 }
 
-test "no things that fit have more area than the most" (
+test "no things that fit in a channel have more area than `most_area` allows" (
   bore: Bore,
   inside: List<Thin>,
   outside: List<Thin>,

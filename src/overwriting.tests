@@ -97,7 +97,8 @@ test "a blank file, a drawing or a report is replaced, by a drawing or a report"
   })
 }
 
-test "any other file is left as it is, and is named" with scenarios {
+test "a file that isn't blank, a drawing or a report is left as it is, and is named"
+    with scenarios {
   texts: List<Text> = [
     "to do",
     "ÿ\u{0}",

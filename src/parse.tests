@@ -286,6 +286,6 @@ test "a number may begin a line that's only a comment, be quoted, or come later 
     == ["#22", "S", "DIN"]
 }
 
-test "the comment is the mistake, and not the lack of the words that it hides" {
+test "a comment such as `#22` is the mistake, and not the lack of the words that it hides" {
   expect complaint("connector C pins #1 #2").starts_with("6: `#` and a digit")
 }

@@ -6,7 +6,7 @@ import ./reasons_model { expect_true_reasons }
 import ./router
 import ./sketch { disjointed, medium, random_sketch }
 
-test "the sheet says what stops a wire that was routed by hand, and the others" (seed: Int) {
+test "with routes by hand, the sheet says truly what stops each loose wire" (seed: Int) {
   expect_true_reasons(random_sketch(seed, medium).with_bores(seed).with_routes(seed))
 }
 

@@ -205,7 +205,7 @@ test "forty like wires and two channels don't cut the search short" {
     == "keel 16 5.00 5.00; side 10 3.96 4.00; no room: keel needs 6.85 mm"
 }
 
-test "nor do twenty noisy wires and twenty sensitive ones" {
+test "twenty noisy wires and twenty sensitive ones in two channels don't cut the search short" {
   wires = like_wires("m", 20, "1mm noisy") + like_wires("s", 20, "0.9mm sensitive")
   expect crowding(keel_and_side + wires)
     == "keel 19 4.91 5.00; side 10 3.96 4.00; no room: side needs 5.60 mm; no room: keel needs 5.04 mm"

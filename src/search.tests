@@ -132,11 +132,15 @@ test "a search is sure only when it's right, and unsure only when a wire is loos
   expect_sure_only_if_right(random_sketch(seed, small), stride: 5)
 }
 
-test "that holds for lack of room too" (seed: Int) {
+test "with bores, a search is sure only when it's right, and unsure only when a wire is loose" (
+  seed: Int,
+) {
   expect_sure_only_if_right(random_sketch(seed, crowded).with_bores(seed), stride: 2000)
 }
 
-test "and around wires that were routed by hand" (seed: Int) {
+test "around routes by hand, a search is sure only if right, and unsure only if a wire is loose" (
+  seed: Int,
+) {
   expect_sure_only_if_right(random_sketch(seed, small).with_routes(seed), stride: 5)
   expect_sure_only_if_right(
     random_sketch(seed, crowded).with_bores(seed).with_routes(seed),

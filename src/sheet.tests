@@ -27,7 +27,7 @@ const sample = """
   channel spare A C 500
   """
 
-test "the cutting list and the bundles" {
+test "the cutting list and the list of bundles have the right rows for a small design" {
   svg = drawing_of(sample).svg
   picture = read_picture(svg)
   expect row_texts(picture, "Cutting list") == [
