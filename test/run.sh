@@ -18,8 +18,21 @@ expect_text() {
   grep -qF -- "$2" "$1" || { echo "expected '$2' in $1, but got: $(cat "$1")"; exit 1; }
 }
 
-# The example is drawn the same way from a file and from standard input, and is well-formed XML.
-example=$(dirname "$0")/../examples/quad.harness
+# The first example in README.md runs as shown, with no warning.
+project=$(dirname "$0")/..
+expect_exit 0 "$PROGRAM" "$project/examples/arm.harness" --fit
+cmp err /dev/null
+expect_text out CHANNEL
+if sed 's/^./    &/' "$project/examples/arm.harness" out | grep -vxFf "$project/README.md"; then
+  echo "README.md doesn't show the lines above"
+  exit 1
+fi
+
+expect_exit 0 "$PROGRAM" "$project/examples/tangle.harness"
+expect_text err 'the search was cut short'
+
+# The quadcopter is drawn the same way from a file and from standard input, and is well-formed XML.
+example=$project/examples/quad.harness
 expect_exit 0 "$PROGRAM" "$example" -o quad.svg
 expect_text err 'lamp is loose'
 expect_exit 0 "$PROGRAM" < "$example"
