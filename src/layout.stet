@@ -4,7 +4,6 @@
 // a gutter, edges first fan out to their bands, then have room for a label, and last, if they close
 // a loop, bend over to their far end. So only those last bends can cross anything, and nothing runs
 // through a node or a label. Loose wires drop down lanes of their own, just outside each column.
-import arrays
 import ./svg { Point }
 import ./unfold { Branch, EdgeId, Forest, NodeId, unfold }
 
@@ -113,7 +112,7 @@ pub fn lay_out(nodes: [Node], edges: [Edge], hooks: [[Hook; 2]]) -> Layout {
   Layout {
     traces: drafter.traces(frames, fan_tracks, join_tracks),
     drops: List.filled_by(hooks.size, wire => {
-      arrays.map([0, 1], end => drafter.drop(hooks[wire][end], lanes[wire][end]))
+      [drafter.drop(hooks[wire][0], lanes[wire][0]), drafter.drop(hooks[wire][1], lanes[wire][1])]
     }),
     frames,
     bounds: Frame { left, top, width: right - left, height: bottom - top },

@@ -1,5 +1,4 @@
 // Draws the wires that have no route. Each hangs from pin to pin below the tree, with a flag on it.
-import arrays
 import markup
 import ./design { PlaceId }
 import ./grid { row_middle }
@@ -9,7 +8,7 @@ import ./schedules { PinTable }
 import ./svg { flag, flag_width, label, rectangle, text_width }
 import ./unfold { NodeId }
 
-pub data HangingWire { name: Text, hooks: [Hook; 2] }
+pub data HangingWire { name: Str, hooks: [Hook; 2] }
 
 // Hooks each loose wire onto its two rows. The wires, and each one's hooks, are in the order of the
 // tables and their rows, which settles ties when they're given lanes and levels.
@@ -20,14 +19,14 @@ pub fn hang(
 ) -> List<HangingWire> {
   var hanging = List<HangingWire>()
   for name, wire in loose_wires {
-    var hooks = arrays.map([wire.from, wire.to], end => {
+    hooks = [wire.from, wire.to].map(end => {
       pins = pin_tables.get(end.place) else panic("every connector has a table")
       node = node_ids.get(end.place) else panic("every connector is drawn")
       Hook { node, depth: row_middle(pins.loose_row(end.pin, name)) }
     })
 
-    hooks.sort()
-    hanging.push(HangingWire { name, hooks })
+    (from, to) = (hooks[0], hooks[1])
+    hanging.push(HangingWire { name, hooks: if from < to { [from, to] } else { [to, from] } })
   }
 
   hanging.sort_by(wire => wire.hooks[0])
