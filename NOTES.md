@@ -23,6 +23,7 @@ These hold even if the search is cut short.
 - Incompatible wires may meet at a junction, and end at the same connector. Only channels keep them apart.
 - No kind of wire outranks another when some have to be loose.
 - Within a `route` line, my wires are laid in the order of the cutting list, and a twist goes at its first such line. One that's loose takes up no room, and keeps no wire out.
+- A loose wire of mine is said to meet an incompatible wire only where one of mine was laid before it. Any other that's on its route doesn't stop its reason from being `no room`.
 - The warning that the search was cut short appears only if one of the router's wires is loose because of other wires, which are incompatible with it or leave it no room.
 - A pin may have several wires, and has a row in its table for each. A pin with none still has a row.
 - If any wire has a diameter or any channel has a bore, the list of bundles has both `DIA mm` and `BORE mm`, even if one is all blank. Otherwise it has neither.

@@ -76,7 +76,7 @@ A wire that can't be routed hangs loose under the tree, with a flag and no cutti
 | `no channels join its connectors` | Add the missing channel. |
 | `every way passes through another connector` | Wires pass only through junctions. Add a channel that goes around that connector, or have its channels meet at a junction beside it. |
 | `its route has an incompatible wire in slot, inside` | A wire that you routed earlier is in those channels. Change or remove one of the two routes, or put the one that matters more on an earlier line. |
-| `every way to its connector carries an incompatible wire` | Add a channel, so that the wires that have to stay apart can each have a way. Or route this wire by hand, and the router's wires will make way for it. |
+| `every way to its connector carries an incompatible wire` | Only the router's wires get this reason. Add a channel, so that the wires that have to stay apart can each have a way. Or route this wire by hand, and the router's other wires will make way for it. |
 | `no room: tube needs 3.97 mm, deck needs 3.97 mm` | The wire has a way with no incompatible wire, but doesn't fit there, alone or with the others. Drill those channels out to those figures and change their bores, or use thinner wire, or add a channel. "The `no room` figures" below has the limits. |
 
 You may also be warned that `the search was cut short, so other routes might leave fewer wires loose`. That's usual for a hundred wires if dozens of them have to be loose, but a few `apart` lines can bring it on with only 14, as in examples/tangle.harness. No option makes the search longer, but another order of the `wire` lines may then leave fewer wires loose.
@@ -145,7 +145,7 @@ The proofs cover the routes, and the counts, diameters and cutting lengths that 
 The search isn't proved, but the check is proved to let no breach through and to refuse nothing else. If a route failed it, the program would stop before it drew anything. The check accepts any loose wire.
 
 **These are proved:**
-- Every wire has one row in the cutting list. A loose wire has a flag there. Any other has its route's length with its slack and both allowances, rounded up by less than a millimeter.
+- Every wire has a row in the cutting list. A loose wire has a flag there. Any other has its route's length with its slack and both allowances, rounded up by less than a millimeter.
 - Each channel that has wires is in exactly one bundle, and no empty one is in any. A bundle has the same wires all along it, and counts as noisy or sensitive just when it has such a wire.
 - The counts, diameters and bores that are worked out for the list of bundles and for `--fit` are those of the wires and channels that are really there.
 - A pin table is made for every connector.
