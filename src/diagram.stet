@@ -94,9 +94,8 @@ pub fn draw(schedules: Schedules, loose_wires: LooseWires) -> Figure {
     })
   }
 
-  all_stops = by_place.values()
   hanging = loose.hang(loose_wires, pin_tables, node_ids)
-  layout = lay_out(all_stops.map(stop => stop.node()), edges, hanging.map(wire => wire.hooks))
+  layout = lay_out(by_place.map((_, stop) => stop.node()), edges, hanging.map(wire => wire.hooks))
 
   // Bundles that close a loop have a second jog, and are drawn last so that they pass over others.
   var parts = List<Html>()
@@ -106,7 +105,7 @@ pub fn draw(schedules: Schedules, loose_wires: LooseWires) -> Figure {
 
   (loose_markup, bounds) = loose.draw(hanging, layout)
   parts.push(loose_markup)
-  for id, stop in all_stops { parts.push(stop.draw(layout.frames[id])) }
+  for id, frame in layout.frames { parts.push(by_place.value_at(id).draw(frame)) }
   tree = Figure { width: bounds.width, height: bounds.height, markup: Html.join(parts) }
   Figure { ..tree, markup: tree.at(-bounds.left, -bounds.top) }
 }

@@ -44,7 +44,7 @@ fn Grid.column_width(self, at: Size) -> Int {
 
 fn Grid.column_widths(self) -> List<Int> { List.filled_by(@columns.size, at => @column_width(at)) }
 
-pub fn Grid.draw(self) -> Figure { @draw_with(@column_widths()) }
+pub fn Grid.draw(self) -> Figure { @draw_panel(@subtitle, @rows, @column_widths()) }
 
 // A table this short isn't worth splitting.
 const min_panel_rows = 12
@@ -53,27 +53,27 @@ const min_panel_rows = 12
 pub fn Grid.draw_panels(self, room: Int, spacing: Int) -> List<Figure> {
   widths = @column_widths()
   count = min((room + spacing) / (widths.sum() + spacing), @rows.size / min_panel_rows)
-  if count <= 1 { return [@draw_with(widths)] }
+  if count <= 1 { return [@draw_panel(@subtitle, @rows, widths)] }
 
   var panels = List<Figure>()
   for rows in @rows.chunks(@rows.size.ceil_div(count)) {
     subtitle = if panels.is_empty() { @subtitle[..] } else { "continued" }
-    panels.push(Grid { title: @title, subtitle, columns: copy @columns, rows }.draw_with(widths))
+    panels.push(@draw_panel(subtitle, rows, widths))
   }
 
   panels
 }
 
-fn Grid.draw_with(self, widths: [Int]) -> Figure {
+fn Grid.draw_panel(self, subtitle: Str, rows: [Row], widths: [Int]) -> Figure {
   subtitle_x = text_width(@title) + 3 * padding
-  width = max(widths.sum(), subtitle_x + text_width(@subtitle) + padding)
-  height = row_top(@rows.size)
+  width = max(widths.sum(), subtitle_x + text_width(subtitle) + padding)
+  height = row_top(rows.size)
 
   var parts: List<Html> = [
     rectangle(0, 0, width, height, "panel"),
     rectangle(0, 0, width, banner_height, "banner"),
     label(padding, 16, "on-banner strong", @title),
-    label(width - padding, 16, "on-banner end", @subtitle),
+    label(width - padding, 16, "on-banner end", subtitle),
     @draw_cells(
       @columns.map(column => Cell { text: column.heading }),
       widths,
@@ -81,7 +81,7 @@ fn Grid.draw_with(self, widths: [Int]) -> Figure {
       "faint small",
     ),
   ]
-  for at, row in @rows {
+  for at, row in rows {
     top = row_top(at)
     if row.tone == :loose {
       parts.push(rectangle(0, top, width, row_height, "alarm-stripe"))

@@ -12,6 +12,7 @@ pub type LooseWires = Map<Text, LooseWire>
 pub fn loose_wires_of(harness: Harness) -> LooseWires {
   needs = needs_of(harness)
   var found = Map<Text, LooseWire>()
+  found.reserve(harness.laid.count(laid => laid.placement is :loose(_)))
   for at, laid in harness.laid {
     :loose(obstacle) = laid.placement else continue
     reason = reason_for(harness.airframe, obstacle, needs[at])

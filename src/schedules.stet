@@ -8,7 +8,7 @@ import ./sizes { size_text }
 
 // A harness, with the names that the sheet gives to its bundles and twists.
 pub type Schedules {
-  pub readonly harness: Harness,
+  pub readonly harness: read Harness,
   pub readonly bundles: List<Bundle>,
   bundle_in: Map<ChannelId, BundleId>,
   // For each cable. It's empty for a single wire.
@@ -28,8 +28,8 @@ pub type Schedules {
     not bundle.channels.is_empty() and is_whole(@harness, bundle)
   }
 
-pub fn Schedules.new(take harness: Harness) -> Schedules {
-  claim identical(result.harness, old harness)
+pub fn Schedules.new(harness: Harness) -> Schedules {
+  claim identical(result.harness, harness)
 
   bundles = bundles_of(harness)
   var bundle_in = Map<ChannelId, BundleId>()
