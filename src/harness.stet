@@ -297,7 +297,7 @@ fn pack(edit packings: [Packing?], new: Laid) {
 }
 
 // Adds the cable to the harness. If that would break a rule, returns false and changes nothing.
-pub fn Harness.lay(edit self, new: Laid) -> Bool {
+pub fn Harness.lay(edit self, take new: Laid) -> Bool {
   claim @airframe == old @airframe
   claim @laid == if result { old @laid + [new] } else { old @laid }
 
